@@ -1,0 +1,70 @@
+// Statements as trees. A variable is only a number here, so no code that judges or compares a
+// statement can depend on what its variables were called.
+
+pub type Fixity = infix_left | infix_right | infix_alone | prefix
+
+// An operator with a greater power binds more tightly. An `infix_alone` one doesn't chain.
+pub table Operator | plain: Str | fancy: Str | power: Int | fixity: Fixity {
+  iff              | "<->"      | "↔"        | 20         | :infix_alone
+  implies          | "->"       | "→"        | 25         | :infix_right
+  either           | `\/`       | "∨"        | 30         | :infix_right
+  both             | `/\`       | "∧"        | 35         | :infix_right
+  negation         | "~"        | "¬"        | 40         | :prefix
+  equal            | "="        | "="        | 50         | :infix_alone
+  unequal          | "!="       | "≠"        | 50         | :infix_alone
+  less             | "<"        | "<"        | 50         | :infix_alone
+  at_most          | "<="       | "≤"        | 50         | :infix_alone
+  greater          | ">"        | ">"        | 50         | :infix_alone
+  at_least         | ">="       | "≥"        | 50         | :infix_alone
+  divides          | "|"        | "∣"        | 50         | :infix_alone
+  member           | "∈"        | "∈"        | 50         | :infix_alone
+  subset           | "⊆"        | "⊆"        | 50         | :infix_alone
+  plus             | "+"        | "+"        | 65         | :infix_left
+  minus            | "-"        | "−"        | 65         | :infix_left
+  append           | "++"       | "++"       | 65         | :infix_left
+  union            | "∪"        | "∪"        | 65         | :infix_left
+  times            | "*"        | "*"        | 70         | :infix_left
+  over             | "/"        | "/"        | 70         | :infix_left
+  modulo           | "%"        | "%"        | 70         | :infix_left
+  intersection     | "∩"        | "∩"        | 70         | :infix_left
+  negative         | "-"        | "−"        | 75         | :prefix
+  raised           | "^"        | "^"        | 80         | :infix_right
+  composed         | "∘"        | "∘"        | 90         | :infix_right
+}
+
+// The least power that an operator in the left operand can have without parentheses.
+pub fn Operator.left_power(self) -> Int {
+  if @fixity is :infix_left { @power } else { @power + 1 }
+}
+
+// The same for the right operand, which is a prefix operator's only one.
+pub fn Operator.right_power(self) -> Int {
+  if @fixity is :infix_right | :prefix { @power } else { @power + 1 }
+}
+
+pub table Binder | plain: Str | fancy: Str | separator: Str {
+  universal      | "forall"   | "∀"        | ","
+  existential    | "exists"   | "∃"        | ","
+  function       | "fun"      | "λ"        | "=>"
+}
+
+pub type Symbol =
+  | operator(Operator)
+  | constant(Text)  // A named constant, function or predicate.
+  | numeral(Text)
+  | binder(Binder)  // Its operands are a declaration and a body.
+  | declaration     // Its operands are a variable and, if one was given, its type.
+  | call            // Its first operand is applied to the others, as in f(x) for a variable f.
+
+// Every declaration in a statement, even a quantifier's, has a variable number of its own. So one
+// renaming covers both free and bound variables, and can't capture any.
+pub type Term = variable(Size) | apply(Symbol, List<Term>)
+
+pub fn Term.is_declaration(self) -> Bool { self is :apply(:declaration, _) }
+
+// The premises are the declarations of the statement's own variables, and its assumptions.
+pub data Statement { variable_count: Size, premises: List<Term>, conclusion: Term }
+
+pub fn Statement.assumptions(self) -> List<Term> {
+  @premises.filter(premise => not premise.is_declaration())
+}
