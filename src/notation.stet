@@ -1,0 +1,221 @@
+// Reads a statement, such as `(a b : Nat) : a <= b -> a < b + 1`.
+import scan
+import unicode
+import ./terms { Binder, Operator, Statement, Symbol, Term }
+
+// Every pass over a term recurses, so a term has to be shallow enough for the stack.
+pub const max_height = 2_000
+
+// A statement, and the name that each of its variables was given.
+pub data Written { statement: Statement, variable_names: List<Text> }
+
+type Parser {
+  input: scan.Scanner,
+  variable_names: List<Text> = [],
+  scope: List<Size> = [],  // The variables that are visible here, with the innermost last.
+}
+
+// Reads the declarations, the colon and the statement, to the end of the input.
+pub fn read_statement(input: scan.Scanner) -> Written fails scan.ParseError {
+  var parser = Parser { input }
+  declarations = parser.declaration_groups() catch TooDeep { fail too_deep(input) }
+  parser.input.expect_token(":")
+  body = parser.expression(0) catch TooDeep { fail too_deep(input) }
+  if parser.input.skip_to_token() is not none {
+    fail parser.input.error("expected an operator or the end of the statement")
+  }
+
+  // A chain such as a + b + c makes a tall term without any recursion in the parser.
+  if not (is_within(body, max_height) and declarations.all(term => is_within(term, max_height))) {
+    fail too_deep(input)
+  }
+
+  statement = split_premises(parser.variable_names.size, declarations, body)
+  Written { statement, variable_names: parser.variable_names }
+}
+
+fn too_deep(input: scan.Scanner) -> scan.ParseError {
+  input.error("the statement is nested more than {max_height} levels deep")
+}
+
+fn is_within(term: Term, height: Int) -> Bool {
+  :apply(_, operands) = term else return height > 0
+  height > 0 and operands.all(operand => is_within(operand, height - 1))
+}
+
+// Moves each leading `forall` and each assumption from the body to the premises.
+fn split_premises(variable_count: Size, take premises: List<Term>, body: Term) -> Statement {
+  if body is :apply(:operator(:implies) | :binder(:universal), [premise, rest]) {
+    premises.push(premise)
+    return split_premises(variable_count, premises, rest)
+  }
+
+  Statement { variable_count, premises, conclusion: body }
+}
+
+// Reads operands for as long as the operators between them have at least this power.
+fn Parser.expression(edit self, least_power: Int) -> Term fails scan.ParseError | TooDeep {
+  max_depth max_height
+
+  var left = @operand(), previous: Operator? = none
+  while @next_infix() is some((operator, spelling)) and operator.power >= least_power {
+    if previous is some(before) and before.power < operator.left_power() {
+      fail @input.error("`{spelling}` can't follow `{before.plain}` without parentheses")
+    }
+
+    @input.expect_token(spelling)
+    right = @expression(operator.right_power())
+    left = :apply(:operator(operator), [left, right])
+    previous = operator
+  }
+
+  left
+}
+
+// Returns the infix operator that comes next, and how it is spelled, without consuming it.
+fn Parser.next_infix(edit self) -> (Operator, Text)? {
+  _ = try @input.skip_to_token()
+  if @input.rest.starts_with(Binder.function.separator) { return none }
+  var longest: (Operator, Text)? = none
+  for operator in Operator.all {
+    if operator.fixity is :prefix { continue }
+    for spelling in [operator.plain, operator.fancy] {
+      if not @input.rest.starts_with(spelling) { continue }
+      if longest is some((_, other)) and other.size >= spelling.size { continue }
+      longest = (operator, spelling)
+    }
+  }
+
+  longest
+}
+
+fn Parser.operand(edit self) -> Term fails scan.ParseError | TooDeep {
+  for operator in Operator.all {
+    if operator.fixity is not :prefix { continue }
+    if @input.eat_token(operator.plain) or @input.eat_token(operator.fancy) {
+      return :apply(:operator(operator), [@expression(operator.right_power())])
+    }
+  }
+
+  var term = @atom()
+  while @input.eat_token("(") { term = :apply(:call, [term] + @arguments()) }
+  term
+}
+
+fn Parser.atom(edit self) -> Term fails scan.ParseError | TooDeep {
+  if @input.eat_token("(") {
+    inner = @expression(0)
+    @input.expect_token(")")
+    return inner
+  }
+
+  digits = @input.eat_chars_while(c => c.is_digit())
+  if not digits.is_empty() { return :apply(numeral(digits), []) }
+
+  word = @word()
+  for binder in Binder.all {
+    if word == binder.plain or word.is_empty() and @input.eat_token(binder.fancy) {
+      return @bound_term(binder)
+    }
+  }
+
+  if word.is_empty() { fail @input.error("expected an expression") }
+  if @scope.last_where(number => @variable_names[number] == word) is some(number) {
+    return :variable(number)
+  }
+
+  :apply(:constant(word), if @input.eat_token("(") { @arguments() } else { [] })
+}
+
+// Reads what follows the opening parenthesis of a call.
+fn Parser.arguments(edit self) -> List<Term> fails scan.ParseError | TooDeep {
+  var arguments: List<Term> = [@expression(0)]
+  while @input.eat_token(",") { arguments.push(@expression(0)) }
+  @input.expect_token(")")
+  arguments
+}
+
+// Reads what follows a quantifier. `forall x y, p` is read as `forall x, forall y, p`.
+fn Parser.bound_term(edit self, binder: Binder) -> Term fails scan.ParseError | TooDeep {
+  outer_size = @scope.size
+  var declarations = @declaration_groups()
+  if declarations.is_empty() { declarations = @declarations() }
+  @input.expect_token(binder.separator)
+  var term = @expression(0)
+  @scope.truncate(outer_size)
+  while declarations.pop() is some(declaration) {
+    term = :apply(:binder(binder), [declaration, term])
+  }
+
+  term
+}
+
+// Reads any number of groups, as in `(a b : Nat) (f)`.
+fn Parser.declaration_groups(edit self) -> List<Term> fails scan.ParseError | TooDeep {
+  var declarations = List<Term>()
+  while @input.eat_token("(") {
+    declarations += @declarations()
+    @input.expect_token(")")
+  }
+
+  declarations
+}
+
+// Reads `a b` or `a b : Nat`, and brings the variables into scope.
+fn Parser.declarations(edit self) -> List<Term> fails scan.ParseError | TooDeep {
+  names = @new_names()
+  has_type = @input.eat_token(":")
+  type_start = @input
+  var declarations = List<Term>(), numbers = List<Size>()
+  for name in names {
+    numbers.push(@variable_names.size)
+    var operands: List<Term> = [:variable(@variable_names.size)]
+    @variable_names.push(name)
+
+    // The type is read again for each name, so that its quantifiers get variables of their own.
+    if has_type {
+      @input = type_start
+      operands.push(@expression(0))
+    }
+
+    declarations.push(:apply(:declaration, operands))
+  }
+
+  @scope += numbers
+  declarations
+}
+
+fn Parser.new_names(edit self) -> List<Text> fails scan.ParseError {
+  var names = List<Text>()
+  loop {
+    name = @word()
+    if name.is_empty() { break }
+    if Binder.all.any(binder => binder.plain == name) {
+      fail @input.error_at(@input.offset() - name.size, "`{name}` can't be a variable's name")
+    }
+
+    names.push(name)
+  }
+
+  if names.is_empty() { fail @input.error("expected a variable's name") }
+  names
+}
+
+// Consumes the identifier that comes next. Returns "" if there is none.
+fn Parser.word(edit self) -> Text {
+  _ = @input.skip_to_token()
+  if not (@input.peek() is some(first) and starts_identifier(first)) { return "" }
+  @input.eat_chars_while(continues_identifier)
+}
+
+// λ is a letter, but it's reserved for functions.
+fn starts_identifier(c: Char) -> Bool { c == '_' or c != 'λ' and unicode.is_letter(c) }
+
+pub fn continues_identifier(c: Char) -> Bool {
+  starts_identifier(c) or c is '0'..='9' | '₀'..='₉' | '\'' | '.'
+}
+
+// Leading zeros make no difference.
+fn numeral(digits: Str) -> Symbol {
+  :numeral(digits[min(digits.skip(0, "0"), digits.size - 1)..])
+}

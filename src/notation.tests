@@ -1,0 +1,97 @@
+import ./printing
+
+fn parsed(text: Str) -> Statement { read_statement(scan.new(text)).statement }
+
+fn reprinted(text: Str) -> Text {
+  written = read_statement(scan.new(text))
+  printing.statement_text(written.statement, written.variable_names)
+}
+
+fn refusal(text: Str) -> Text {
+  _ = parsed(text) catch e { return "{e.column}: {e.message}" }
+  "accepted"
+}
+
+test "operators bind and group as in Lean" {
+  expect parsed(": a + b * c ^ d ^ e = f") == parsed(": (a + (b * (c ^ (d ^ e)))) = f")
+  expect parsed(": a - b - c") == parsed(": (a - b) - c")
+  expect parsed(": a - b - c") != parsed(": a - (b - c)")
+  expect parsed(": -a * -b ^ 2") == parsed(": (-a) * (-(b ^ 2))")
+  expect parsed(`: ~a = b /\ c \/ d -> e <-> f`)
+    == parsed(`: ((((~(a = b)) /\ c) \/ d) -> e) <-> f`)
+  expect parsed(": a<-b++c") == parsed(": a < ((-b) ++ c)")
+}
+
+test "an operator, a quantifier or a number may be spelled in more than one way" {
+  expect reprinted("(α x₁) : ¬α ≤ x₁ ∧ α ≠ 007 → ∃ y, g(λ z => z, y) ∣ 00")
+    == `~α <= x₁ /\ α != 7 -> (exists y, g(fun z => z, y) | 0)`
+}
+
+test "leading quantifiers and assumptions become premises" {
+  statement = parsed("(a : Nat) : p(a) -> (forall b, q(b) -> r(a, b))")
+  expect statement.variable_count == 2 and statement.premises.size == 4
+  expect statement.assumptions()
+    == [:apply(:constant("p"), [:variable(0)]), :apply(:constant("q"), [:variable(1)])]
+  expect statement.conclusion == :apply(:constant("r"), [:variable(0), :variable(1)])
+  expect parsed(": forall a b : Nat, a = b") == parsed("(x : Nat) (y : Nat) : x = y")
+  expect parsed(": (p -> q) -> r").assumptions().size == 1
+}
+
+test "a name means its innermost declaration, or else a constant" {
+  expect parsed("(x) : (exists x, p(x)) -> p(x)") == parsed("(a) : (exists b, p(b)) -> p(a)")
+  expect parsed(": (exists x, p(x)) -> x").conclusion == :apply(:constant("x"), [])
+  expect parsed("(abs x) : abs(x)").conclusion == :apply(:call, [:variable(0), :variable(1)])
+  expect parsed("(T) (T a : T) : a") == parsed("(U) (b : U) (c : U) : c")
+}
+
+test "a mistake is reported where it is" {
+  expect refusal("(a) : a +") == "10: expected an expression"
+  expect refusal("(a) : a a") == "9: expected an operator or the end of the statement"
+  expect refusal("(a) : a < a ≤ a") == "13: `≤` can't follow `<` without parentheses"
+  expect refusal("() : 1") == "2: expected a variable's name"
+  expect refusal("(a fun) : a") == "4: `fun` can't be a variable's name"
+  expect refusal("(a) a = a").starts_with("5: expected")
+  expect refusal(": f(1, 2").starts_with("9: expected")
+}
+
+test "a statement that's too deep for the stack is refused, however it is nested" {
+  text = each(
+    ": {"(".repeat(50_000)}",
+    ": {"-".repeat(50_000)}1",
+    ": 1{" + 1".repeat(200_000)}",
+    "(f) : f{"(1)".repeat(50_000)}",
+    "(a : 1{" + 1".repeat(5_000)}) : a",
+  )
+  expect refusal(text) == "1: the statement is nested more than 2000 levels deep"
+}
+
+test "a statement at the limit is read" {
+  expect refusal(": 1{" + 1".repeat(max_height - 1)}") == "accepted"
+  expect refusal(": {"-".repeat(max_height - 1)}1") == "accepted"
+}
+
+// Builds a term on a stack, as a calculator does.
+type Step = push_variable | push_numeral | operate(Operator) | call_constant | call_top
+
+test "a printed term reads back the same" (steps: List<Step>) {
+  var stack: List<Term> = [:variable(0)]
+  for step in steps {
+    (symbol, arity): (Symbol, Int) = match step {
+      :push_variable => {
+        stack.push(:variable(0))
+        continue
+      }
+      :push_numeral => (:numeral("1"), 0)
+      :operate(operator) => (:operator(operator), if operator.fixity is :prefix { 1 } else { 2 })
+      :call_constant => (:constant("g"), 1)
+      :call_top => (:call, 2)
+    }
+
+    if stack.size < arity { continue }
+    operands = stack.split_off(stack.size - arity)
+    stack.push(:apply(symbol, operands))
+  }
+
+  term = Term.apply(:constant("all"), stack)
+  expect parsed("(a) : {printing.term_text(term, ["a"])}").conclusion == term
+}
