@@ -1,0 +1,26 @@
+// Reads a file of exported lemmas, such as `lemma add_zero (a) : a + 0 = a`.
+import scan
+import ./entries { Location, Mistake }
+import ./notation
+import ./terms { Statement }
+
+pub data Lemma { name: Text, location: Location, statement: Statement, variable_names: List<Text> }
+
+// Adds the file's lemmas to `lemmas`, and returns a mistake for each entry that isn't one.
+pub fn read_lemmas(file: Str, text: Str, edit lemmas: List<Lemma>) -> List<Mistake> {
+  entries.each_entry(file, text, (location, input) => lemmas.push(read_lemma(location, input)))
+}
+
+fn read_lemma(location: Location, take input: scan.Scanner) -> Lemma {
+  if entries.eat_name(edit input) is not "lemma" | "theorem" {
+    fail input.error_at(0, "expected `lemma` or `theorem`")
+  }
+
+  name = entries.eat_name(edit input)
+  if name.is_empty() or not name.char_list().all(notation.continues_identifier) {
+    fail input.error_at(input.offset() - name.size, "expected the lemma's name")
+  }
+
+  written = notation.read_statement(input)
+  Lemma { name, location, statement: written.statement, variable_names: written.variable_names }
+}
