@@ -68,3 +68,11 @@ pub data Statement { variable_count: Size, premises: List<Term>, conclusion: Ter
 pub fn Statement.assumptions(self) -> List<Term> {
   @premises.filter(premise => not premise.is_declaration())
 }
+
+// Adds a variable's number for each place where it occurs.
+pub fn Term.add_variables(self, edit numbers: List<Size>) {
+  match self {
+    :variable(number) => numbers.push(number)
+    :apply(_, operands) => for operand in operands { operand.add_variables(edit numbers) }
+  }
+}
