@@ -54,8 +54,8 @@ fn split_premises(variable_count: Size, take premises: List<Term>, body: Term) -
 }
 
 // Reads operands for as long as the operators between them have at least this power.
+// allow(deep-input): a native stack holds this many levels, and long statements need them.
 fn Parser.expression(edit self, least_power: Int) -> Term fails scan.ParseError | TooDeep {
-  // allow(deep-input): a native stack holds this many levels, and long statements need them.
   max_depth max_height
 
   var left = @operand(), previous: Operator? = none
