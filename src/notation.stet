@@ -34,6 +34,26 @@ pub fn read_statement(input: scan.Scanner) -> Written fails scan.ParseError {
   Written { statement, variable_names: parser.variable_names }
 }
 
+// The inverse of `Symbol.spelling`, which takes the fancy spellings too.
+pub fn read_symbol(text: Str) -> Symbol? {
+  for symbol in [Symbol.operator(:negative), Symbol.call] {
+    if text == symbol.spelling() { return symbol }
+  }
+
+  if Operator.all.first_where(each => text == each.plain or text == each.fancy) is some(operator) {
+    return :operator(operator)
+  }
+
+  if Binder.all.first_where(each => text == each.plain or text == each.fancy) is some(binder) {
+    return :binder(binder)
+  }
+
+  chars = text.char_list()
+  first = try chars.first()
+  if chars.all(c => c.is_digit()) { return numeral(text) }
+  if starts_identifier(first) and chars.all(continues_identifier) { :constant(text) } else { none }
+}
+
 fn too_deep(input: scan.Scanner) -> scan.ParseError {
   input.error("the statement is nested more than {max_height} levels deep")
 }

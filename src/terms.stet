@@ -56,6 +56,18 @@ pub type Symbol =
   | declaration     // Its operands are a variable and, if one was given, its type.
   | call            // Its first operand is applied to the others, as in f(x) for a variable f.
 
+// How a vocabulary refers to the symbol.
+pub fn Symbol.spelling(self) -> Text {
+  match self {
+    :operator(:negative) => "unary-"
+    :operator(operator) => operator.plain
+    :constant(text) | :numeral(text) => text
+    :binder(binder) => binder.plain
+    :declaration => ":"
+    :call => "()"
+  }
+}
+
 // Every declaration in a statement, even a quantifier's, has a variable number of its own. So one
 // renaming covers both free and bound variables, and can't capture any.
 pub type Term = variable(Size) | apply(Symbol, List<Term>)

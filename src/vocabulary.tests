@@ -1,0 +1,37 @@
+fn mistakes_in(text: Str) -> List<Text> {
+  var vocabulary = Vocabulary {}
+  read_vocabulary("v", text, edit vocabulary).map(mistake => mistake.text())
+}
+
+test "a symbol may have several phrases, in either spelling" {
+  var vocabulary = Vocabulary {}
+  text = "symbol != ne\nsymbol ≠ not_eq ne\nsymbol - sub\nsymbol unary- neg\nimplied = ↔"
+  expect read_vocabulary("v", text, edit vocabulary).is_empty()
+  expect vocabulary.phrases[:operator(:unequal)] == [["ne"], ["not", "eq"]]
+  expect vocabulary.phrases[:operator(:minus)] == [["sub"]]
+  expect vocabulary.phrases[:operator(:negative)] == [["neg"]]
+  expect vocabulary.implied.keys() == [:operator(:equal), :operator(:iff)]
+}
+
+test "every symbol can be written in a vocabulary" {
+  symbol = each(
+    Symbol.operator(each(terms.Operator.all)),
+    Symbol.binder(each(terms.Binder.all)),
+    Symbol.constant("Nat.succ"),
+    Symbol.numeral("10"),
+    Symbol.call,
+  )
+  expect notation.read_symbol(symbol.spelling()) == symbol
+}
+
+test "a mistake in a symbol's entry is reported" {
+  expect mistakes_in("symbol\nsymbol +\nsymbol ?? a\nsymbol + a'\nsymbol + a__b\nimplied") == [
+    "v:1:7: expected a symbol",
+    "v:2:9: expected a word",
+    "v:3:8: expected a symbol",
+    "v:4:10: expected a word",
+    "v:5:10: expected a word",
+    "v:6:8: expected a symbol",
+  ]
+  expect mistakes_in("+ add")[0].starts_with("v:1:1: expected `symbol`")
+}
