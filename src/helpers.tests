@@ -1,5 +1,18 @@
 import scan
 import ./notation
 import ./terms { Statement }
+import ./vocabulary { Vocabulary }
+
+pub const mathlib_text: Str = embed "../examples/mathlib.vocabulary"
 
 pub fn parsed(text: Str) -> Statement { notation.read_statement(scan.new(text)).statement }
+
+pub fn vocabulary_of(text: Str) -> Vocabulary {
+  var read = Vocabulary {}
+  expect vocabulary.read_vocabulary("v", text, edit read).is_empty()
+  read
+}
+
+pub fn mathlib() -> Vocabulary { vocabulary_of(mathlib_text) }
+
+pub fn words_of(name: Str) -> List<Text> { name.split('_').map(word => "{word}") }

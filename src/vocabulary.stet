@@ -12,6 +12,8 @@ pub data Vocabulary {
   implied: Set<Symbol> = Set(),                // Relations that a name may leave unsaid.
 }
 
+pub fn Vocabulary.phrases_for(self, symbol: Symbol) -> [Phrase] { @phrases.get(symbol) else [] }
+
 // Adds the file's entries to `vocabulary`, and returns a mistake for each that can't be read.
 pub fn read_vocabulary(file: Str, text: Str, edit vocabulary: Vocabulary) -> List<Mistake> {
   entries.each_entry(file, text, (_, input) => vocabulary.add_entry(input))

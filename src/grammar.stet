@@ -1,0 +1,105 @@
+// Derives the acceptable names of a statement. There can be exponentially many, so they're kept as
+// a grammar, with a rule for each part of the statement.
+import ./terms { Statement, Symbol, Term }
+import ./vocabulary { Phrase, Vocabulary }
+
+// The word that comes before the description of an assumption.
+pub const connective = "of"
+
+pub type RuleId = Size
+
+// A `may` piece can be left out of the name.
+pub type Piece = word(Text) | must(RuleId) | may(RuleId)
+
+// A `mirrored` form reads two operands the wrong way round. It only serves to diagnose a swap.
+pub type FormKind = plain | mirrored
+
+pub data Form { kind: FormKind, pieces: List<Piece> }
+
+// The ways to describe a term, with the preferred one first. A variable has none.
+pub data Rule { term: read Term, operands: List<RuleId> = [], forms: List<Form> = [] }
+
+pub type Grammar {
+  pub readonly rules: List<Rule> = [],
+  pub readonly conclusion: RuleId = 0,
+  pub readonly assumptions: List<RuleId> = [],  // Each of these begins with the connective.
+}
+
+pub fn derive(statement: Statement, vocabulary: Vocabulary) -> Grammar {
+  var grammar = Grammar {}
+  conclusion = grammar.add_term(statement.conclusion, vocabulary)
+  var assumptions = List<RuleId>()
+  for premise in statement.premises {
+    if not premise.is_declaration() { assumptions.push(grammar.add_term(premise, vocabulary)) }
+  }
+
+  forms = grammar.conclusion_forms(conclusion, vocabulary)
+  grammar.conclusion = grammar.add(Rule { term: statement.conclusion, forms })
+  for assumption in assumptions {
+    if not grammar.can_describe(assumption) { continue }
+    form = Form { kind: :plain, pieces: [:word(connective), :must(assumption)] }
+    id = grammar.add(Rule { term: grammar.rules[assumption].term, forms: [form] })
+    grammar.assumptions.push(id)
+  }
+
+  grammar
+}
+
+// The pieces of a whole name. There are none if the statement has nothing to name.
+pub fn Grammar.name_pieces(self) -> List<Piece> {
+  @must(@conclusion) + @assumptions.map(assumption => Piece.may(assumption))
+}
+
+pub fn Grammar.can_describe(self, id: RuleId) -> Bool {
+  @rules[id].forms.any(form => form.kind is not :mirrored)
+}
+
+// What has no description is silent, even where one is called for.
+fn Grammar.must(self, id: RuleId) -> List<Piece> {
+  if @can_describe(id) { [:must(id)] } else { [] }
+}
+
+fn Grammar.add(edit self, take rule: Rule) -> RuleId {
+  @rules.push(rule)
+  @rules.size - 1
+}
+
+fn Grammar.add_term(edit self, term: read Term, vocabulary: Vocabulary) -> RuleId {
+  from term
+
+  :apply(symbol, inner) = term else return @add(Rule { term })
+  if symbol is :declaration { return @add(Rule { term }) }
+  var operands = List<RuleId>()
+  for operand in inner { operands.push(@add_term(operand, vocabulary)) }
+  var forms = List<Form>()
+  for phrase in vocabulary.phrases_for(symbol) {
+    forms.push(Form { kind: :plain, pieces: reading(symbol, phrase, operands) })
+    if operands.size == 2 and symbol is :operator(_) | :constant(_) {
+      forms.push(Form { kind: :mirrored, pieces: reading(symbol, phrase, operands.reversed()) })
+    }
+  }
+
+  @add(Rule { term, operands, forms })
+}
+
+// A term is read in the order that it's written.
+fn reading(symbol: Symbol, phrase: Phrase, operands: [RuleId]) -> List<Piece> {
+  words = phrase.map(word => Piece.word(word))
+  parts = operands.map(operand => Piece.may(operand))
+  is_infix = symbol is :operator(operator) and operator.fixity is not :prefix
+  if is_infix { parts[..1] + words + parts[1..] } else { words + parts }
+}
+
+// If the conclusion's relation is implied, a name may describe just its left side.
+fn Grammar.conclusion_forms(self, conclusion: RuleId, vocabulary: Vocabulary) -> List<Form> {
+  rule = @rules[conclusion]
+  var forms = List<Form>()
+  if rule.term is :apply(symbol, _)
+      and vocabulary.implied.has(symbol)
+      and rule.operands is [left, right] {
+    if @can_describe(left) { forms.push(Form { kind: :plain, pieces: [:must(left)] }) }
+    forms.push(Form { kind: :mirrored, pieces: [:must(right)] })
+  }
+
+  forms + rule.forms
+}
