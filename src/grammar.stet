@@ -1,7 +1,8 @@
 // Derives the acceptable names of a statement. There can be exponentially many, so they're kept as
 // a grammar, with a rule for each part of the statement.
+import ./patterns { Binding }
 import ./terms { Statement, Symbol, Term }
-import ./vocabulary { Phrase, Vocabulary }
+import ./vocabulary { Pattern, Phrase, Vocabulary }
 
 // The word that comes before the description of an assumption.
 pub const connective = "of"
@@ -12,7 +13,7 @@ pub type RuleId = Size
 pub type Piece = word(Text) | must(RuleId) | may(RuleId)
 
 // A `mirrored` form reads two operands the wrong way round. It only serves to diagnose a swap.
-pub type FormKind = plain | mirrored
+pub type FormKind = law | pattern | plain | mirrored
 
 pub data Form { kind: FormKind, pieces: List<Piece> }
 
@@ -33,7 +34,12 @@ pub fn derive(statement: Statement, vocabulary: Vocabulary) -> Grammar {
     if not premise.is_declaration() { assumptions.push(grammar.add_term(premise, vocabulary)) }
   }
 
-  forms = grammar.conclusion_forms(conclusion, vocabulary)
+  var forms = List<Form>()
+  for law in vocabulary.laws {
+    forms += grammar.pattern_forms(:law, law, conclusion, assumptions, vocabulary)
+  }
+
+  forms += grammar.conclusion_forms(conclusion, vocabulary)
   grammar.conclusion = grammar.add(Rule { term: statement.conclusion, forms })
   for assumption in assumptions {
     if not grammar.can_describe(assumption) { continue }
@@ -71,7 +77,12 @@ fn Grammar.add_term(edit self, term: read Term, vocabulary: Vocabulary) -> RuleI
   if symbol is :declaration { return @add(Rule { term }) }
   var operands = List<RuleId>()
   for operand in inner { operands.push(@add_term(operand, vocabulary)) }
+  id = @add(Rule { term, operands })
   var forms = List<Form>()
+  for pattern in vocabulary.patterns {
+    forms += @pattern_forms(:pattern, pattern, id, [], vocabulary)
+  }
+
   for phrase in vocabulary.phrases_for(symbol) {
     forms.push(Form { kind: :plain, pieces: reading(symbol, phrase, operands) })
     if operands.size == 2 and symbol is :operator(_) | :constant(_) {
@@ -79,12 +90,60 @@ fn Grammar.add_term(edit self, term: read Term, vocabulary: Vocabulary) -> RuleI
     }
   }
 
-  @add(Rule { term, operands, forms })
+  @rules[id].forms = forms
+  id
 }
+
+fn Grammar.pattern_forms(
+  edit self,
+  kind: FormKind,
+  pattern: Pattern,
+  subject: RuleId,
+  assumptions: [RuleId],
+  vocabulary: Vocabulary,
+) -> List<Form> {
+  var forms = List<Form>()
+  for bindings in patterns.find_matches(pattern, subject, assumptions, @rules) {
+    var pieces = List<Piece>()
+    for part in pattern.name {
+      match part {
+        :word(word) => pieces.push(:word(word))
+        :slot(number) => {
+          binding = bindings[number] else panic("a slot's variable occurs in its pattern")
+          pieces += @slot_pieces(binding, subject, vocabulary)
+        }
+      }
+    }
+
+    forms.push(Form { kind, pieces })
+  }
+
+  forms
+}
+
+// A term in a slot may be left out, as an operand may. A symbol has to be said.
+fn Grammar.slot_pieces(
+  edit self,
+  binding: Binding,
+  subject: RuleId,
+  vocabulary: Vocabulary,
+) -> List<Piece> {
+  match binding {
+    :term(id) => [:may(id)]
+    :head(symbol) => {
+      forms = vocabulary.phrases_for(symbol)
+        .map(phrase => Form { kind: :plain, pieces: word_pieces(phrase) })
+      id = @add(Rule { term: @rules[subject].term, forms })
+      @must(id)
+    }
+  }
+}
+
+fn word_pieces(phrase: Phrase) -> List<Piece> { phrase.map(word => Piece.word(word)) }
 
 // A term is read in the order that it's written.
 fn reading(symbol: Symbol, phrase: Phrase, operands: [RuleId]) -> List<Piece> {
-  words = phrase.map(word => Piece.word(word))
+  words = word_pieces(phrase)
   parts = operands.map(operand => Piece.may(operand))
   is_infix = symbol is :operator(operator) and operator.fixity is not :prefix
   if is_infix { parts[..1] + words + parts[1..] } else { words + parts }
@@ -93,7 +152,7 @@ fn reading(symbol: Symbol, phrase: Phrase, operands: [RuleId]) -> List<Piece> {
 // If the conclusion's relation is implied, a name may describe just its left side.
 fn Grammar.conclusion_forms(self, conclusion: RuleId, vocabulary: Vocabulary) -> List<Form> {
   rule = @rules[conclusion]
-  var forms = List<Form>()
+  var forms = rule.forms.filter(form => form.kind is :pattern)
   if rule.term is :apply(symbol, _)
       and vocabulary.implied.has(symbol)
       and rule.operands is [left, right] {
@@ -101,5 +160,5 @@ fn Grammar.conclusion_forms(self, conclusion: RuleId, vocabulary: Vocabulary) ->
     forms.push(Form { kind: :mirrored, pieces: [:must(right)] })
   }
 
-  forms + rule.forms
+  forms + rule.forms.filter(form => form.kind is not :pattern)
 }

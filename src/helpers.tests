@@ -1,5 +1,7 @@
 import scan
+import ./grammar
 import ./notation
+import ./reading
 import ./terms { Statement }
 import ./vocabulary { Vocabulary }
 
@@ -16,3 +18,8 @@ pub fn vocabulary_of(text: Str) -> Vocabulary {
 pub fn mathlib() -> Vocabulary { vocabulary_of(mathlib_text) }
 
 pub fn words_of(name: Str) -> List<Text> { name.split('_').map(word => "{word}") }
+
+pub fn accepts(name: Str, text: Str, extra: Str = "") -> Bool {
+  statement = parsed(text)
+  reading.fits(words_of(name), grammar.derive(statement, vocabulary_of(mathlib_text + extra)))
+}

@@ -1,10 +1,5 @@
-import ./helpers { mathlib, parsed, words_of }
+import ./helpers { accepts, mathlib, parsed, words_of }
 import ./printing
-
-fn accepts(name: Str, text: Str) -> Bool {
-  statement = parsed(text)
-  fits(words_of(name), grammar.derive(statement, mathlib()))
-}
 
 test "a name reads the conclusion from left to right, and may leave out any operand" {
   text = "(a b c) : a * (b + 1) <= abs(-c)"

@@ -2,14 +2,27 @@
 import scan
 import ./entries { Mistake }
 import ./notation
-import ./terms { Symbol }
+import ./terms { Symbol, Term }
 
 // The words that stand for one symbol, as `not_mem` has two.
 pub type Phrase = List<Text>
 
+// A slot stands for the description of whatever one of a pattern's variables matched.
+pub type Part = word(Text) | slot(Size)
+
+// A shape that has a name of its own, as `{op}_comm` is the name of `op(a, b) = op(b, a)`.
+pub data Pattern {
+  name: List<Part>,
+  variable_count: Size,
+  assumptions: List<Term>,
+  conclusion: Term,
+}
+
 pub data Vocabulary {
   phrases: Map<Symbol, List<Phrase>> = Map(),  // The preferred one comes first.
   implied: Set<Symbol> = Set(),                // Relations that a name may leave unsaid.
+  patterns: List<Pattern> = [],                // These name any part of a statement.
+  laws: List<Pattern> = [],                    // These name only a whole statement.
 }
 
 pub fn Vocabulary.phrases_for(self, symbol: Symbol) -> [Phrase] { @phrases.get(symbol) else [] }
@@ -23,7 +36,9 @@ fn Vocabulary.add_entry(edit self, take input: scan.Scanner) {
   match entries.eat_name(edit input) {
     "symbol" => @add_symbol(input)
     "implied" => @add_implied(input)
-    else => fail input.error_at(0, "expected `symbol` or `implied`")
+    "pattern" => @add_pattern(input)
+    "law" => @laws.push(read_pattern(input))
+    else => fail input.error_at(0, "expected `symbol`, `implied`, `pattern` or `law`")
   }
 }
 
@@ -42,6 +57,54 @@ fn Vocabulary.add_implied(edit self, take input: scan.Scanner) {
   loop {
     @implied.add(read_symbol(edit input))
     if input.is_at_end() { break }
+  }
+}
+
+fn Vocabulary.add_pattern(edit self, input: scan.Scanner) {
+  pattern = read_pattern(input)
+  if not pattern.assumptions.is_empty() {
+    fail input.error_at(0, "only a law can have assumptions")
+  }
+
+  if pattern.conclusion is :variable(_) { fail input.error_at(0, "this pattern matches anything") }
+  @patterns.push(pattern)
+}
+
+fn read_pattern(take input: scan.Scanner) -> Pattern {
+  template = entries.eat_name(edit input)
+  written = notation.read_statement(input)
+  statement = written.statement
+  if (statement.premises + [statement.conclusion]).any(term => has_type_or_binder(term)) {
+    fail input.error_at(0, "a pattern or a law can't have types or inner quantifiers")
+  }
+
+  var used = List<Size>()
+  for term in statement.assumptions() + [statement.conclusion] { term.add_variables(edit used) }
+  var name = List<Part>()
+  for piece in template.split('_') {
+    if is_word(piece) {
+      name.push(:word(piece))
+    } else if used.first_where(n => piece == "\{{written.variable_names[n]}}") is some(number) {
+      name.push(:slot(number))
+    } else {
+      fail error_in(input, template, "expected words, and the statement's variables in braces")
+    }
+  }
+
+  if name.all(part => part is :slot(_)) { fail error_in(input, template, "expected a word") }
+  Pattern {
+    name,
+    variable_count: statement.variable_count,
+    assumptions: statement.assumptions(),
+    conclusion: statement.conclusion,
+  }
+}
+
+fn has_type_or_binder(term: Term) -> Bool {
+  match term {
+    :variable(_) => false
+    :apply(:binder(_), _) | :apply(:declaration, [_, _]) => true
+    :apply(_, operands) => operands.any(operand => has_type_or_binder(operand))
   }
 }
 

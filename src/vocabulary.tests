@@ -35,3 +35,22 @@ test "a mistake in a symbol's entry is reported" {
   ]
   expect mistakes_in("+ add")[0].starts_with("v:1:1: expected `symbol`")
 }
+
+test "a mistake in a pattern or a law is reported" {
+  lines = [
+    `pattern {b}_pos (a b) : 0 < a`,
+    `pattern {a} (a) : 0 < a`,
+    `pattern {a}_x (a) : a`,
+    `pattern x (a) : 0 < a -> 0 <= a`,
+    `law x (a : Nat) : 0 <= a`,
+    `law x (a) : exists b, a < b`,
+  ]
+  expect mistakes_in(lines.join("\n")) == [
+    "v:1:9: expected words, and the statement's variables in braces",
+    "v:2:9: expected a word",
+    "v:3:1: this pattern matches anything",
+    "v:4:1: only a law can have assumptions",
+    "v:5:1: a pattern or a law can't have types or inner quantifiers",
+    "v:6:1: a pattern or a law can't have types or inner quantifiers",
+  ]
+}
