@@ -1,0 +1,81 @@
+// Judges a name against its statement.
+import ./grammar { Grammar, connective }
+import ./names
+import ./reading { Mismatch }
+import ./terms { Statement, Symbol, Term }
+import ./vocabulary { Vocabulary }
+
+pub type Verdict =
+  | passes
+  | misleading(Mismatch)
+  | wrong_side(Mismatch, mended: List<Text>)  // It says left for right, or right for left.
+  | swapped_operands(List<Term>)              // It reads these terms from right to left.
+  | swapped_assumptions(mended: List<Text>)
+  | unknown_symbols(List<Symbol>)  // It can't be judged without words for these.
+  | nothing_to_name
+
+pub fn judge(name: Str, statement: Statement, vocabulary: Vocabulary) -> Verdict {
+  unknown = unknown_symbols(statement, vocabulary)
+  if not unknown.is_empty() { return :unknown_symbols(unknown) }
+  acceptable = grammar.derive(statement, vocabulary)
+  if acceptable.name_pieces().is_empty() { return :nothing_to_name }
+  words = names.split(name).words
+  mismatch = reading.find_mismatch(words, acceptable) else return :passes
+  if with_other_side(words, acceptable) is some(mended) { return :wrong_side(mismatch, mended) }
+  if with_assumption_moved(words, acceptable) is some(mended) {
+    return :swapped_assumptions(mended)
+  }
+
+  if reading.find_swaps(words, acceptable) is some(swapped) { return :swapped_operands(swapped) }
+  :misleading(mismatch)
+}
+
+fn unknown_symbols(statement: Statement, vocabulary: Vocabulary) -> List<Symbol> {
+  var symbols = Set<Symbol>()
+  for premise in statement.premises { add_symbols(edit symbols, premise) }
+  add_symbols(edit symbols, statement.conclusion)
+
+  // No vocabulary could list every number, so one that has no word is just never mentioned.
+  symbols.keys().filter(symbol => symbol is not :numeral(_) and not vocabulary.phrases.has(symbol))
+}
+
+// Types are never named, so they need no words.
+fn add_symbols(edit symbols: Set<Symbol>, term: Term) {
+  :apply(symbol, operands) = term else return
+  if symbol is :declaration { return }
+  symbols.add(symbol)
+  for operand in operands { add_symbols(edit symbols, operand) }
+}
+
+table other_side(word: Str) -> Str? {
+  "left"  => "right"
+  "right" => "left"
+  else    => none
+}
+
+// Tries the opposite of each `left` or `right` by itself, and then of all of them at once.
+fn with_other_side(words: [Text], acceptable: Grammar) -> List<Text>? {
+  var all_changed = copy words
+  for at, word in words {
+    other = other_side(word) else continue
+    all_changed[at] = other
+    var changed = copy words
+    changed[at] = other
+    if reading.fits(changed, acceptable) { return changed }
+  }
+
+  if reading.fits(all_changed, acceptable) { all_changed } else { none }
+}
+
+// Tries each assumption that the name mentions ahead of the one before it.
+fn with_assumption_moved(words: [Text], acceptable: Grammar) -> List<Text>? {
+  parts = words.split_where(word => word == connective).map(part => copy part)
+  for at in 2..parts.size {
+    var moved = copy parts
+    moved.swap(at - 1, at)
+    changed = moved.join(["{connective}"])
+    if reading.fits(changed, acceptable) { return changed }
+  }
+
+  none
+}

@@ -1,0 +1,52 @@
+import ./helpers { mathlib, parsed, words_of }
+
+fn verdict(name: Str, text: Str) -> Verdict { judge(name, parsed(text), mathlib()) }
+
+test "names from Mathlib pass" {
+  (name, text) = each(
+    ("Nat.add_zero'", "(a : Nat) : a + 0 = a"),
+    ("mul_add", "(a b c) : a * (b + c) = a * b + a * c"),
+    ("neg_neg", "(a) : - -a = a"),
+    ("sub_self", "(a) : a - a = 0"),
+    ("sq_nonneg", "(a) : 0 <= a ^ 2"),
+    ("abs_add_le", "(a b) : abs(a + b) <= abs(a) + abs(b)"),
+    ("succ_le_of_lt", "(a b) : a < b -> succ(a) <= b"),
+    ("not_forall", "(p) : ~(forall x, p(x)) <-> exists x, ~p(x)"),
+    ("map_add", "(f a b) : f(a + b) = f(a) + f(b)"),
+    ("mem_union", `(x s t) : x ∈ s ∪ t <-> x ∈ s \/ x ∈ t`),
+    ("mul_right_cancel", "(a b c) : c != 0 -> a * c = b * c -> a = b"),
+  )
+  expect verdict(name, text) == :passes
+}
+
+test "a name that says what the statement doesn't is misleading" {
+  expect verdict("mul_comm", "(a b) : a + b = b + a") is :misleading(Mismatch { agreed: 0, .. })
+  expect verdict("mul_zero", "(a) : a * 1 = a") is :misleading(Mismatch { agreed: 1, .. })
+  expect verdict("le_of_lt", "(a b) : a = b -> a <= b") is :misleading(Mismatch { agreed: 2, .. })
+  expect verdict("le_add_left", "(a b c) : a <= b + c") is :misleading(_)
+}
+
+test "left for right, or right for left, is a swap" {
+  expect verdict("add_le_add_left", "(a b c) : a <= b -> a + c <= b + c")
+    is :wrong_side(_, ["add", "le", "add", "right"])
+  expect verdict("right_distrib", "(a b c) : a * (b + c) = a * b + a * c")
+    is :wrong_side(_, ["left", "distrib"])
+  expect verdict("gcd_zero_left_eq_gcd_zero_right", "(a) : gcd(a, 0) = gcd(0, a)")
+    is :wrong_side(_, [_, _, "right", _, _, _, "left"])
+}
+
+test "operands or assumptions in the wrong order are a swap" {
+  sum = parsed("(a) : a + 0").conclusion
+  expect verdict("zero_add", "(a) : a + 0 = a") == :swapped_operands([sum])
+  expect verdict("add_zero", "(a) : a = a + 0")
+    == :swapped_operands([parsed("(a) : a = a + 0").conclusion])
+  expect verdict("lt_of_lt_of_le", "(a b c) : a <= b -> b < c -> a < c")
+    == :swapped_assumptions(words_of("lt_of_le_of_lt"))
+}
+
+test "a name isn't passed if it can't be judged" {
+  expect verdict("add", "(a) : a + b = sqrt(a)")
+    == :unknown_symbols([:constant("b"), :constant("sqrt")])
+  expect verdict("id", "(p) : p -> p") == :nothing_to_name
+  expect verdict("add", "(a : Ring(Z)) : a + 17 = 17") == :passes
+}
