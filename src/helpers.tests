@@ -1,5 +1,6 @@
 import scan
 import ./grammar
+import ./library { Lemma }
 import ./notation
 import ./reading
 import ./terms { Statement }
@@ -22,4 +23,11 @@ pub fn words_of(name: Str) -> List<Text> { name.split('_').map(word => "{word}")
 pub fn accepts(name: Str, text: Str, extra: Str = "") -> Bool {
   statement = parsed(text)
   reading.fits(words_of(name), grammar.derive(statement, vocabulary_of(mathlib_text + extra)))
+}
+
+pub fn lemmas_of(lines: [Text]) -> List<Lemma> {
+  var lemmas = List<Lemma>()
+  expect library.read_lemmas("f", lines.map(line => "lemma {line}\n").join(""), edit lemmas)
+    .is_empty()
+  lemmas
 }

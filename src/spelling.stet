@@ -20,7 +20,8 @@ pub fn natural_names(acceptable: Grammar, prefers_assumptions: Bool) -> List<Lis
     if form.kind is :mirrored { continue }
     words = spell_briefly(form.pieces, most_conclusion_words, acceptable)
     is_enough = form.kind is :law or not prefers_assumptions
-    names += if is_enough { [words, words + assumed] } else { [words + assumed, words] }
+    longer = words + copy assumed
+    names += if is_enough { [words, longer] } else { [longer, words] }
   }
 
   if names.is_empty() and not assumed.is_empty() { names.push(assumed) }

@@ -1,0 +1,118 @@
+// Judges every name in a library, and suggests a free name for each lemma that needs one.
+import ./grammar
+import ./library { Lemma }
+import ./names { Name }
+import ./spelling
+import ./verdicts { Verdict }
+import ./vocabulary { Vocabulary }
+
+pub data Review {
+  verdict: Verdict,
+  namesake: Size?,      // An earlier lemma that has the very same name.
+  natural_name: Text?,  // The name that it would be given, if every name were free.
+  suggestion: Text?,
+}
+
+pub fn review_names(lemmas: [Lemma], vocabulary: Vocabulary) -> List<Review> {
+  claim result.size == lemmas.size
+  claim every at, review in result {
+    review.verdict == verdicts.judge(lemmas[at].name, lemmas[at].statement, vocabulary)
+  }
+
+  // A suggested name passes the convention.
+  claim every at, review in result {
+    if review.suggestion is some(name) {
+      verdicts.judge(name, lemmas[at].statement, vocabulary) is :passes
+    }
+  }
+
+  // It's no lemma's name, and it's suggested for no other lemma.
+  claim every review in result {
+    every lemma in lemmas { review.suggestion != lemma.name }
+  }
+
+  claim every at, review in result {
+    every earlier in 0..at {
+      review.suggestion is none or review.suggestion != result[earlier].suggestion
+    }
+  }
+
+  var taken = Set.of(lemmas.map(lemma => lemma.name)), next_tags = Map<Text, Int>()
+  var first_with_name = Map<Text, Size>(), reviews = List<Review>()
+  for at, lemma in lemmas {
+    invariant reviews.size == at
+    invariant every other in lemmas { taken.has(other.name) }
+    invariant every review in reviews {
+      if review.suggestion is some(name) { taken.has(name) }
+    }
+
+    invariant every review in reviews {
+      every other in lemmas { review.suggestion != other.name }
+    }
+
+    invariant every i, review in reviews {
+      every j in 0..i {
+        review.suggestion is none or review.suggestion != reviews[j].suggestion
+      }
+    }
+
+    verdict = verdicts.judge(lemma.name, lemma.statement, vocabulary)
+    namesake = first_with_name.get(lemma.name)
+    if namesake is none { first_with_name[lemma.name] = at }
+    candidates = candidate_names(lemma, verdict, namesake is not none, vocabulary)
+    var suggestion: Text? = none
+    if not candidates.is_empty() {
+      name = free_name(candidates, taken, edit next_tags)
+      if verdicts.judge(name, lemma.statement, vocabulary) is not :passes {
+        panic("a derived name doesn't pass the convention")
+      }
+
+      taken.add(name)
+      suggestion = name
+    }
+
+    reviews.push(Review { verdict, namesake, natural_name: candidates.first(), suggestion })
+  }
+
+  reviews
+}
+
+// Returns the names to try, with the best first. There are none if the lemma can keep its name, or
+// if no name can be derived for it.
+fn candidate_names(
+  lemma: Lemma,
+  verdict: Verdict,
+  is_name_taken: Bool,
+  vocabulary: Vocabulary,
+) -> List<Text> {
+  name = names.split(lemma.name)
+  var candidates: List<List<Text>> = match verdict {
+    :unknown_symbols(_) | :nothing_to_name => return []
+    :passes => if is_name_taken { [name.words] } else { return [] }
+    :wrong_side(_, mended) | :swapped_assumptions(mended) => [mended]
+    :misleading(_) | :swapped_operands(_) => []
+  }
+
+  acceptable = grammar.derive(lemma.statement, vocabulary)
+  candidates += spelling.natural_names(acceptable, name.words.has(grammar.connective))
+
+  // A tag on a good name is better than a name of one word.
+  candidates
+    .filter(words => words.size > 1 or words == candidates[0])
+    .map(words => Name { ..name, words }.text())
+}
+
+// If every candidate is taken, this tags the best one: `'`, then `'2`, `'3` and so on. `next_tags`
+// saves counting from the start each time.
+fn free_name(candidates: [Text], taken: Set<Text>, edit next_tags: Map<Text, Int>) -> Text {
+  require not candidates.is_empty()
+  claim not taken.has(result)
+
+  if candidates.first_where(name => not taken.has(name)) is some(name) { return name }
+  edit tag = next_tags.get_or_insert(candidates[0], 1)
+  loop {
+    name = if tag == 1 { "{candidates[0]}'" } else { "{candidates[0]}'{tag}" }
+    tag += 1
+    if not taken.has(name) { return name }
+  }
+}
