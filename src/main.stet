@@ -3,19 +3,21 @@ import cli
 import io
 import printf
 import system
+import ./checking
 import ./duplicates
-import ./entries { Mistake }
 import ./library { Lemma }
 import ./report
+import ./vocabulary { Vocabulary }
 
-// Finds lemmas that repeat one another.
+// Checks that lemmas' names describe their statements, and finds lemmas that repeat one another.
 data Options {
+  vocabulary: cli.File,  // the group's naming vocabulary
   libraries: Libraries,  // files of exported lemmas, which are checked as one library
 }
 
 type Libraries = List<cli.File> where it.size > 0
 
-Options is cli.Cli { libraries as "LIBRARY" }
+Options is cli.Cli { vocabulary as "VOCABULARY", libraries as "LIBRARY" }
 
 table Outcome | exit_code: u8 {
   clean       | 0
@@ -34,7 +36,9 @@ fn main() -> u8 {
 }
 
 fn run(options: Options) -> Outcome {
-  var lemmas = List<Lemma>(), mistakes = List<Mistake>()
+  var convention = Vocabulary {}, lemmas = List<Lemma>()
+  text = io.read_text(options.vocabulary.path())
+  var mistakes = vocabulary.read_vocabulary(shown_name(options.vocabulary), text, edit convention)
   for file in options.libraries {
     mistakes += library.read_lemmas(shown_name(file), io.read_text(file.path()), edit lemmas)
   }
@@ -45,7 +49,8 @@ fn run(options: Options) -> Outcome {
     return :bad_input
   }
 
-  written = report.write_report(lemmas, duplicates.find_repeats(lemmas))
+  reviews = checking.review_names(lemmas, convention)
+  written = report.write_report(lemmas, reviews, duplicates.find_repeats(lemmas))
   io.with_stdout(add => add(written.text)) catch e {
     Log.line("lemma-names: the report is incomplete: {e}")
     return :lost_output

@@ -1,13 +1,24 @@
 // These tests run the real main on a simulated machine.
 import server/scenarios { CommandResult, run_command, write_file }
+import ./helpers { mathlib_text }
 
-fn with_tool(scene: fn()) { scenarios.run(main, autostart: false, scene) }
+// Runs a test's commands on a machine that has a vocabulary in the file v.
+fn with_tool(scene: fn()) {
+  scenarios.run(main, autostart: false, files: [("v", mathlib_text)], scene)
+}
+
+fn expect_findings(lemmas: Str, stdout: Str) {
+  with_tool(() => {
+    write_file("a", lemmas)
+    expect run_command("v a") == CommandResult { exit_code: 1, stdout: "{stdout}\n" }
+  })
+}
 
 test "a duplicate in another file is shown with its renaming and its order" with scenarios {
   with_tool(() => {
     write_file("a", "lemma lt_of_le_of_lt (a b c) : a <= b -> b < c -> a < c")
     write_file("b", "\nlemma lt_of_lt_of_le (x y c) : y < c -> x <= y -> x < c")
-    expect run_command("a") == CommandResult { stdout: "Checked 1 lemma: nothing to report.\n" }
+    expect run_command("v a") == CommandResult { stdout: "Checked 1 lemma: nothing to report.\n" }
     stdout = """
       b:2: duplicate: lt_of_lt_of_le
           y < c -> x <= y -> x < c
@@ -19,7 +30,7 @@ test "a duplicate in another file is shown with its renaming and its order" with
       Checked 2 lemmas: 1 duplicate.
 
       """
-    expect run_command("a b") == CommandResult { exit_code: 1, stdout }
+    expect run_command("v a b") == CommandResult { exit_code: 1, stdout }
   })
 }
 
@@ -27,11 +38,117 @@ test "input that can't be read gives exit code 2, and no report" with scenarios 
   with_tool(() => {
     write_file("a", "lemma a : 1 +\nlemma b : 1\nlemma c")
     stderr = "a:1:14: expected an expression\na:3:8: expected `:`\n"
-    expect run_command("a") == CommandResult { exit_code: 2, stderr }
-    expect run_command("x")
+    expect run_command("v a") == CommandResult { exit_code: 2, stderr }
+    expect run_command("v x")
       == CommandResult { exit_code: 2, stderr: "lemma-names: \"x\": no such file or folder\n" }
+    write_file("w", "symbol +")
+    expect run_command("w a")
+      == CommandResult { exit_code: 2, stderr: "w:1:9: expected a word\n{stderr}" }
     write_file("binary", [u8(255)])
-    expect run_command("binary").exit_code == 2
-    expect run_command("").exit_code == 2
+    expect run_command("v binary").exit_code == 2
+    expect run_command("v").exit_code == 2
   })
+}
+
+test "a misleading name is shown with the part that disagrees" with scenarios {
+  expect_findings(
+    """
+      lemma mul_zero (a) : a * 1 = a
+      lemma succ (a) : 0 != 1 -> succ(a) != a
+      lemma le_of_lt_of_lt (a b) : a < b -> a <= b
+      lemma pos (a) : abs(a) >= a
+      """,
+    """
+      a:1: misleading name: mul_zero
+          a * 1 = a
+          after `mul` the name says `zero`, but the statement has
+            `one` for: 1
+            `eq` for: a * 1 = a
+          suggested name: mul_one
+
+      a:2: misleading name: succ
+          0 != 1 -> succ(a) != a
+          after `succ` the name stops, but the statement has
+            `ne` for: succ(a) != a
+          suggested name: succ_ne
+
+      a:3: misleading name: le_of_lt_of_lt
+          a < b -> a <= b
+          after `le_of_lt` the name says `of`, but the statement has nothing more
+          suggested name: le_of_lt
+
+      a:4: misleading name: pos
+          abs(a) >= a
+          at its start the name says `pos`, but the statement has
+            `abs` for: abs(a)
+            `ge` for: abs(a) >= a
+          suggested name: abs_ge
+
+      Checked 4 lemmas: 4 misleading names.
+      """,
+  )
+}
+
+test "each kind of swap is shown, and exchanged names are pointed out" with scenarios {
+  expect_findings(
+    """
+      lemma min_le_left (a b) : min(a, b) <= b
+      lemma min_le_right (a b) : min(a, b) <= a
+      lemma zero_add (a) : a + 0 = a
+      lemma lt_of_lt_of_le (a b c) : a <= b -> b < c -> a < c
+      """,
+    """
+      a:1: swapped variant: min_le_left
+          min(a, b) <= b
+          after `min_le` the name says `left`, but the statement has
+            `right` for: min(a, b) <= b
+          `min_le_right` is taken at a:2, and the two lemmas have each other's names
+          suggested name: min_le
+
+      a:2: swapped variant: min_le_right
+          min(a, b) <= a
+          after `min_le` the name says `right`, but the statement has
+            `left` for: min(a, b) <= a
+          `min_le_left` is taken at a:1, and the two lemmas have each other's names
+          suggested name: min_le_left'
+
+      a:3: swapped variant: zero_add
+          a + 0 = a
+          the name has the operands the other way round in: a + 0
+          suggested name: add_zero
+
+      a:4: swapped variant: lt_of_lt_of_le
+          a <= b -> b < c -> a < c
+          the name has the assumptions out of order, which read: of_le_of_lt
+          suggested name: lt_of_le_of_lt
+
+      Checked 4 lemmas: 4 swapped variants.
+      """,
+  )
+}
+
+test "a name that can't be judged, or is used twice, is a finding" with scenarios {
+  expect_findings(
+    """
+      lemma add_zero (a) : a + 0 = b
+      lemma add_zero (a) : a + 0 = a
+      lemma id (p) : p -> p
+      """,
+    """
+      a:1: unjudged name: add_zero
+          a + 0 = b
+          `b` is neither in the vocabulary nor declared
+
+      a:2: reused name: add_zero
+          a + 0 = a
+          the name is already used at a:1
+          suggested name: add_zero_eq
+
+      a:3: unjudged name: id
+          p -> p
+          the vocabulary gives no name for this statement
+
+      Checked 3 lemmas: 1 reused name, 2 unjudged names.
+      """,
+  )
 }

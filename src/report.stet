@@ -1,14 +1,35 @@
 // Words the findings for the person who reads them.
+import ./checking { Review }
 import ./duplicates { Repeat }
+import ./grammar
 import ./library { Lemma }
 import ./matching { Match }
+import ./names
 import ./printing
+import ./reading { Mismatch }
+import ./verdicts { Verdict }
 
 pub data Report { text: Text, has_findings: Bool }
 
-pub fn write_report(lemmas: [Lemma], repeats: [Repeat?]) -> Report {
+// `reviews` and `repeats` have an item for each lemma.
+pub fn write_report(lemmas: [Lemma], reviews: [Review], repeats: [Repeat?]) -> Report {
+  var owners = Map<Text, Size>()
+  for at, lemma in reverse lemmas { owners[lemma.name] = at }
+
   var findings = List<Finding>()
   for at, lemma in lemmas {
+    var about_name = List<Finding>()
+    if verdict_finding(lemma, reviews[at].verdict) is some(finding) { about_name.push(finding) }
+    if reviews[at].namesake is some(earlier) {
+      details: List<Text> = ["the name is already used at {lemmas[earlier].location.text()}"]
+      about_name.push(Finding { kind: :reused_name, lemma, details })
+    }
+
+    if edit about_name.last() is some(finding) {
+      finding.details += advice(at, lemmas, reviews, owners)
+    }
+
+    findings += about_name
     if repeats[at] is some(repeat) {
       findings.push(duplicate(lemma, lemmas[repeat.original], repeat.found))
     }
@@ -18,8 +39,12 @@ pub fn write_report(lemmas: [Lemma], repeats: [Repeat?]) -> Report {
   Report { text, has_findings: not findings.is_empty() }
 }
 
-table Kind  | label: Str  | plural: Str {
-  duplicate | "duplicate" | "duplicates"
+table Kind    | label: Str        | plural: Str {
+  misleading  | "misleading name" | "misleading names"
+  swapped     | "swapped variant" | "swapped variants"
+  reused_name | "reused name"     | "reused names"
+  unjudged    | "unjudged name"   | "unjudged names"
+  duplicate   | "duplicate"       | "duplicates"
 }
 
 type Finding { kind: Kind, lemma: read Lemma, details: List<Text> }
@@ -42,6 +67,74 @@ fn summary(lemma_count: Size, findings: [Finding]) -> Text {
 
 fn statement_text(lemma: Lemma) -> Text {
   printing.statement_text(lemma.statement, lemma.variable_names)
+}
+
+fn verdict_finding(lemma: Lemma, verdict: Verdict) -> Finding? {
+  (kind, details): (Kind, List<Text>) = match verdict {
+    :passes => return none
+    :misleading(mismatch) => (:misleading, disagreement(lemma, mismatch))
+    :wrong_side(mismatch, _) => (:swapped, disagreement(lemma, mismatch))
+    :swapped_operands(swapped) => (
+      :swapped,
+      swapped.map(
+        term => "the name has the operands the other way round in: {printing.term_text(term, lemma.variable_names)}"
+      ),
+    )
+    :swapped_assumptions(mended) => (
+      :swapped,
+      ["the name has the assumptions out of order, which read: {assumptions_in(mended)}"],
+    )
+    :unknown_symbols(symbols) => (
+      :unjudged,
+      symbols.map(symbol => "`{symbol.spelling()}` is neither in the vocabulary nor declared"),
+    )
+    :nothing_to_name => (:unjudged, ["the vocabulary gives no name for this statement"])
+  }
+
+  Finding { kind, lemma, details }
+}
+
+fn assumptions_in(words: [Text]) -> Text {
+  start = words.find(grammar.connective) else panic("a name with assumptions has the connective")
+  words[start..].join("_")
+}
+
+// Shows the first word that's wrong, beside the parts of the statement that could be named there.
+fn disagreement(lemma: Lemma, mismatch: Mismatch) -> List<Text> {
+  words = names.split(lemma.name).words
+  place = if mismatch.agreed == 0 {
+    "at its start"
+  } else {
+    "after `{words[..mismatch.agreed].join("_")}`"
+  }
+
+  said = if words.get(mismatch.agreed) is some(word) { "says `{word}`" } else { "stops" }
+  if mismatch.expected.is_empty() {
+    return ["{place} the name {said}, but the statement has nothing more"]
+  }
+
+  var lines: List<Text> = ["{place} the name {said}, but the statement has"]
+  for expected in mismatch.expected {
+    lines.push("  `{expected.word}` for: {printing.term_text(expected.term, lemma.variable_names)}")
+  }
+
+  lines
+}
+
+// Gives the suggestion, and says why if it isn't the name that a reader would expect.
+fn advice(at: Size, lemmas: [Lemma], reviews: [Review], owners: Map<Text, Size>) -> List<Text> {
+  suggestion = reviews[at].suggestion else return []
+  var lines = List<Text>()
+  if reviews[at].natural_name is some(natural)
+      and natural != lemmas[at].name
+      and owners.get(natural) is some(owner) {
+    is_exchanged =
+      reviews[owner].verdict is not :passes and reviews[owner].natural_name == lemmas[at].name
+    remark = if is_exchanged { ", and the two lemmas have each other's names" } else { "" }
+    lines.push("`{natural}` is taken at {lemmas[owner].location.text()}{remark}")
+  }
+
+  lines + ["suggested name: {suggestion}"]
 }
 
 fn duplicate(lemma: Lemma, original: Lemma, found: Match) -> Finding {
