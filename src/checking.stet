@@ -96,9 +96,9 @@ fn candidate_names(
   acceptable = grammar.derive(lemma.statement, vocabulary)
   candidates += spelling.natural_names(acceptable, name.words.has(grammar.connective))
 
-  // A tag on a good name is better than a name of one word.
+  // A tag on the best name is better than a name that says less.
   candidates
-    .filter(words => words.size > 1 or words == candidates[0])
+    .filter(words => words.size >= candidates[0].size)
     .map(words => Name { ..name, words }.text())
 }
 

@@ -103,7 +103,7 @@ test "each kind of swap is shown, and exchanged names are pointed out" with scen
           after `min_le` the name says `left`, but the statement has
             `right` for: min(a, b) <= b
           `min_le_right` is taken at a:2, and the two lemmas have each other's names
-          suggested name: min_le
+          suggested name: min_le_right'
 
       a:2: swapped variant: min_le_right
           min(a, b) <= a
