@@ -152,3 +152,32 @@ test "a name that can't be judged, or is used twice, is a finding" with scenario
       """,
   )
 }
+
+const example_library: Str = embed "../examples/algebra.lemmas"
+
+// Overwrites one byte, or cuts the file short there.
+fn damaged(text: Str, position: u16, new_byte: u8?) -> List<u8> {
+  var bytes = copy text.bytes
+  at = Int(position) % bytes.size
+  if new_byte is some(byte) { bytes[at] = byte } else { bytes.truncate(at) }
+  bytes
+}
+
+test "a damaged file gives a report or an error, and never a panic" (
+  is_vocabulary: Bool,
+  position: u16,
+  new_byte: u8?,
+) with scenarios {
+  with_tool(() => {
+    write_file("a", example_library)
+    (file, text) = if is_vocabulary { ("v", mathlib_text) } else { ("a", example_library) }
+    write_file(file, damaged(text, position, new_byte))
+    ended = run_command("v a")
+    if ended.exit_code == 2 {
+      expect ended.stdout.is_empty() and not ended.stderr.is_empty()
+    } else {
+      expect ended.stderr.is_empty() and ended.stdout.contains("Checked ")
+      expect ended.exit_code == if ended.stdout.ends_with("nothing to report.\n") { 0 } else { 1 }
+    }
+  })
+}
