@@ -16,3 +16,19 @@
 4. A suggested name passes the convention.
 5. A suggested name never collides with an existing name, or with another suggestion.
 6. A name passes exactly if the convention allows it, and nothing unread or unjudged counts as passed.
+
+## Other rules
+- If any entry can't be read, all such entries are listed and there is no report.
+- A statement with a symbol that isn't in the vocabulary is reported as unjudged, and gets no
+  suggestion. So is one with nothing to name, such as `p -> p`. Both can still be duplicates.
+- Numbers and types need no words. A number that has none is never mentioned in a name.
+- If a conclusion has nothing to name, the name begins with `of`, as in `of_not_not`.
+- A name is a swapped variant if it would pass with `left` and `right` exchanged, with some operands
+  read the other way round, or with two neighboring `of` parts exchanged.
+- A name that an earlier lemma already has is reported, and gets a suggestion.
+- A suggestion keeps the namespace. If the best name is taken, another that's at least as long is
+  tried, and then the best one with a tag. Earlier lemmas choose first.
+- Duplicates have to agree in their variables' types, in their unused variables, and in how often an
+  assumption is repeated. Their namespaces don't matter. Each is reported against the earliest.
+- A `forall` at the start of a statement, or after an assumption, declares the lemma's own variables.
+- Patterns and laws can't have types or inner quantifiers, and only laws can have assumptions.
