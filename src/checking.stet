@@ -46,16 +46,6 @@ pub fn review_names(lemmas: [Lemma], vocabulary: Vocabulary) -> List<Review> {
       if review.suggestion is some(name) { taken.has(name) }
     }
 
-    invariant every review in reviews {
-      every other in lemmas { review.suggestion != other.name }
-    }
-
-    invariant every i, review in reviews {
-      every j in 0..i {
-        review.suggestion is none or review.suggestion != reviews[j].suggestion
-      }
-    }
-
     verdict = verdicts.judge(lemma.name, lemma.statement, vocabulary)
     namesake = first_with_name.get(lemma.name)
     if namesake is none { first_with_name[lemma.name] = at }

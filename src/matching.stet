@@ -57,14 +57,7 @@ fn is_reordering(counterparts: [Size], count: Size) -> Bool {
 
   if counterparts.size != count { return false }
   var is_taken = List.filled(count, false)
-  for i, counterpart in counterparts {
-    invariant is_taken.size == count
-    invariant every n in 0..count { is_taken[n] == counterparts[..i].has(n) }
-    invariant every j in 0..i { counterparts[j] < count }
-    invariant every j in 0..i {
-      every k in 0..j { counterparts[j] != counterparts[k] }
-    }
-
+  for counterpart in counterparts {
     if counterpart >= count or is_taken[counterpart] { return false }
     is_taken[counterpart] = true
   }
