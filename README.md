@@ -66,7 +66,8 @@ suggestion passes the same judgment as any other name. If one didn't, the progra
 **Only tested:** that the judgment follows the convention, that every duplicate is found, and that
 renaming variables changes no verdict. These are tried on random libraries, the first two against
 plain models. The code that judges and compares never sees a variable's name. Reading the files,
-telling a swap from a misleading name, and wording the report are only tested too.
+telling a swap from a misleading name, deciding who needs a suggestion, and wording the report are
+only tested too.
 
 200,000 lemmas that all need new names take about 20 seconds and 1.2 GB. Finding duplicates is as hard
 as matching graphs, so two lemmas with hundreds of nearly symmetric assumptions can take minutes or more.
