@@ -1,4 +1,6 @@
+import random
 import ./printing
+import ./samples
 
 fn parsed(text: Str) -> Statement { read_statement(scan.new(text)).statement }
 
@@ -94,4 +96,27 @@ test "a printed term reads back the same" (steps: List<Step>) {
 
   term = Term.apply(:constant("all"), stack)
   expect parsed("(a) : {printing.term_text(term, ["a"])}").conclusion == term
+}
+
+fn declared_numbers(term: Term) -> List<Size> {
+  :apply(symbol, operands) = term else return []
+  inside = operands.flat_map(operand => declared_numbers(operand))
+  if symbol is :declaration and operands[0] is :variable(number) {
+    inside + [number]
+  } else {
+    inside
+  }
+}
+
+test "a statement is read as it was meant, whatever its variables are called" (seed: u32) {
+  var rng = random.new(seed)
+  for _ in 0..10 {
+    fact = samples.random_fact(edit rng)
+    statement = parsed(fact.written(edit rng))
+    expect samples.fact_of(statement) == fact
+
+    // Each declaration has a number of its own.
+    numbers = (statement.premises + [statement.conclusion]).flat_map(term => declared_numbers(term))
+    expect numbers.sorted() == List.filled_by(statement.variable_count, number => number)
+  }
 }

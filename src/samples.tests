@@ -1,0 +1,259 @@
+// Draws statements that use every part of the notation, and writes them with random names for their
+// variables. The trees are the tests' own, and have no names, so renaming doesn't change one.
+import random
+import scan
+import ./notation
+import ./terms { Statement, Term }
+
+pub type Tree =
+  | own(Int)                // One of the lemma's own variables, in the order that they're declared.
+  | inner(Int)              // A quantifier's variable, where 0 is the nearest quantifier's.
+  | node(Text, List<Tree>)  // A symbol, as a vocabulary spells it, and its operands.
+
+// There is an item in `types` for each of the lemma's own variables.
+pub data Fact { types: List<Tree?>, assumptions: List<Tree>, conclusion: Tree }
+
+// The operands of one of these are its variable's type, if it has one, and then its body.
+pub const quantifiers: List<Text> = ["forall", "exists", "fun"]
+
+pub fn is_infix(symbol: Str) -> Bool { symbol != "()" and symbol != "~" and not is_named(symbol) }
+
+fn is_named(symbol: Str) -> Bool { symbol[0].is_letter() or symbol[0].is_digit() }
+
+// The tree itself, and all those inside it.
+pub fn Tree.parts(self) -> List<Tree> {
+  :node(_, operands) = self else return [self]
+  [self] + operands.flat_map(operand => operand.parts())
+}
+
+pub fn Fact.trees(self) -> List<Tree> { @assumptions + [@conclusion] }
+
+pub fn pick<T: Copy>(edit rng: random.Rng, items: [T]) -> T {
+  rng.choice(items) else panic("there is something to pick")
+}
+
+// How many variables of each kind can be used.
+pub data Visible { own: Int, inner: Int = 0 }
+
+const unary: List<Text> = ["unary-", "~", "abs", "succ"]
+pub const operations: List<Text> = ["+", "*", "max", "gcd"]
+pub const relations: List<Text> = ["<", "<=", "="]
+
+// The example vocabulary has no word for 7, or for c.
+const leaves: List<Text> = ["0", "0", "0", "1", "2", "7", "succ"]
+
+pub fn random_variable(edit rng: random.Rng, visible: Visible) -> Tree {
+  if visible.inner > 0 and rng.chance(0.6) { return :inner(rng.below(visible.inner)) }
+  if visible.own > 0 and rng.chance(0.99) { :own(rng.below(visible.own)) } else { :node("c", []) }
+}
+
+pub fn random_tree(edit rng: random.Rng, visible: Visible, depth: Int) -> Tree {
+  var operands = List<Tree>()
+  (symbol, count): (Text, Int) = match rng.below(if depth == 0 { 4 } else { 13 }) {
+    0..=2 => return random_variable(edit rng, visible)
+    3 => (pick(edit rng, leaves), 0)
+    4 | 5 => (pick(edit rng, unary), 1)
+    6..=8 => (pick(edit rng, operations), 2)
+    9 => (pick(edit rng, relations + ["->"]), 2)
+    10 => {
+      callee = random_variable(edit rng, visible)
+      if callee is :node(_, _) { return callee }
+      operands.push(callee)
+      ("()", 1 + rng.below(2))
+    }
+    else => {
+      if random_type(edit rng, visible, depth - 1) is some(kind) { operands.push(kind) }
+      operands.push(random_tree(edit rng, Visible { ..visible, inner: visible.inner + 1 }, depth))
+      (pick(edit rng, quantifiers), 0)
+    }
+  }
+
+  for _ in 0..count { operands.push(random_tree(edit rng, visible, depth - 1)) }
+  :node(symbol, operands)
+}
+
+fn random_type(edit rng: random.Rng, visible: Visible, depth: Int) -> Tree? {
+  match rng.below(6) {
+    0 => Tree.node("Nat", [])
+    1 => random_tree(edit rng, visible, depth)
+    else => none
+  }
+}
+
+pub fn random_claim(edit rng: random.Rng, visible: Visible, depth: Int) -> Tree {
+  if rng.chance(0.3) { return random_tree(edit rng, visible, depth + 1) }
+  left = random_tree(edit rng, visible, depth)
+  :node(pick(edit rng, relations), [left, random_tree(edit rng, visible, depth)])
+}
+
+pub fn random_fact(edit rng: random.Rng) -> Fact {
+  var types = List<Tree?>(), assumptions = List<Tree>()
+  for own in 0..1 + rng.below(4) {
+    is_repeated = own > 0 and rng.chance(0.3)
+    types.push(if is_repeated { types[own - 1] } else { random_type(edit rng, Visible { own }, 1) })
+  }
+
+  visible = Visible { own: types.size }
+  for _ in 0..rng.below(4) {
+    assumptions.push(random_claim(edit rng, visible, rng.below(2)))
+  }
+
+  loop {
+    conclusion = random_claim(edit rng, visible, rng.below(3))
+
+    // These would be read as one more premise.
+    if conclusion is not :node("->" | "forall", _) {
+      return Fact { types, assumptions, conclusion }
+    }
+  }
+}
+
+// These are also symbols, words of the vocabulary, or close to the notation's own words.
+const letters: List<Text> = [
+  "a", "b", "c", "abs", "succ", "max", "Nat", "zero", "of", "left", "lemma", "funny", "α₁", "x'",
+]
+
+// Writes a statement. Names are used again wherever that hides nothing that's needed.
+pub fn Fact.written(self, edit rng: random.Rng) -> Text {
+  var writer = Writer { rng: random.new(rng.next()), pool: rng.sample(letters, 3) }
+  var text = ""
+  trees = @trees()
+  for at, tree in trees {
+    var count = writer.own.size
+    while count < @types.size and (at == trees.size - 1 or rng.chance(0.5)) { count += 1 }
+    for part in tree.parts() {
+      if part is :own(number) { count = max(count, number + 1) }
+    }
+
+    groups = writer.declare(@types, count, trees[at..])
+    if at == 0 and rng.chance(0.8) {
+      text.add("{groups} : ")
+    } else {
+      text.add(if at == 0 { ": " } else { " -> " })
+      if not groups.is_empty() { text.add("forall {groups}, ") }
+    }
+
+    text.add(writer.write(tree))
+  }
+
+  text
+}
+
+type Writer { rng: random.Rng, pool: List<Text>, own: List<Text> = [], inner: List<Text> = [] }
+
+// Declares the lemma's own variables until there are `count`. Some of one type share a group.
+fn Writer.declare(edit self, types: [Tree?], count: Int, later: [Tree]) -> Text {
+  var text = ""
+  while @own.size < count {
+    kind = types[@own.size]
+    suffix = if kind is some(tree) { " : {@write(tree)}" } else { "" }
+    var group = List<Text>()
+    while group.is_empty() or @own.size < count and types[@own.size] == kind and @rng.chance(0.7) {
+      scope = later + types[@own.size + 1..].filter_map(other => other)
+      name = @new_name(scope.flat_map(tree => @names_in(tree, 0)))
+      @own.push(name)
+      group.push(name)
+    }
+
+    text.add("({group.join(" ")}{suffix})")
+  }
+
+  text
+}
+
+fn Writer.new_name(edit self, needed: [Text]) -> Text {
+  free = @pool.filter(name => not needed.has(name))
+  @rng.choice(free) else "v{@own.size}.{@inner.size}"
+}
+
+// The names given so far that the tree needs, when it's inside `depth` more quantifiers.
+fn Writer.names_in(self, tree: Tree, depth: Int) -> List<Text> {
+  match tree {
+    :own(number) => if number < @own.size { [@own[number]] } else { [] }
+    :inner(up) => if up < depth { [] } else { [@inner[@inner.size - 1 - (up - depth)]] }
+    :node(symbol, operands) => {
+      var needed: List<Text> = [symbol]
+      for at, operand in operands {
+        is_body = quantifiers.has(symbol) and at == operands.size - 1
+        needed += @names_in(operand, if is_body { depth + 1 } else { depth })
+      }
+
+      needed
+    }
+  }
+}
+
+fn Writer.write(edit self, tree: Tree) -> Text {
+  :node(symbol, operands) = tree else return @names_in(tree, 0)[0]
+  if quantifiers.has(symbol) { return @write_quantifier(symbol, operands) }
+  var texts = List<Text>()
+  for operand in operands { texts.push(@write(operand)) }
+  match symbol {
+    "()" => "{texts[0]}({texts[1..].join(", ")})"
+    "unary-" | "~" => "({symbol.trim_prefix("unary")}{texts[0]})"
+    _ if is_infix(symbol) => "({texts[0]} {symbol} {texts[1]})"
+    _ if texts.is_empty() => symbol
+    else => "{symbol}({texts.join(", ")})"
+  }
+}
+
+fn Writer.write_quantifier(edit self, symbol: Str, operands: [Tree]) -> Text {
+  body = operands[operands.size - 1]
+  suffix = if operands.size == 2 { " : {@write(operands[0])}" } else { "" }
+  name = @new_name(@names_in(body, 1))
+  declared = if @rng.chance(0.5) { "({name}{suffix})" } else { "{name}{suffix}" }
+  @inner.push(name)
+  text = "({symbol} {declared}{if symbol == "fun" { " =>" } else { "," }} {@write(body)})"
+  _ = @inner.pop()
+  text
+}
+
+// Turns a statement that was read back into trees. It panics at a variable that's out of scope.
+pub fn fact_of(statement: Statement) -> Fact {
+  var own = List<Size>(), types = List<Tree?>(), assumptions = List<Tree>()
+  for premise in statement.premises {
+    if premise is :apply(:declaration, [:variable(number), ..]) and premise is :apply(_, operands) {
+      types.push(operands.get(1).map(kind => tree_of(kind, own, [])))
+      own.push(number)
+    } else {
+      assumptions.push(tree_of(premise, own, []))
+    }
+  }
+
+  Fact { types, assumptions, conclusion: tree_of(statement.conclusion, own, []) }
+}
+
+fn tree_of(term: Term, own: [Size], inner: [Size]) -> Tree {
+  match term {
+    :variable(number) => {
+      if inner.find(number) is some(up) { return :inner(up) }
+      :own(own.find(number) else panic("variable {number} is out of scope"))
+    }
+    :apply(:binder(binder), [:apply(:declaration, declared), body]) => {
+      :variable(number) = declared[0] else panic("a declaration begins with its variable")
+      kinds = declared[1..].map(kind => tree_of(kind, own, inner))
+      :node(binder.plain, kinds + [tree_of(body, own, [number] + inner)])
+    }
+    :apply(symbol, operands) =>
+      :node(symbol.spelling(), operands.map(operand => tree_of(operand, own, inner)))
+  }
+}
+
+test "the samples have every way that a name is looked up" {
+  var rng = random.new(1), counts = Map<Text, Int>()
+  for _ in 0..200 {
+    fact = random_fact(edit rng)
+    written = notation.read_statement(scan.new(fact.written(edit rng)))
+    names = written.variable_names
+    if Set.of(names).size < names.size { counts.increment("a name that's used again") }
+    if fact.types.any(kind => kind is some(:own(_))) { counts.increment("a variable as a type") }
+    for part in fact.trees().flat_map(tree => tree.parts()) {
+      :node(symbol, operands) = part else continue
+      if names.has(symbol) { counts.increment("a constant with a variable's name") }
+      if symbol == "()" { counts.increment("a called variable") }
+      if quantifiers.has(symbol) and operands.size == 2 { counts.increment("a typed quantifier") }
+    }
+  }
+
+  expect counts.size == 5 and counts.all((_, count) => count >= 5)
+}
