@@ -119,7 +119,15 @@ fn Parser.operand(edit self) -> Term fails scan.ParseError | TooDeep {
   }
 
   var term = @atom()
-  while @input.eat_token("(") { term = :apply(:call, [term] + @arguments()) }
+  while @input.eat_token("(") {
+    arguments = @arguments()
+    term = if term is :apply(:constant(name), []) {
+      :apply(:constant(name), arguments)
+    } else {
+      :apply(:call, [term] + arguments)
+    }
+  }
+
   term
 }
 
@@ -145,7 +153,7 @@ fn Parser.atom(edit self) -> Term fails scan.ParseError | TooDeep {
     return :variable(number)
   }
 
-  :apply(:constant(word), if @input.eat_token("(") { @arguments() } else { [] })
+  :apply(:constant(word), [])
 }
 
 // Reads what follows the opening parenthesis of a call.

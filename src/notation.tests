@@ -46,6 +46,12 @@ test "a name means its innermost declaration, or else a constant" {
   expect parsed("(T) (T a : T) : a") == parsed("(U) (b : U) (c : U) : c")
 }
 
+test "parentheses around a function's name make no difference" {
+  expect parsed("(x) : (abs)(x)") == parsed("(x) : abs(x)")
+  expect parsed("(f x) : (f)(x)") == parsed("(f x) : f(x)")
+  expect parsed("(x) : max(x)(x)").conclusion is :apply(:call, [:apply(:constant("max"), [_]), _])
+}
+
 test "a mistake is reported where it is" {
   expect refusal("(a) : a +") == "10: expected an expression"
   expect refusal("(a) : a a") == "9: expected an operator or the end of the statement"

@@ -193,6 +193,7 @@ fn Writer.write(edit self, tree: Tree) -> Text {
     "unary-" | "~" => "({symbol.trim_prefix("unary")}{texts[0]})"
     _ if is_infix(symbol) => "({texts[0]} {symbol} {texts[1]})"
     _ if texts.is_empty() => symbol
+    _ if @rng.chance(0.1) => "({symbol})({texts.join(", ")})"
     else => "{symbol}({texts.join(", ")})"
   }
 }
