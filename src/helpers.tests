@@ -2,8 +2,9 @@ import scan
 import ./grammar
 import ./library { Lemma }
 import ./notation
-import ./reading
+import ./reading { Mismatch }
 import ./terms { Statement }
+import ./verdicts { Verdict }
 import ./vocabulary { Vocabulary }
 
 pub const mathlib_text: Str = embed "../examples/mathlib.vocabulary"
@@ -30,4 +31,21 @@ pub fn lemmas_of(lines: [Text]) -> List<Lemma> {
   expect library.read_lemmas("f", lines.map(line => "lemma {line}\n").join(""), edit lemmas)
     .is_empty()
   lemmas
+}
+
+// All of a verdict but its terms, as the model of the convention words it.
+pub fn outline(verdict: Verdict) -> Text {
+  match verdict {
+    :misleading(mismatch) => "misleading {agreement(mismatch)}"
+    :wrong_side(mismatch, mended) => "side {agreement(mismatch)} {mended.join("_")}"
+    :swapped_operands(swapped) => "operands {swapped.size}"
+    :swapped_assumptions(mended) => "assumptions {mended.join("_")}"
+    :unknown_symbols(symbols) => "unknown {symbols.map(symbol => symbol.spelling()).sorted()}"
+    :nothing_to_name => "nothing"
+    :passes => "passes"
+  }
+}
+
+fn agreement(mismatch: Mismatch) -> Text {
+  "{mismatch.agreed} {mismatch.expected.map(each => each.word).sorted()}"
 }

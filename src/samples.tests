@@ -26,6 +26,15 @@ pub fn Tree.parts(self) -> List<Tree> {
   [self] + operands.flat_map(operand => operand.parts())
 }
 
+// Replaces each of the lemma's own variables. One that's called may be given a symbol.
+pub fn Tree.with_own(self, values: [Tree]) -> Tree {
+  if self is :own(number) { return values[number] }
+  :node(symbol, operands) = self else return self
+  replaced = operands.map(operand => operand.with_own(values))
+  if symbol == "()" and replaced[0] is :node(name, []) { return :node(name, replaced[1..]) }
+  :node(symbol, replaced)
+}
+
 pub fn Fact.trees(self) -> List<Tree> { @assumptions + [@conclusion] }
 
 pub fn pick<T: Copy>(edit rng: random.Rng, items: [T]) -> T {
@@ -106,6 +115,23 @@ pub fn random_fact(edit rng: random.Rng) -> Fact {
       return Fact { types, assumptions, conclusion }
     }
   }
+}
+
+// Returns nearly the same statement, and now and then the very same.
+pub fn Fact.with_slip(self, edit rng: random.Rng) -> Fact {
+  var fact = copy self, values = List.filled_by(@types.size, number => Tree.own(number))
+  values[rng.below(values.size)] = :own(rng.below(values.size))
+  at = rng.below(max(@assumptions.size, 1))
+  match rng.below(if @assumptions.is_empty() { 3 } else { 6 }) {
+    0 => fact.conclusion = @conclusion.with_own(values)
+    1 => fact.types[rng.below(@types.size)] = Tree.node("Nat", [])
+    2 => fact.types.push(none)
+    3 => fact.assumptions[at] = @assumptions[at].with_own(values)
+    4 => fact.assumptions[at] = pick(edit rng, @assumptions)
+    else => _ = fact.assumptions.remove(at)
+  }
+
+  fact
 }
 
 // These are also symbols, words of the vocabulary, or close to the notation's own words.

@@ -1,4 +1,7 @@
-import ./helpers { mathlib, parsed, words_of }
+import random
+import ./convention { Convention }
+import ./drawing
+import ./helpers { mathlib, outline, parsed, vocabulary_of, words_of }
 
 fn verdict(name: Str, text: Str) -> Verdict { judge(name, parsed(text), mathlib()) }
 
@@ -49,4 +52,36 @@ test "a name isn't passed if it can't be judged" {
     == :unknown_symbols([:constant("b"), :constant("sqrt")])
   expect verdict("id", "(p) : p -> p") == :nothing_to_name
   expect verdict("add", "(a : Ring(Z)) : a + 17 = 17") == :passes
+}
+
+// Returns the kind of each verdict.
+fn compare_with_model(seed: u32, statement_count: Int) -> List<Text> {
+  var rng = random.new(seed), kinds = List<Text>()
+  (model, words) = (Convention(), vocabulary_of(convention.vocabulary_text))
+  for _ in 0..statement_count {
+    fact = drawing.random_statement(edit rng, model)
+    (text, all_names) = (fact.written(edit rng), model.names(fact))
+    for _ in 0..4 {
+      name = drawing.random_name(edit rng, model, fact, all_names)
+      expected = model.verdict(name, fact, all_names)
+      expect (name, text, outline(judge(name, parsed(text), words))) == (name, text, expected)
+      kinds.push(expected.cut(' ').0)
+    }
+  }
+
+  kinds
+}
+
+test "each verdict, and where the name disagrees, is the model's" (seed: u32) {
+  _ = compare_with_model(seed, 4)
+}
+
+test "the drawn names get every kind of verdict" {
+  set_time_limit(120s)
+  kinds = compare_with_model(1, 400)
+  for kind in ["passes", "misleading", "side", "operands", "assumptions"] {
+    expect kinds.count(each => each == kind) >= 40
+  }
+
+  expect kinds.has("unknown") and kinds.has("nothing")
 }
