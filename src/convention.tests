@@ -230,3 +230,16 @@ pub fn Convention.verdict(self, name: Str, fact: Fact, names: Names) -> Text {
   if names.get(name) is some(swaps) { return "operands {swaps}" }
   "misleading {agreement(name, acceptable)}"
 }
+
+// A namespace and a tag aren't judged.
+pub fn judged_part(name: Str) -> Str { name.trim_prefix("Nat.").cut('\'').0 }
+
+// Tries every renaming. The order of assumptions doesn't matter, but how often each occurs does.
+pub fn is_same_fact(a: Fact, b: Fact) -> Bool {
+  a.redeclared().any(renamed => {
+    (renamed.types, renamed.conclusion) == (b.types, b.conclusion)
+      and (renamed.assumptions + b.assumptions).all(tree => {
+        renamed.assumptions.count(each => each == tree) == b.assumptions.count(each => each == tree)
+      })
+  })
+}

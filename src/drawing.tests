@@ -107,3 +107,34 @@ fn misspelled(edit rng: random.Rng, name: Str) -> Text {
 
   words.join("_")
 }
+
+pub data Named { name: Text, fact: Fact }
+
+// Many of the lemmas repeat an earlier one's statement, or nearly do, and some its name.
+pub fn random_library(edit rng: random.Rng, model: Convention) -> List<Named> {
+  var library = List<Named>()
+  for _ in 0..6 {
+    var fact = random_statement(edit rng, model)
+    earlier = rng.choice(library)
+    if earlier is some(original) and rng.chance(0.5) {
+      fact = pick(edit rng, original.fact.redeclared())
+      rng.shuffle(edit fact.assumptions)
+      if rng.chance(0.3) { fact = fact.with_slip(edit rng) }
+    }
+
+    var name = random_name(edit rng, model, fact, model.names(fact))
+    if rng.chance(0.1) { name = "Nat.{name}" }
+    if rng.chance(0.1) { name.add(pick(edit rng, ["'", "'2"])) }
+    if earlier is some(namesake) and rng.chance(0.2) { name = namesake.name }
+    library.push(Named { name, fact })
+  }
+
+  library
+}
+
+// Writes each lemma, with new names for its variables, but without the word `lemma`.
+pub fn lines_of(edit rng: random.Rng, library: [Named]) -> List<Text> {
+  var lines = List<Text>()
+  for lemma in library { lines.push("{lemma.name} {lemma.fact.written(edit rng)}") }
+  lines
+}

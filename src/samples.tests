@@ -117,6 +117,35 @@ pub fn random_fact(edit rng: random.Rng) -> Fact {
   }
 }
 
+pub fn permutations(count: Size) -> List<List<Int>> {
+  if count == 0 { return [[]] }
+  var all = List<List<Int>>()
+  for shorter in permutations(count - 1) {
+    for at in 0..count { all.push(shorter[..at] + [count - 1] + shorter[at..]) }
+  }
+
+  all
+}
+
+// The statement with its variables declared in each order that their types allow.
+pub fn Fact.redeclared(self) -> List<Fact> {
+  permutations(@types.size).filter_map(places => {
+    values = places.map(place => Tree.own(place))
+    var types = copy @types
+    for number, kind in @types {
+      moved = kind.map(tree => tree.with_own(values))
+      if moved is some(tree) and tree.parts().any(part => part is :own(n) and n >= places[number]) {
+        return none
+      }
+
+      types[places[number]] = moved
+    }
+
+    assumptions = @assumptions.map(tree => tree.with_own(values))
+    Fact { types, assumptions, conclusion: @conclusion.with_own(values) }
+  })
+}
+
 // Returns nearly the same statement, and now and then the very same.
 pub fn Fact.with_slip(self, edit rng: random.Rng) -> Fact {
   var fact = copy self, values = List.filled_by(@types.size, number => Tree.own(number))

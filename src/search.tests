@@ -1,5 +1,7 @@
 import random
+import ./convention
 import ./helpers { parsed }
+import ./samples { permutations }
 
 fn is_same(a: Str, b: Str) -> Bool { find_match(parsed(a), parsed(b)) is not none }
 
@@ -58,16 +60,6 @@ test "many interchangeable assumptions don't make the search explode" {
   )
 }
 
-fn permutations(count: Size) -> List<List<Int>> {
-  if count == 0 { return [[]] }
-  var all = List<List<Int>>()
-  for shorter in permutations(count - 1) {
-    for at in 0..count { all.push(shorter[..at] + [count - 1] + shorter[at..]) }
-  }
-
-  all
-}
-
 // Every vertex has the same number of edges in and out, so that colors tell the search nothing.
 fn regular_graph(edit rng: random.Rng, count: Size, degree: Int) -> List<(Int, Int)> {
   var edges = List<(Int, Int)>()
@@ -102,4 +94,17 @@ test "a renamed and reordered copy is always found" (seed: u32) {
   expect is_same(original, graph(edges, labels))
   expect coloring.fingerprint(parsed(original))
     == coloring.fingerprint(parsed(graph(edges, labels)))
+}
+
+// No fingerprint stands in front of the search here, so it has to refuse the near misses itself.
+test "the search agrees with the model, on statements with types and quantifiers" (seed: u32) {
+  var rng = random.new(seed)
+  for _ in 0..5 {
+    fact = samples.random_fact(edit rng)
+    var other = samples.pick(edit rng, fact.redeclared())
+    rng.shuffle(edit other.assumptions)
+    if rng.chance(0.5) { other = other.with_slip(edit rng) }
+    (a, b) = (fact.written(edit rng), other.written(edit rng))
+    expect (a, b, is_same(a, b)) == (a, b, convention.is_same_fact(fact, other))
+  }
 }
