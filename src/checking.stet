@@ -13,10 +13,30 @@ pub data Review {
   suggestion: Text?,
 }
 
+// A lemma needs another name if its own is wrong, or is an earlier lemma's.
+spec fn needs_name(verdict: Verdict, is_name_taken: Bool) -> Bool {
+  verdict.is_judged() and (verdict is not :passes or is_name_taken)
+}
+
+pub spec fn is_name_reused(lemmas: [Lemma], at: Size) -> Bool {
+  at < lemmas.size and any earlier in 0..at { lemmas[earlier].name == lemmas[at].name }
+}
+
 pub fn review_names(lemmas: [Lemma], vocabulary: Vocabulary) -> List<Review> {
   claim result.size == lemmas.size
   claim every at, review in result {
     review.verdict == verdicts.judge(lemmas[at].name, lemmas[at].statement, vocabulary)
+  }
+
+  // Every reused name is noticed, and traced to a lemma that has it.
+  claim every at, review in result { (review.namesake is not none) == is_name_reused(lemmas, at) }
+  claim every at, review in result {
+    if review.namesake is some(earlier) { earlier < at and lemmas[earlier].name == lemmas[at].name }
+  }
+
+  // Each lemma that needs another name is offered one, and no other lemma is.
+  claim every review in result {
+    (review.suggestion is not none) == needs_name(review.verdict, review.namesake is not none)
   }
 
   // A suggested name passes the convention.
@@ -45,6 +65,9 @@ pub fn review_names(lemmas: [Lemma], vocabulary: Vocabulary) -> List<Review> {
     invariant every review in reviews {
       if review.suggestion is some(name) { taken.has(name) }
     }
+
+    invariant every name, first in first_with_name { first < at and lemmas[first].name == name }
+    invariant every earlier in 0..at { first_with_name.has(lemmas[earlier].name) }
 
     verdict = verdicts.judge(lemma.name, lemma.statement, vocabulary)
     namesake = first_with_name.get(lemma.name)
@@ -75,6 +98,9 @@ fn candidate_names(
   is_name_taken: Bool,
   vocabulary: Vocabulary,
 ) -> List<Text> {
+  proved require verdict == verdicts.judge(lemma.name, lemma.statement, vocabulary)
+  claim (not result.is_empty()) == needs_name(verdict, is_name_taken)
+
   name = names.split(lemma.name)
   var candidates: List<List<Text>> = match verdict {
     :unknown_symbols(_) | :nothing_to_name => return []

@@ -51,8 +51,16 @@ pub fn derive(statement: Statement, vocabulary: Vocabulary) -> Grammar {
   grammar
 }
 
+pub spec fn Grammar.has_name(self) -> Bool {
+  not @assumptions.is_empty()
+    or @conclusion < @rules.size
+      and any form in @rules[@conclusion].forms { form.kind is not :mirrored }
+}
+
 // The pieces of a whole name. There are none if the statement has nothing to name.
 pub fn Grammar.name_pieces(self) -> List<Piece> {
+  claim (not result.is_empty()) == @has_name()
+
   @must(@conclusion) + @assumptions.map(assumption => Piece.may(assumption))
 }
 

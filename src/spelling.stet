@@ -10,13 +10,18 @@ const most_assumptions = 3
 
 // Returns the words of some names, with the best first. There are none if nothing can be named.
 pub fn natural_names(acceptable: Grammar, prefers_assumptions: Bool) -> List<List<Text>> {
+  claim (not result.is_empty()) == acceptable.has_name()
+
   var assumed = List<Text>()
   for id in acceptable.assumptions.first_items(most_assumptions) {
     assumed += spell_briefly([:must(id)], most_assumption_words + 1, acceptable)
   }
 
   var names = List<List<Text>>()
-  for form in acceptable.rules[acceptable.conclusion].forms {
+  forms = acceptable.rules[acceptable.conclusion].forms
+  for at, form in forms {
+    invariant names.is_empty() == every done in 0..at { forms[done].kind is :mirrored }
+
     if form.kind is :mirrored { continue }
     words = spell_briefly(form.pieces, most_conclusion_words, acceptable)
     is_enough = form.kind is :law or not prefers_assumptions
@@ -24,7 +29,7 @@ pub fn natural_names(acceptable: Grammar, prefers_assumptions: Bool) -> List<Lis
     names += if is_enough { [words, longer] } else { [longer, words] }
   }
 
-  if names.is_empty() and not assumed.is_empty() { names.push(assumed) }
+  if names.is_empty() and not acceptable.assumptions.is_empty() { names.push(assumed) }
 
   // One word alone, such as `le`, is too little to guess a lemma by.
   names.sorted_by(words => words.size == 1)

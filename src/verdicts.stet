@@ -14,7 +14,11 @@ pub type Verdict =
   | unknown_symbols(List<Symbol>)  // It can't be judged without words for these.
   | nothing_to_name
 
+pub spec fn Verdict.is_judged(self) -> Bool { self is not :unknown_symbols(_) | :nothing_to_name }
+
 pub fn judge(name: Str, statement: Statement, vocabulary: Vocabulary) -> Verdict {
+  claim if result.is_judged() { grammar.derive(statement, vocabulary).has_name() }
+
   unknown = unknown_symbols(statement, vocabulary)
   if not unknown.is_empty() { return :unknown_symbols(unknown) }
   acceptable = grammar.derive(statement, vocabulary)
