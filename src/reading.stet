@@ -15,6 +15,8 @@ pub fn fits(words: [Text], grammar: Grammar) -> Bool {
 
 // Returns none if the words fit.
 pub fn find_mismatch(words: [Text], grammar: Grammar) -> Mismatch? {
+  claim (result is none) == fits(words, grammar)
+
   var reader = Reader { words, grammar, allows_swaps: false }
   if reader.read_name() is not none { return none }
   var expected = List<Expected>()

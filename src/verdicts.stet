@@ -16,8 +16,36 @@ pub type Verdict =
 
 pub spec fn Verdict.is_judged(self) -> Bool { self is not :unknown_symbols(_) | :nothing_to_name }
 
+// The symbol occurs in the term, and not just in a type.
+pub spec fn mentions(term: Term, symbol: Symbol) -> Bool {
+  term is :apply(own, operands)
+    and own is not :declaration
+    and (own == symbol or any operand in operands { mentions(operand, symbol) })
+}
+
+pub spec fn has_words(statement: Statement, vocabulary: Vocabulary) -> Bool {
+  every symbol: Symbol {
+    if mentions(statement.conclusion, symbol)
+        or any premise in statement.premises { mentions(premise, symbol) } {
+      symbol is :numeral(_) or vocabulary.phrases.has(symbol)
+    }
+  }
+}
+
 pub fn judge(name: Str, statement: Statement, vocabulary: Vocabulary) -> Verdict {
-  claim if result.is_judged() { grammar.derive(statement, vocabulary).has_name() }
+  // A name is judged exactly if every symbol has a word, and there is something to name.
+  claim result.is_judged()
+    == (has_words(statement, vocabulary) and grammar.derive(statement, vocabulary).has_name())
+
+  // Then it passes exactly if its words fit. One that fits is never called misleading or swapped.
+  claim if result.is_judged() {
+    (result is :passes)
+      == reading.fits(names.split(name).words, grammar.derive(statement, vocabulary))
+  }
+
+  claim if result is :wrong_side(_, mended) | :swapped_assumptions(mended) {
+    reading.fits(mended, grammar.derive(statement, vocabulary))
+  }
 
   unknown = unknown_symbols(statement, vocabulary)
   if not unknown.is_empty() { return :unknown_symbols(unknown) }
@@ -35,8 +63,17 @@ pub fn judge(name: Str, statement: Statement, vocabulary: Vocabulary) -> Verdict
 }
 
 fn unknown_symbols(statement: Statement, vocabulary: Vocabulary) -> List<Symbol> {
+  claim result.is_empty() == has_words(statement, vocabulary)
+
   var symbols = Set<Symbol>()
-  for premise in statement.premises { add_symbols(edit symbols, premise) }
+  for at, premise in statement.premises {
+    invariant every symbol: Symbol {
+      symbols.has(symbol) == any done in 0..at { mentions(statement.premises[done], symbol) }
+    }
+
+    add_symbols(edit symbols, premise)
+  }
+
   add_symbols(edit symbols, statement.conclusion)
 
   // No vocabulary could list every number, so one that has no word is just never mentioned.
@@ -45,6 +82,10 @@ fn unknown_symbols(statement: Statement, vocabulary: Vocabulary) -> List<Symbol>
 
 // Types are never named, so they need no words.
 fn add_symbols(edit symbols: Set<Symbol>, term: Term) {
+  claim every other: Symbol {
+    symbols.has(other) == ((old symbols).has(other) or mentions(term, other))
+  }
+
   :apply(symbol, operands) = term else return
   if symbol is :declaration { return }
   symbols.add(symbol)
