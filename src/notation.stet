@@ -15,8 +15,18 @@ type Parser {
   scope: List<Size> = [],  // The variables that are visible here, with the innermost last.
 }
 
+// The terms declare just the variables that the parser has added since it was `before`.
+spec fn Parser.has_declared(self, before: Parser, read: [Term]) -> Bool {
+  terms.declare_once(read, before.variable_names.size, @variable_names.size)
+}
+
 // Reads the declarations, the colon and the statement, to the end of the input.
 pub fn read_statement(input: scan.Scanner) -> Written fails scan.ParseError {
+  claim if succeeds { result.statement.has_own_numbers() }
+  claim if succeeds {
+    result.variable_names.size == result.statement.variable_count
+  }
+
   var parser = Parser { input }
   declarations = parser.declaration_groups() catch TooDeep { fail too_deep(input) }
   parser.input.expect_token(":")
@@ -65,6 +75,9 @@ fn is_within(term: Term, height: Int) -> Bool {
 
 // Moves each leading `forall` and each assumption from the body to the premises.
 fn split_premises(variable_count: Size, take premises: List<Term>, body: Term) -> Statement {
+  proved require terms.declare_once(premises + [body], 0, variable_count)
+  claim result.has_own_numbers() and result.variable_count == variable_count
+
   if body is :apply(:operator(:implies) | :binder(:universal), [premise, rest]) {
     premises.push(premise)
     return split_premises(variable_count, premises, rest)
@@ -77,9 +90,12 @@ fn split_premises(variable_count: Size, take premises: List<Term>, body: Term) -
 // allow(deep-input): a native stack holds this many levels, and long statements need them.
 fn Parser.expression(edit self, least_power: Int) -> Term fails scan.ParseError | TooDeep {
   max_depth max_height
+  claim if succeeds { @has_declared(old self, [result]) }
 
   var left = @operand(), previous: Operator? = none
   while @next_infix() is some((operator, spelling)) and operator.power >= least_power {
+    invariant @has_declared(old self, [left])
+
     if previous is some(before) and before.power < operator.left_power() {
       fail @input.error("`{spelling}` can't follow `{before.plain}` without parentheses")
     }
@@ -111,6 +127,8 @@ fn Parser.next_infix(edit self) -> (Operator, Text)? {
 }
 
 fn Parser.operand(edit self) -> Term fails scan.ParseError | TooDeep {
+  claim if succeeds { @has_declared(old self, [result]) }
+
   for operator in Operator.all {
     if operator.fixity is not :prefix { continue }
     if @input.eat_token(operator.plain) or @input.eat_token(operator.fancy) {
@@ -120,6 +138,8 @@ fn Parser.operand(edit self) -> Term fails scan.ParseError | TooDeep {
 
   var term = @atom()
   while @input.eat_token("(") {
+    invariant @has_declared(old self, [term])
+
     arguments = @arguments()
     term = if term is :apply(:constant(name), []) {
       :apply(:constant(name), arguments)
@@ -132,6 +152,8 @@ fn Parser.operand(edit self) -> Term fails scan.ParseError | TooDeep {
 }
 
 fn Parser.atom(edit self) -> Term fails scan.ParseError | TooDeep {
+  claim if succeeds { @has_declared(old self, [result]) }
+
   if @input.eat_token("(") {
     inner = @expression(0)
     @input.expect_token(")")
@@ -158,14 +180,23 @@ fn Parser.atom(edit self) -> Term fails scan.ParseError | TooDeep {
 
 // Reads what follows the opening parenthesis of a call.
 fn Parser.arguments(edit self) -> List<Term> fails scan.ParseError | TooDeep {
+  claim if succeeds { @has_declared(old self, result) }
+
   var arguments: List<Term> = [@expression(0)]
-  while @input.eat_token(",") { arguments.push(@expression(0)) }
+  while @input.eat_token(",") {
+    invariant @has_declared(old self, arguments)
+
+    arguments.push(@expression(0))
+  }
+
   @input.expect_token(")")
   arguments
 }
 
 // Reads what follows a quantifier. `forall x y, p` is read as `forall x, forall y, p`.
 fn Parser.bound_term(edit self, binder: Binder) -> Term fails scan.ParseError | TooDeep {
+  claim if succeeds { @has_declared(old self, [result]) }
+
   outer_size = @scope.size
   var declarations = @declaration_groups()
   if declarations.is_empty() { declarations = @declarations() }
@@ -173,6 +204,8 @@ fn Parser.bound_term(edit self, binder: Binder) -> Term fails scan.ParseError | 
   var term = @expression(0)
   @scope.truncate(outer_size)
   while declarations.pop() is some(declaration) {
+    invariant @has_declared(old self, declarations + [term])
+
     term = :apply(:binder(binder), [declaration, term])
   }
 
@@ -181,8 +214,12 @@ fn Parser.bound_term(edit self, binder: Binder) -> Term fails scan.ParseError | 
 
 // Reads any number of groups, as in `(a b : Nat) (f)`.
 fn Parser.declaration_groups(edit self) -> List<Term> fails scan.ParseError | TooDeep {
+  claim if succeeds { @has_declared(old self, result) }
+
   var declarations = List<Term>()
   while @input.eat_token("(") {
+    invariant @has_declared(old self, declarations)
+
     declarations += @declarations()
     @input.expect_token(")")
   }
@@ -192,11 +229,15 @@ fn Parser.declaration_groups(edit self) -> List<Term> fails scan.ParseError | To
 
 // Reads `a b` or `a b : Nat`, and brings the variables into scope.
 fn Parser.declarations(edit self) -> List<Term> fails scan.ParseError | TooDeep {
+  claim if succeeds { @has_declared(old self, result) }
+
   names = @new_names()
   has_type = @input.eat_token(":")
   type_start = @input
   var declarations = List<Term>(), numbers = List<Size>()
   for name in names {
+    invariant @has_declared(old self, declarations)
+
     numbers.push(@variable_names.size)
     var operands: List<Term> = [:variable(@variable_names.size)]
     @variable_names.push(name)

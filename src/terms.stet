@@ -88,3 +88,25 @@ pub fn Term.add_variables(self, edit numbers: List<Size>) {
     :apply(_, operands) => for operand in operands { operand.add_variables(edit numbers) }
   }
 }
+
+// This term is the declaration of that variable.
+pub spec fn Term.introduces(self, number: Int) -> Bool {
+  self is :apply(:declaration, [:variable(declared), ..]) and declared == number
+}
+
+pub spec fn Term.times_declared(self, number: Int) -> Int {
+  :apply(_, operands) = self else return 0
+  (if @introduces(number) { 1 } else { 0 })
+    + operands.sum(operand => operand.times_declared(number))
+}
+
+// Between them, the terms declare each number from `first` up to `end` once, and no other.
+pub spec fn declare_once(terms: [Term], first: Int, end: Int) -> Bool {
+  first <= end and every number: Size {
+    terms.sum(term => term.times_declared(number)) == if first <= number < end { 1 } else { 0 }
+  }
+}
+
+pub spec fn Statement.has_own_numbers(self) -> Bool {
+  declare_once(@premises + [@conclusion], 0, @variable_count)
+}
