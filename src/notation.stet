@@ -20,9 +20,32 @@ spec fn Parser.has_declared(self, before: Parser, read: [Term]) -> Bool {
   terms.declare_once(read, before.variable_names.size, @variable_names.size)
 }
 
+// The terms are expressions, which use only what's in scope, and leave the scope as it was.
+spec fn Parser.has_read(self, before: Parser, read: [Term]) -> Bool {
+  @has_declared(before, read) and @scope == before.scope and every term in read {
+    every number: Size {
+      if term.is_free(number) { @scope.has(number) }
+    }
+  }
+}
+
+// The terms are declarations, whose variables have been added to the scope.
+spec fn Parser.has_opened(self, before: Parser, read: [Term]) -> Bool {
+  @has_declared(before, read)
+    and terms.are_scoped(read, before.scope)
+    and before.scope.is_prefix_of(@scope)
+    and every number: Size {
+      @scope.has(number)
+        == (before.scope.has(number) or any term in read { term.introduces(number) })
+    }
+}
+
 // Reads the declarations, the colon and the statement, to the end of the input.
 pub fn read_statement(input: scan.Scanner) -> Written fails scan.ParseError {
-  claim if succeeds { result.statement.has_own_numbers() }
+  claim if succeeds {
+    result.statement.has_own_numbers() and result.statement.is_closed()
+  }
+
   claim if succeeds {
     result.variable_names.size == result.statement.variable_count
   }
@@ -76,7 +99,8 @@ fn is_within(term: Term, height: Int) -> Bool {
 // Moves each leading `forall` and each assumption from the body to the premises.
 fn split_premises(variable_count: Size, take premises: List<Term>, body: Term) -> Statement {
   proved require terms.declare_once(premises + [body], 0, variable_count)
-  claim result.has_own_numbers() and result.variable_count == variable_count
+  proved require terms.are_scoped(premises + [body], [])
+  claim result.has_own_numbers() and result.is_closed() and result.variable_count == variable_count
 
   if body is :apply(:operator(:implies) | :binder(:universal), [premise, rest]) {
     premises.push(premise)
@@ -90,11 +114,11 @@ fn split_premises(variable_count: Size, take premises: List<Term>, body: Term) -
 // allow(deep-input): a native stack holds this many levels, and long statements need them.
 fn Parser.expression(edit self, least_power: Int) -> Term fails scan.ParseError | TooDeep {
   max_depth max_height
-  claim if succeeds { @has_declared(old self, [result]) }
+  claim if succeeds { @has_read(old self, [result]) }
 
   var left = @operand(), previous: Operator? = none
   while @next_infix() is some((operator, spelling)) and operator.power >= least_power {
-    invariant @has_declared(old self, [left])
+    invariant @has_read(old self, [left])
 
     if previous is some(before) and before.power < operator.left_power() {
       fail @input.error("`{spelling}` can't follow `{before.plain}` without parentheses")
@@ -127,7 +151,7 @@ fn Parser.next_infix(edit self) -> (Operator, Text)? {
 }
 
 fn Parser.operand(edit self) -> Term fails scan.ParseError | TooDeep {
-  claim if succeeds { @has_declared(old self, [result]) }
+  claim if succeeds { @has_read(old self, [result]) }
 
   for operator in Operator.all {
     if operator.fixity is not :prefix { continue }
@@ -138,7 +162,7 @@ fn Parser.operand(edit self) -> Term fails scan.ParseError | TooDeep {
 
   var term = @atom()
   while @input.eat_token("(") {
-    invariant @has_declared(old self, [term])
+    invariant @has_read(old self, [term])
 
     arguments = @arguments()
     term = if term is :apply(:constant(name), []) {
@@ -152,7 +176,7 @@ fn Parser.operand(edit self) -> Term fails scan.ParseError | TooDeep {
 }
 
 fn Parser.atom(edit self) -> Term fails scan.ParseError | TooDeep {
-  claim if succeeds { @has_declared(old self, [result]) }
+  claim if succeeds { @has_read(old self, [result]) }
 
   if @input.eat_token("(") {
     inner = @expression(0)
@@ -180,11 +204,11 @@ fn Parser.atom(edit self) -> Term fails scan.ParseError | TooDeep {
 
 // Reads what follows the opening parenthesis of a call.
 fn Parser.arguments(edit self) -> List<Term> fails scan.ParseError | TooDeep {
-  claim if succeeds { @has_declared(old self, result) }
+  claim if succeeds { @has_read(old self, result) }
 
   var arguments: List<Term> = [@expression(0)]
   while @input.eat_token(",") {
-    invariant @has_declared(old self, arguments)
+    invariant @has_read(old self, arguments)
 
     arguments.push(@expression(0))
   }
@@ -195,7 +219,7 @@ fn Parser.arguments(edit self) -> List<Term> fails scan.ParseError | TooDeep {
 
 // Reads what follows a quantifier. `forall x y, p` is read as `forall x, forall y, p`.
 fn Parser.bound_term(edit self, binder: Binder) -> Term fails scan.ParseError | TooDeep {
-  claim if succeeds { @has_declared(old self, [result]) }
+  claim if succeeds { @has_read(old self, [result]) }
 
   outer_size = @scope.size
   var declarations = @declaration_groups()
@@ -205,6 +229,7 @@ fn Parser.bound_term(edit self, binder: Binder) -> Term fails scan.ParseError | 
   @scope.truncate(outer_size)
   while declarations.pop() is some(declaration) {
     invariant @has_declared(old self, declarations + [term])
+    invariant terms.are_scoped(declarations + [term], @scope)
 
     term = :apply(:binder(binder), [declaration, term])
   }
@@ -214,11 +239,11 @@ fn Parser.bound_term(edit self, binder: Binder) -> Term fails scan.ParseError | 
 
 // Reads any number of groups, as in `(a b : Nat) (f)`.
 fn Parser.declaration_groups(edit self) -> List<Term> fails scan.ParseError | TooDeep {
-  claim if succeeds { @has_declared(old self, result) }
+  claim if succeeds { @has_opened(old self, result) }
 
   var declarations = List<Term>()
   while @input.eat_token("(") {
-    invariant @has_declared(old self, declarations)
+    invariant @has_opened(old self, declarations)
 
     declarations += @declarations()
     @input.expect_token(")")
@@ -229,14 +254,18 @@ fn Parser.declaration_groups(edit self) -> List<Term> fails scan.ParseError | To
 
 // Reads `a b` or `a b : Nat`, and brings the variables into scope.
 fn Parser.declarations(edit self) -> List<Term> fails scan.ParseError | TooDeep {
-  claim if succeeds { @has_declared(old self, result) }
+  claim if succeeds { @has_opened(old self, result) }
 
   names = @new_names()
   has_type = @input.eat_token(":")
   type_start = @input
   var declarations = List<Term>(), numbers = List<Size>()
   for name in names {
-    invariant @has_declared(old self, declarations)
+    invariant @has_declared(old self, declarations) and @scope == old @scope
+    invariant terms.are_scoped(declarations, @scope)
+    invariant every number: Size {
+      numbers.has(number) == any term in declarations { term.introduces(number) }
+    }
 
     numbers.push(@variable_names.size)
     var operands: List<Term> = [:variable(@variable_names.size)]

@@ -110,3 +110,30 @@ pub spec fn declare_once(terms: [Term], first: Int, end: Int) -> Bool {
 pub spec fn Statement.has_own_numbers(self) -> Bool {
   declare_once(@premises + [@conclusion], 0, @variable_count)
 }
+
+// The term uses the variable outside any quantifier of its own that declares it.
+pub spec fn Term.is_free(self, number: Int) -> Bool {
+  match self {
+    :variable(used) => used == number
+    :apply(symbol, operands) => any i in 0..operands.size {
+      operands[i].is_free(number) and match symbol {
+        :declaration => i > 0
+        :binder(_) => i == 0 or not operands[0].introduces(number)
+        else => true
+      }
+    }
+  }
+}
+
+// Each term uses only the variables in `scope`, and those that the terms before it declare.
+pub spec fn are_scoped(terms: [Term], scope: [Size]) -> Bool {
+  every at in 0..terms.size {
+    every number: Size {
+      if terms[at].is_free(number) {
+        scope.has(number) or any earlier in 0..at { terms[earlier].introduces(number) }
+      }
+    }
+  }
+}
+
+pub spec fn Statement.is_closed(self) -> Bool { are_scoped(@premises + [@conclusion], []) }
