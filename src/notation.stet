@@ -14,6 +14,7 @@ type Parser {
   variable_names: List<Text> = [],
   scope: List<Size> = [],  // The variables that are visible here, with the innermost last.
 }
+  claim every number in @scope { number < @variable_names.size }
 
 // The terms declare just the variables that the parser has added since it was `before`.
 spec fn Parser.has_declared(self, before: Parser, read: [Term]) -> Bool {
@@ -195,11 +196,41 @@ fn Parser.atom(edit self) -> Term fails scan.ParseError | TooDeep {
   }
 
   if word.is_empty() { fail @input.error("expected an expression") }
-  if @scope.last_where(number => @variable_names[number] == word) is some(number) {
-    return :variable(number)
+  meaning_of(word, @scope, @variable_names)
+}
+
+// A word means the innermost variable that has it as its name, or else a constant.
+fn meaning_of(word: Str, scope: [Size], names: [Text]) -> Term {
+  proved require every number in scope { number < names.size }
+  claim match result {
+    :variable(number) => any at in 0..scope.size {
+      scope[at] == number
+        and names[number] == word
+        and every later in at + 1..scope.size { names[scope[later]] != word }
+    }
+    :apply(symbol, operands) => symbol is :constant(name)
+      and name == word
+      and operands.is_empty()
+      and every number in scope { names[number] != word }
   }
 
+  if scope.last_where(number => names[number] == word) is some(number) { return :variable(number) }
   :apply(:constant(word), [])
+}
+
+// A word keeps its meaning when the variables in scope are renamed one to one. If it's a variable's
+// name, it's renamed with that variable. If it's a constant, no variable may be renamed to it.
+pub proof fn renaming_keeps_meaning(
+  scope: [Size],
+  word: Str,
+  names: [Text],
+  new_word: Str,
+  new_names: [Text],
+) {
+  require every number in scope { number < names.size and number < new_names.size }
+  require every number in scope { (names[number] == word) == (new_names[number] == new_word) }
+  require new_word == word or any number in scope { names[number] == word }
+  claim meaning_of(word, scope, names) == meaning_of(new_word, scope, new_names)
 }
 
 // Reads what follows the opening parenthesis of a call.
