@@ -1,5 +1,8 @@
 // Hashes that don't depend on how variables are numbered or on the order of premises. They only
 // rule matches out, so a collision costs time and never changes an answer.
+part proofs/coloring
+
+import ./matching { Match }
 import ./terms { Statement, Symbol, Term }
 
 // Each round lets a variable's color reflect one more step of its surroundings.
@@ -7,11 +10,23 @@ const rounds = 3
 
 // Gives each variable a color, by where it occurs. A match can only pair variables of one color.
 pub fn variable_colors(statement: Statement) -> List<u64> {
+  claim result == colors_after(statement, rounds)
+
   var colors = List.filled(statement.variable_count, u64(0))
-  for _ in 0..rounds {
+  for round in 0..rounds {
+    invariant colors == colors_after(statement, round)
+
     var next = copy colors
     add_occurrences(edit next, statement.conclusion, 1)
-    for premise in statement.premises { add_occurrences(edit next, premise, hash(premise, colors)) }
+    for at, premise in statement.premises {
+      invariant next.size == colors.size
+      invariant every number, color in next {
+        color == recolored(statement, statement.premises[..at], colors, number)
+      }
+
+      add_occurrences(edit next, premise, hash(premise, colors))
+    }
+
     colors = next
   }
 
@@ -19,9 +34,17 @@ pub fn variable_colors(statement: Statement) -> List<u64> {
 }
 
 fn add_occurrences(edit colors: [u64], term: Term, context: u64) {
+  claim every number, color in colors {
+    color == u64.wrap((old colors)[number] + weight(term, context, number))
+  }
+
   match term {
     :variable(number) => colors[number] = colors[number] +% context
     :apply(_, operands) => for i, operand in operands {
+      invariant every number, color in colors {
+        color == u64.wrap((old colors)[number] + operands_weight(operands, i, context, number))
+      }
+
       add_occurrences(edit colors, operand, mix(context, u64(i)))
     }
   }
@@ -29,18 +52,32 @@ fn add_occurrences(edit colors: [u64], term: Term, context: u64) {
 
 // Statements that match have the same fingerprint.
 pub fn fingerprint(statement: Statement) -> u64 {
+  claim result == fingerprint_of(statement)
+
   colors = variable_colors(statement)
   var premises: u64 = 0
-  for premise in statement.premises { premises = premises +% hash(premise, colors) }
+  for at, premise in statement.premises {
+    invariant premises == u64.wrap(statement.premises[..at].sum(each => hashed(each, colors)))
+
+    premises = premises +% hash(premise, colors)
+  }
+
   mix(premises, hash(statement.conclusion, colors))
 }
 
 pub fn hash(term: Term, colors: [u64]) -> u64 {
+  claim result == hashed(term, colors)
+
   match term {
     :variable(number) => mix(0, colors[number])
     :apply(symbol, operands) => {
       var state = symbol_hash(symbol)
-      for operand in operands { state = mix(state, hash(operand, colors)) }
+      for i, operand in operands {
+        invariant state == hashed_operands(symbol, operands, i, colors)
+
+        state = mix(state, hash(operand, colors))
+      }
+
       state
     }
   }
