@@ -7,8 +7,15 @@ import ./coloring
 import ./matching { Match }
 import ./terms { Statement, Term }
 
+pub spec fn finds(from: Statement, to: Statement) -> Bool {
+  find_match(from, to) returns _ and find_match(from, to) is not none
+}
+
 pub fn find_match(from: Statement, to: Statement) -> Match? {
   claim if result is some(found) { matching.makes_equal(found, from, to) }
+
+  // Renaming variables, and nothing else, leaves a statement as it was.
+  claim if from == to { result is not none }
 
   found = try propose_match(from, to)
   if not found.holds(from, to) { panic("the search proposed a match that doesn't hold") }
@@ -16,6 +23,11 @@ pub fn find_match(from: Statement, to: Statement) -> Match? {
 }
 
 fn propose_match(from: Statement, to: Statement) -> Match? {
+  if from == to {
+    variables: List<Size> = List.filled_by(from.variable_count, number => number)
+    return Match { variables, premises: indexes(from.premises) }
+  }
+
   if from.variable_count != to.variable_count { return none }
   var search = Search {
     from: Side(from),
