@@ -1,6 +1,10 @@
 // These tests run the real main on a simulated machine.
+import random
 import server/scenarios { CommandResult, run_command, write_file }
+import ./convention { Convention }
+import ./drawing
 import ./helpers { mathlib_text }
+import ./printed
 
 // Runs a test's commands on a machine that has a vocabulary in the file v.
 fn with_tool(scene: fn()) {
@@ -151,6 +155,63 @@ test "a name that can't be judged, or is used twice, is a finding" with scenario
       Checked 3 lemmas: 1 reused name, 2 unjudged names.
       """,
   )
+}
+
+test "variables that share a name are told apart where it matters" with scenarios {
+  expect_findings(
+    """
+      lemma lt_trans (a b) : a < b -> forall a, b < a -> a < a
+      lemma exists (p) : (exists x, p(x)) -> ~(exists x, p(x))
+      lemma not (p) : (exists y, p(y)) -> ~(exists x, p(x))
+      lemma eq (a) : succ(a) = 0 -> forall succ, succ = a
+      lemma eq' (a b) : succ(a) = 0 -> b = a
+      """,
+    """
+      a:1: misleading name: lt_trans
+          a < b -> b < a#2 -> a#2 < a#2
+          after `lt` the name says `trans`, but the statement has
+            `refl` for: a#2 < a#2
+            `self` for: a#2 < a#2
+            `of` for: a < b
+          suggested name: lt_refl
+
+      a:2: misleading name: exists
+          (exists x, p(x)) -> ~(exists x, p(x))
+          at its start the name says `exists`, but the statement has
+            `not` for: ~(exists x, p(x))
+          suggested name: not_exists_map
+
+      a:3: duplicate: not
+          (exists y, p(y)) -> ~(exists x, p(x))
+          repeats exists at a:2
+          (exists x, p(x)) -> ~(exists x#2, p(x#2))
+          after renaming y to x, x to x#2
+
+      a:5: duplicate: eq'
+          succ(a) = 0 -> b = a
+          repeats eq at a:4
+          succ(a) = 0 -> succ#2 = a
+          after renaming b to succ#2
+
+      Checked 5 lemmas: 2 misleading names, 2 duplicates.
+      """,
+  )
+}
+
+test "the printed findings, names, renamings and orders are true" (seed: u32) with scenarios {
+  var rng = random.new(seed)
+  model = Convention()
+  named = drawing.random_library(edit rng, model)
+  lines = drawing.lines_of(edit rng, named).map(line => "lemma {line}\n")
+  with_tool(() => {
+    write_file("v", convention.vocabulary_text)
+    write_file("a", lines[..3].join(""))
+    write_file("b", lines[3..].join(""))
+    ended = run_command("v a b")
+    findings = printed.read_report(ended.stdout)
+    expect ended.exit_code == if findings.is_empty() { 0 } else { 1 }
+    printed.expect_true_report(named, model, findings)
+  })
 }
 
 const example_library: Str = embed "../examples/algebra.lemmas"

@@ -104,6 +104,21 @@ test "a printed term reads back the same" (steps: List<Step>) {
   expect parsed("(a) : {printing.term_text(term, ["a"])}").conclusion == term
 }
 
+test "a statement is shown so that it reads back the same" (seed: u32) {
+  var rng = random.new(seed)
+  for _ in 0..10 {
+    fact = samples.random_fact(edit rng)
+    Written { statement, variable_names } = read_statement(scan.new(fact.written(edit rng)))
+    names = printing.unambiguous_names(statement, variable_names)
+    own = statement.premises.filter(term => term.is_declaration()).map(term => {
+      names[declared_numbers(term).min() else panic("it's a declaration")]
+    })
+
+    text = "({own.join(" ")}) : {printing.statement_text(statement, names)}"
+    expect samples.fact_of(parsed(text.replace("#", "_"))).trees() == fact.trees()
+  }
+}
+
 fn declared_numbers(term: Term) -> List<Size> {
   :apply(symbol, operands) = term else return []
   inside = operands.flat_map(operand => declared_numbers(operand))

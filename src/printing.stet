@@ -16,6 +16,54 @@ pub fn statement_text(statement: Statement, names: [Text]) -> Text {
   parts.join(" -> ")
 }
 
+// Numbers each variable that shares its name with a constant or an earlier variable, as in `x#2`.
+// No name in a library has a `#`, since that begins a comment.
+pub fn distinct_names(statement: Statement, names: [Text]) -> List<Text> {
+  claim result.size == names.size
+  claim every at, name in result {
+    every earlier in 0..at { result[earlier] != name }
+  }
+
+  // For each name that's taken, the last number that it was given.
+  var taken = Map<Text, Int>(), distinct = List<Text>()
+  for premise in statement.premises { add_constants(edit taken, premise) }
+  add_constants(edit taken, statement.conclusion)
+  for name in names {
+    invariant every shown in distinct { taken.has(shown) }
+
+    var shown = copy name
+    while taken.has(shown) {
+      invariant every other in distinct { taken.has(other) }
+
+      taken.increment(name)
+      shown = "{name}#{taken[name]}"
+    }
+
+    taken[shown] = 1
+    distinct.push(shown)
+  }
+
+  distinct
+}
+
+// `statement_text` doesn't show where the statement's own variables are declared, so one that
+// shares its name would be taken for something else. Other names are left as they are, if they can
+// be.
+pub fn unambiguous_names(statement: Statement, names: [Text]) -> List<Text> {
+  distinct = distinct_names(statement, names)
+  is_ambiguous = statement.premises.any(premise => {
+    premise is :apply(:declaration, [:variable(number), ..]) and distinct[number] != names[number]
+  })
+
+  if is_ambiguous { distinct } else { names }
+}
+
+fn add_constants(edit taken: Map<Text, Int>, term: Term) {
+  :apply(symbol, operands) = term else return
+  if symbol is :constant(name) { taken[name] = 1 }
+  for operand in operands { add_constants(edit taken, operand) }
+}
+
 fn text_at(term: Term, least_power: Int, names: [Text]) -> Text {
   text = bare_text(term, names)
   if power_of(term) < least_power { "({text})" } else { text }

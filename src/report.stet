@@ -22,7 +22,12 @@ pub fn write_report(lemmas: [Lemma], reviews: [Review], repeats: [Repeat?]) -> R
     if verdict_finding(lemma, reviews[at].verdict) is some(finding) { about_name.push(finding) }
     if reviews[at].namesake is some(earlier) {
       details: List<Text> = ["the name is already used at {lemmas[earlier].location.text()}"]
-      about_name.push(Finding { kind: :reused_name, lemma, details })
+      about_name.push(Finding {
+        kind: :reused_name,
+        lemma,
+        variables: shown_variables(lemma),
+        details,
+      })
     }
 
     if edit about_name.last() is some(finding) {
@@ -47,10 +52,11 @@ table Kind    | label: Str        | plural: Str {
   duplicate   | "duplicate"       | "duplicates"
 }
 
-type Finding { kind: Kind, lemma: read Lemma, details: List<Text> }
+// `variables` has the name that each of the lemma's variables is shown by.
+type Finding { kind: Kind, lemma: read Lemma, variables: List<Text>, details: List<Text> }
 
 fn Finding.text(self) -> Text {
-  lines = [statement_text(@lemma)] + @details
+  lines = [printing.statement_text(@lemma.statement, @variables)] + @details
   "{@lemma.location.text()}: {@kind.label}: {@lemma.name}\n    {lines.join("\n    ")}\n\n"
 }
 
@@ -65,19 +71,20 @@ fn summary(lemma_count: Size, findings: [Finding]) -> Text {
   "Checked {lemma_count.with_noun("lemma", "lemmas")}: {outcome}.\n"
 }
 
-fn statement_text(lemma: Lemma) -> Text {
-  printing.statement_text(lemma.statement, lemma.variable_names)
+fn shown_variables(lemma: Lemma) -> List<Text> {
+  printing.unambiguous_names(lemma.statement, lemma.variable_names)
 }
 
 fn verdict_finding(lemma: Lemma, verdict: Verdict) -> Finding? {
+  variables = if verdict is :passes { List<Text>() } else { shown_variables(lemma) }
   (kind, details): (Kind, List<Text>) = match verdict {
     :passes => return none
-    :misleading(mismatch) => (:misleading, disagreement(lemma, mismatch))
-    :wrong_side(mismatch, _) => (:swapped, disagreement(lemma, mismatch))
+    :misleading(mismatch) => (:misleading, disagreement(lemma.name, variables, mismatch))
+    :wrong_side(mismatch, _) => (:swapped, disagreement(lemma.name, variables, mismatch))
     :swapped_operands(swapped) => (
       :swapped,
       swapped.map(
-        term => "the name has the operands the other way round in: {printing.term_text(term, lemma.variable_names)}"
+        term => "the name has the operands the other way round in: {printing.term_text(term, variables)}"
       ),
     )
     :swapped_assumptions(mended) => (
@@ -91,7 +98,7 @@ fn verdict_finding(lemma: Lemma, verdict: Verdict) -> Finding? {
     :nothing_to_name => (:unjudged, ["the vocabulary gives no name for this statement"])
   }
 
-  Finding { kind, lemma, details }
+  Finding { kind, lemma, variables, details }
 }
 
 fn assumptions_in(words: [Text]) -> Text {
@@ -100,8 +107,8 @@ fn assumptions_in(words: [Text]) -> Text {
 }
 
 // Shows the first word that's wrong, beside the parts of the statement that could be named there.
-fn disagreement(lemma: Lemma, mismatch: Mismatch) -> List<Text> {
-  words = names.split(lemma.name).words
+fn disagreement(name: Str, variables: [Text], mismatch: Mismatch) -> List<Text> {
+  words = names.split(name).words
   place = if mismatch.agreed == 0 {
     "at its start"
   } else {
@@ -115,7 +122,7 @@ fn disagreement(lemma: Lemma, mismatch: Mismatch) -> List<Text> {
 
   var lines: List<Text> = ["{place} the name {said}, but the statement has"]
   for expected in mismatch.expected {
-    lines.push("  `{expected.word}` for: {printing.term_text(expected.term, lemma.variable_names)}")
+    lines.push("  `{expected.word}` for: {printing.term_text(expected.term, variables)}")
   }
 
   lines
@@ -138,14 +145,17 @@ fn advice(at: Size, lemmas: [Lemma], reviews: [Review], owners: Map<Text, Size>)
 }
 
 fn duplicate(lemma: Lemma, original: Lemma, found: Match) -> Finding {
+  // A renaming can only be followed if each variable has a name to itself.
+  variables = printing.distinct_names(lemma.statement, lemma.variable_names)
+  others = printing.distinct_names(original.statement, original.variable_names)
   var details: List<Text> = [
     "repeats {original.name} at {original.location.text()}",
-    statement_text(original),
+    printing.statement_text(original.statement, others),
   ]
 
   var renamed = List<Text>()
-  for number, name in lemma.variable_names {
-    other = original.variable_names[found.variables[number]]
+  for number, name in variables {
+    other = others[found.variables[number]]
     if name != other { renamed.push("{name} to {other}") }
   }
 
@@ -155,7 +165,7 @@ fn duplicate(lemma: Lemma, original: Lemma, found: Match) -> Finding {
     details.push("with its assumptions in the order {order.map(n => "{n}").join(", ")}")
   }
 
-  Finding { kind: :duplicate, lemma, details }
+  Finding { kind: :duplicate, lemma, variables, details }
 }
 
 // Returns which of the original's assumptions each of the lemma's is, counting from 1.
