@@ -4,7 +4,16 @@ import ./entries { Location, Mistake }
 import ./notation
 import ./terms { Statement }
 
-pub data Lemma { name: Text, location: Location, statement: Statement, variable_names: List<Text> }
+pub type Lemma {
+  pub readonly name: Text,
+  pub readonly location: Location,
+  pub readonly statement: Statement,
+  pub readonly variable_names: List<Text>,
+}
+  claim @variable_names.size == @statement.variable_count
+
+  // These are what make a match of variable numbers a renaming that captures nothing.
+  claim @statement.has_own_numbers() and @statement.is_closed()
 
 // Adds the file's lemmas to `lemmas`, and returns a mistake for each entry that isn't one.
 pub fn read_lemmas(file: Str, text: Str, edit lemmas: List<Lemma>) -> List<Mistake> {

@@ -77,7 +77,13 @@ pub fn Term.is_declaration(self) -> Bool { self is :apply(:declaration, _) }
 // The premises are the declarations of the statement's own variables, and its assumptions.
 pub data Statement { variable_count: Size, premises: List<Term>, conclusion: Term }
 
+pub spec fn assumed(premises: [Term]) -> [Term] {
+  premises.filter(premise => not premise.is_declaration())
+}
+
 pub fn Statement.assumptions(self) -> List<Term> {
+  claim result == assumed(@premises)
+
   @premises.filter(premise => not premise.is_declaration())
 }
 
