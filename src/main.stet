@@ -36,6 +36,28 @@ fn main() -> u8 {
 }
 
 fn run(options: Options) -> Outcome {
+  // There is no report unless every entry was read.
+  claim before report.write_report(_, _, _) {
+    (every library.read_lemmas(_, _, _) returned found { found.is_empty() })
+      and (every vocabulary.read_vocabulary(_, _, _) returned found { found.is_empty() })
+  }
+
+  // The report is about the very lemmas that were checked, and it's all that is printed.
+  claim before report.write_report(reported, reviewed, repeated) {
+    (any checking.review_names(checked, _) returned answer {
+      checked == reported and answer == reviewed
+    })
+      and (any duplicates.find_repeats(checked) returned answer {
+        checked == reported and answer == repeated
+      })
+  }
+
+  claim if succeeds and result is :clean | :findings {
+    any report.write_report(_, _, _) returned answer {
+      io.printed() == answer.text.bytes and (result is :findings) == answer.has_findings
+    }
+  }
+
   var convention = Vocabulary {}, lemmas = List<Lemma>()
   text = io.read_text(options.vocabulary.path())
   var mistakes = vocabulary.read_vocabulary(shown_name(options.vocabulary), text, edit convention)

@@ -12,41 +12,109 @@ import ./verdicts { Verdict }
 
 pub data Report { text: Text, has_findings: Bool }
 
-// `reviews` and `repeats` have an item for each lemma.
+pub spec fn is_name_faulty(review: Review) -> Bool {
+  review.verdict is not :passes or review.namesake is not none
+}
+
+// There is a review and a repeat for each lemma, and they keep the promises of their makers.
+pub spec fn are_checked(lemmas: [Lemma], reviews: [Review], repeats: [Repeat?]) -> Bool {
+  reviews.size == lemmas.size
+    and repeats.size == lemmas.size
+    and (every review in reviews { review.suggestion is none or is_name_faulty(review) })
+    and every at, entry in repeats {
+      if entry is some(repeat) { duplicates.is_true_repeat(repeat, lemmas, at) }
+    }
+}
+
 pub fn write_report(lemmas: [Lemma], reviews: [Review], repeats: [Repeat?]) -> Report {
-  proved require every at, entry in repeats {
-    if entry is some(repeat) { duplicates.is_true_repeat(repeat, lemmas, at) }
+  proved require are_checked(lemmas, reviews, repeats)
+  claim result.has_findings
+    == any at in 0..lemmas.size { is_name_faulty(reviews[at]) or repeats[at] is not none }
+
+  findings = list_findings(lemmas, reviews, repeats)
+  text = findings.map(finding => finding.text()).join("") + summary(lemmas.size, findings)
+  Report { text, has_findings: not findings.is_empty() }
+}
+
+spec fn suggests(finding: Finding, lemma: Lemma, name: Text) -> Bool {
+  finding.lemma == lemma and finding.details.last() == "suggested name: {name}"
+}
+
+fn list_findings(lemmas: [Lemma], reviews: [Review], repeats: [Repeat?]) -> List<Finding> {
+  proved require are_checked(lemmas, reviews, repeats)
+  claim (not result.is_empty())
+    == any at in 0..lemmas.size { is_name_faulty(reviews[at]) or repeats[at] is not none }
+
+  // Each wrong name is reported, and each suggestion is given letter for letter, under its own
+  // lemma.
+  claim every at, review in reviews {
+    if is_name_faulty(review) {
+      any finding in result {
+        finding.lemma == lemmas[at] and finding.kind is not :duplicate
+      }
+    }
   }
 
-  var owners = Map<Text, Size>()
+  claim every at, review in reviews {
+    if review.suggestion is some(name) {
+      any finding in result { suggests(finding, lemmas[at], name) }
+    }
+  }
+
+  // The duplicates that are reported are just those that were checked.
+  claim every at, entry in repeats {
+    if entry is some(repeat) {
+      result.has(duplicate(lemmas[at], lemmas[repeat.original], repeat.found))
+    }
+  }
+
+  claim every finding in result {
+    if finding.kind is :duplicate {
+      any at, entry in repeats { entry is not none and finding.lemma == lemmas[at] }
+    }
+  }
+
+  var owners = Map<Text, Size>(), findings = List<Finding>()
   for at, lemma in reverse lemmas { owners[lemma.name] = at }
-
-  var findings = List<Finding>()
   for at, lemma in lemmas {
-    var about_name = List<Finding>()
-    if verdict_finding(lemma, reviews[at].verdict) is some(finding) { about_name.push(finding) }
-    if reviews[at].namesake is some(earlier) {
-      details: List<Text> = ["the name is already used at {lemmas[earlier].location.text()}"]
-      about_name.push(Finding {
-        kind: :reused_name,
-        lemma,
-        variables: shown_variables(lemma),
-        details,
-      })
-    }
-
-    if edit about_name.last() is some(finding) {
-      finding.details += advice(at, lemmas, reviews, owners)
-    }
-
-    findings += about_name
+    findings += name_findings(at, lemmas, reviews, owners)
     if repeats[at] is some(repeat) {
       findings.push(duplicate(lemma, lemmas[repeat.original], repeat.found))
     }
   }
 
-  text = findings.map(finding => finding.text()).join("") + summary(lemmas.size, findings)
-  Report { text, has_findings: not findings.is_empty() }
+  findings
+}
+
+fn name_findings(
+  at: Size,
+  lemmas: [Lemma],
+  reviews: [Review],
+  owners: Map<Text, Size>,
+) -> List<Finding> {
+  from lemmas
+  claim (not result.is_empty()) == is_name_faulty(reviews[at])
+  claim every finding in result {
+    finding.lemma == lemmas[at] and finding.kind is not :duplicate
+  }
+
+  claim if reviews[at].suggestion is some(name) and result.last() is some(finding) {
+    suggests(finding, lemmas[at], name)
+  }
+
+  lemma = lemmas[at]
+  review = reviews[at]
+  if review.verdict is :passes and review.namesake is none { return [] }
+  variables = printing.unambiguous_names(lemma.statement, lemma.variable_names)
+  var findings = List<Finding>()
+  if verdict_finding(lemma, variables, review.verdict) is some(finding) { findings.push(finding) }
+  if review.namesake is some(earlier) {
+    details: List<Text> = ["the name is already used at {lemmas[earlier].location.text()}"]
+    findings.push(Finding { kind: :reused_name, lemma, variables, details })
+  }
+
+  findings[findings.size - 1].details += advice(at, lemmas, reviews, owners)
+  findings
 }
 
 table Kind    | label: Str        | plural: Str {
@@ -76,12 +144,9 @@ fn summary(lemma_count: Size, findings: [Finding]) -> Text {
   "Checked {lemma_count.with_noun("lemma", "lemmas")}: {outcome}.\n"
 }
 
-fn shown_variables(lemma: Lemma) -> List<Text> {
-  printing.unambiguous_names(lemma.statement, lemma.variable_names)
-}
+fn verdict_finding(lemma: Lemma, variables: [Text], verdict: Verdict) -> Finding? {
+  from lemma
 
-fn verdict_finding(lemma: Lemma, verdict: Verdict) -> Finding? {
-  variables = if verdict is :passes { List<Text>() } else { shown_variables(lemma) }
   (kind, details): (Kind, List<Text>) = match verdict {
     :passes => return none
     :misleading(mismatch) => (:misleading, disagreement(lemma.name, variables, mismatch))
