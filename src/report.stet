@@ -30,9 +30,12 @@ pub fn write_report(lemmas: [Lemma], reviews: [Review], repeats: [Repeat?]) -> R
   proved require are_checked(lemmas, reviews, repeats)
   claim result.has_findings
     == any at in 0..lemmas.size { is_name_faulty(reviews[at]) or repeats[at] is not none }
+  claim every finding in list_findings(lemmas, reviews, repeats) {
+    result.text.contains(finding.text())
+  }
 
   findings = list_findings(lemmas, reviews, repeats)
-  text = findings.map(finding => finding.text()).join("") + summary(lemmas.size, findings)
+  text = surround("", findings.map(finding => finding.text()), summary(lemmas.size, findings))
   Report { text, has_findings: not findings.is_empty() }
 }
 
@@ -129,8 +132,23 @@ table Kind    | label: Str        | plural: Str {
 type Finding { kind: Kind, lemma: read Lemma, variables: List<Text>, details: List<Text> }
 
 fn Finding.text(self) -> Text {
-  lines = [printing.statement_text(@lemma.statement, @variables)] + @details
-  "{@lemma.location.text()}: {@kind.label}: {@lemma.name}\n    {lines.join("\n    ")}\n\n"
+  claim every line in @details { result.contains("    {line}\n") }
+
+  heading = "{@lemma.location.text()}: {@kind.label}: {@lemma.name}\n"
+  statement = "    {printing.statement_text(@lemma.statement, @variables)}\n"
+  surround(heading + statement, @details.map(line => "    {line}\n"), "\n")
+}
+
+fn surround(take text: Text, parts: [Text], end: Str) -> Text {
+  claim every part in parts { result.contains(part) }
+
+  for at, part in parts {
+    invariant every done in 0..at { text.contains(parts[done]) }
+
+    text.add(part)
+  }
+
+  text + end
 }
 
 fn summary(lemma_count: Size, findings: [Finding]) -> Text {
