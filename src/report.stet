@@ -142,13 +142,15 @@ fn Finding.text(self) -> Text {
 fn surround(take text: Text, parts: [Text], end: Str) -> Text {
   claim every part in parts { result.contains(part) }
 
+  text.reserve(parts.sum(part => part.size) + end.size)
   for at, part in parts {
     invariant every done in 0..at { text.contains(parts[done]) }
 
     text.add(part)
   }
 
-  text + end
+  text.add(end)
+  text
 }
 
 fn summary(lemma_count: Size, findings: [Finding]) -> Text {
