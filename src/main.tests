@@ -131,6 +131,22 @@ test "each kind of swap is shown, and exchanged names are pointed out" with scen
   )
 }
 
+test "a name that's taken isn't called exchanged unless both lemmas have the other's"
+    with scenarios {
+  with_tool(() => {
+    write_file(
+      "a",
+      """
+        lemma zero_add (a) : a + 0 = a
+        lemma add_zero (a) : a * 1 = a
+        lemma add_zero (a) : a * 2 = a
+        """,
+    )
+    expect run_command("v a").stdout.lines().filter(line => line.contains("is taken"))
+      == ["    `add_zero` is taken at a:2"]
+  })
+}
+
 test "a name that can't be judged, or is used twice, is a finding" with scenarios {
   expect_findings(
     """
@@ -208,9 +224,8 @@ test "the printed findings, names, renamings and orders are true" (seed: u32) wi
     write_file("a", lines[..3].join(""))
     write_file("b", lines[3..].join(""))
     ended = run_command("v a b")
-    findings = printed.read_report(ended.stdout)
-    expect ended.exit_code == if findings.is_empty() { 0 } else { 1 }
-    printed.expect_true_report(named, model, findings)
+    printed.expect_true_report(named, model, ended.stdout)
+    expect ended.exit_code == if ended.stdout.ends_with("nothing to report.\n") { 0 } else { 1 }
   })
 }
 

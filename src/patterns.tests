@@ -40,4 +40,6 @@ test "a function is the same whether it's called or passed" {
 test "parts that differ only in their bound variables are the same" {
   expect accepts("and_self", `(a) : (exists x, x < a) /\ (exists y, y < a)`)
   expect not accepts("and_self", `(a) : (exists x, x < a) /\ (exists y, a < y)`)
+  expect not accepts("and_self", `(a) : (exists x, x < x) /\ (exists y, y < a)`)
+  expect not accepts("and_self", `: (exists x y, x < y) /\ (exists x y, y < x)`)
 }

@@ -3,13 +3,13 @@ import ./convention { Convention, judged_part }
 import ./drawing { Named }
 
 // `details` has the indented lines, beginning with the statement.
-pub type Printed { place: Text, label: Text, name: Text, details: List<Text> }
+type Printed { place: Text, label: Text, name: Text, details: List<Text> }
 
 fn Printed.after(self, start: Str) -> Text? {
   @details.filter_map(line => "{try line.strip_prefix(start)}").first()
 }
 
-pub fn read_report(text: Str) -> List<Printed> {
+fn read_report(text: Str) -> List<Printed> {
   text.split_text("\n\n").filter_map(block => {
     lines = block.lines()
     [place, label, name] = lines[0].split_text(": ").list() else return none
@@ -75,7 +75,19 @@ fn expect_same_text(finding: Printed) {
   expect reordered.join(" -> ") == finding.details[2]
 }
 
-pub fn expect_true_report(named: [Named], model: Convention, findings: [Printed]) {
+fn summary_of(lemma_count: Int, findings: [Printed]) -> Text {
+  labels = ["misleading name", "swapped variant", "reused name", "unjudged name", "duplicate"]
+  counts = labels.filter_map(label => {
+    count = findings.count(finding => finding.label == label)
+    if count == 0 { none } else { "{count} {label}{if count == 1 { "" } else { "s" }}" }
+  })
+
+  "Checked {lemma_count} lemmas: {if counts.is_empty() { "nothing to report" } else { counts.join(", ") }}."
+}
+
+pub fn expect_true_report(named: [Named], model: Convention, report: Str) {
+  findings = read_report(report)
+  expect report.lines().last() == summary_of(named.size, findings)
   var used = named.map(lemma => lemma.name)
   for at, lemma in named {
     own = findings.filter(finding => finding.place == place_of(at))
@@ -89,6 +101,14 @@ pub fn expect_true_report(named: [Named], model: Convention, findings: [Printed]
     if original is not none { labels.push("duplicate") }
     expect own.map(finding => finding.label) == labels
     expect own.all(finding => finding.name == lemma.name)
+    expect own.filter_map(finding => finding.after("the name is already used at ")).first()
+      == used[..at].find(lemma.name).map(first => place_of(first))
+
+    for line in own.flat_map(finding => finding.details) {
+      (quoted, some(place)) = line.cut_text("` is taken at ") else continue
+      owner = used[..named.size].find(quoted[1..]) else panic("a name that's taken is a lemma's")
+      expect place.cut(',').0 == place_of(owner)
+    }
 
     suggestions = own.filter_map(finding => finding.after("suggested name: "))
     expect suggestions.size == if needs_name { 1 } else { 0 }

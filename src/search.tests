@@ -18,6 +18,11 @@ test "an instance of a lemma isn't the same lemma" {
   expect not is_same("(a) : p(a) -> p(a) -> q(a)", "(a) : p(a) -> q(a)")
 }
 
+test "conclusions have to have the same symbols" {
+  expect not is_same("(a) : a + 0", each("(a) : a * 0", "(a) : a + 1", "(a) : a + a"))
+  expect not is_same("(a) : g(a)", "(a) : g(a, a)")
+}
+
 test "bound variables are renamed too, but not confused with free ones" {
   expect is_same("(a) : exists b, a < b", "(b) : exists a, b < a")
   expect not is_same("(a) : exists b, a < b", "(b) : exists a, a < b")

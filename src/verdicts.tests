@@ -47,6 +47,11 @@ test "operands or assumptions in the wrong order are a swap" {
     == :swapped_assumptions(words_of("lt_of_le_of_lt"))
 }
 
+test "a function and its argument aren't operands that could be swapped" {
+  expect verdict("map_comp_add", "(f g a) : (f ∘ g)(a + a)") == :passes
+  expect verdict("map_add_comp", "(f g a) : (f ∘ g)(a + a)") is :misleading(_)
+}
+
 test "a name isn't passed if it can't be judged" {
   expect verdict("add", "(a) : a + b = sqrt(a)")
     == :unknown_symbols([:constant("b"), :constant("sqrt")])
