@@ -1,3 +1,5 @@
+import ./printing
+
 fn mistakes_in(text: Str) -> List<Text> {
   var lemmas = List<Lemma>()
   read_lemmas("f", text, edit lemmas).map(mistake => mistake.text())
@@ -21,3 +23,36 @@ test "every entry that can't be read is reported, at its own line and column" {
 }
 
 test "a file with no lemmas is fine" { expect mistakes_in(each("", "\n \n", "# none")).is_empty() }
+
+type Line = good | broken | continuation | stray_word | comment | indented_comment | blank
+type Entry { line: Int, is_good: Bool, continuations: Int = 0 }
+
+test "each entry is either read in full or reported" (lines: List<Line>, uses_returns: Bool) {
+  var text = "", written = List<Entry>()
+  for at, line in lines {
+    text.add(match line {
+      :good => "lemma a : 1 # lemma b : 1"
+      :broken => "lemma a : )"
+      :continuation => "\t+ 1"
+      :stray_word => "def a : 1"
+      :comment => "# lemma a : 1"
+      :indented_comment => "  # + 1"
+      :blank => " "
+    })
+
+    text.add(if uses_returns { "\r\n" } else { "\n" })
+    if line is :continuation and edit written.last() is some(entry) {
+      entry.continuations += 1
+    } else if line is :good | :broken | :stray_word | :continuation {
+      written.push(Entry { line: at + 1, is_good: line is :good })
+    }
+  }
+
+  var lemmas = List<Lemma>()
+  mistakes = read_lemmas("f", text, edit lemmas)
+  expect mistakes.map(mistake => mistake.location.line)
+    == written.filter(entry => not entry.is_good).map(entry => entry.line)
+  expect lemmas.map(
+    lemma => (lemma.location.line, printing.statement_text(lemma.statement, []).count("+"))
+  ) == written.filter(entry => entry.is_good).map(entry => (entry.line, entry.continuations))
+}
