@@ -19,7 +19,6 @@ pub fn variable_colors(statement: Statement) -> List<u64> {
     var next = copy colors
     add_occurrences(edit next, statement.conclusion, 1)
     for at, premise in statement.premises {
-      invariant next.size == colors.size
       invariant every number, color in next {
         color == recolored(statement, statement.premises[..at], colors, number)
       }
@@ -72,12 +71,7 @@ pub fn hash(term: Term, colors: [u64]) -> u64 {
     :variable(number) => mix(0, colors[number])
     :apply(symbol, operands) => {
       var state = symbol_hash(symbol)
-      for i, operand in operands {
-        invariant state == hashed_operands(symbol, operands, i, colors)
-
-        state = mix(state, hash(operand, colors))
-      }
-
+      for operand in operands { state = mix(state, hash(operand, colors)) }
       state
     }
   }

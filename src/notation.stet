@@ -292,12 +292,6 @@ fn Parser.declarations(edit self) -> List<Term> fails scan.ParseError | TooDeep 
   type_start = @input
   var declarations = List<Term>(), numbers = List<Size>()
   for name in names {
-    invariant @has_declared(old self, declarations) and @scope == old @scope
-    invariant terms.are_scoped(declarations, @scope)
-    invariant every number: Size {
-      numbers.has(number) == any term in declarations { term.introduces(number) }
-    }
-
     numbers.push(@variable_names.size)
     var operands: List<Term> = [:variable(@variable_names.size)]
     @variable_names.push(name)

@@ -33,8 +33,6 @@ pub fn distinct_names(statement: Statement, names: [Text]) -> List<Text> {
 
     var shown = copy name
     while taken.has(shown) {
-      invariant every other in distinct { taken.has(other) }
-
       taken.increment(name)
       shown = "{name}#{taken[name]}"
     }

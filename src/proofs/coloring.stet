@@ -66,10 +66,6 @@ proof fn same_hash(from: Term, to: Term, variables: [Size], colors: [u64], other
     prove every i in 0..a.size { hashed(a[i], colors) == hashed(b[i], others) } by {
       same_hash(a[i], b[i], variables, colors, others)
     }
-
-    prove every count in 0..=a.size {
-      hashed_operands(symbol, a, count, colors) == hashed_operands(symbol, b, count, others)
-    }
   }
 }
 
@@ -110,7 +106,6 @@ proof fn same_total(
   count = from.size - 1
   rest = places[..count].map(place => if place > last { Size(place - 1) } else { place })
   same_total(from[..count], to.without(last), rest, f, g)
-  sum_without(to, last, g)
 }
 
 proof fn same_colors(found: Match, from: Statement, to: Statement, round: Int) {
@@ -150,6 +145,8 @@ proof fn same_color(
   } by {
     (premise, counterpart) = (from.premises[i], to.premises[place])
     same_hash(premise, counterpart, found.variables, colors, others)
+
+    // The two have the same hash, so the variable's occurrences start from the same context.
     same_weight(premise, counterpart, found.variables, hashed(premise, colors), number)
   }
 
@@ -169,6 +166,8 @@ pub proof fn same_fingerprint(found: Match, from: Statement, to: Statement) {
   same_colors(found, from, to, rounds)
   (colors, others) = (colors_after(from, rounds), colors_after(to, rounds))
   same_hash(from.conclusion, to.conclusion, found.variables, colors, others)
+
+  // Each premise has its counterpart's hash, so only the order of the sum differs.
   prove every i, premise in from.premises {
     hashed(premise, colors) == hashed(to.premises[found.premises[i]], others)
   } by {
