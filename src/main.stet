@@ -42,6 +42,12 @@ fn run(options: Options) -> Outcome {
       and (every vocabulary.read_vocabulary(_, _, _) returned found { found.is_empty() })
   }
 
+  // Files that could be opened are refused only for a mistake.
+  claim if succeeds and result is :bad_input {
+    (any library.read_lemmas(_, _, _) returned found { not found.is_empty() })
+      or (any vocabulary.read_vocabulary(_, _, _) returned found { not found.is_empty() })
+  }
+
   // The report is about the very lemmas that were checked, and it's all that is printed.
   claim before report.write_report(reported, reviewed, repeated) {
     (any checking.review_names(checked, _) returned answer {
