@@ -8,6 +8,7 @@
   never collide with an existing name, so each is offered a free name.
 - Are `a > b` and `b < a`, or `a = b` and `b = a`, the same statement? Here they aren't, since no
   renaming makes them match.
+- Is a name a swapped variant if two of its three `left`s are wrong? Here it's just misleading.
 
 ## Rules that must always hold
 1. Renaming a statement's variables never changes its verdict.
@@ -16,6 +17,7 @@
 4. A suggested name passes the convention.
 5. A suggested name never collides with an existing name, or with another suggestion.
 6. A name passes exactly if the convention allows it, and nothing unread or unjudged counts as passed.
+7. The name, renaming and order of assumptions that the report prints are the ones that were checked.
 
 ## Other rules
 - If any entry can't be read, all such entries are listed and there is no report.
@@ -23,9 +25,10 @@
   suggestion. So is one with nothing to name, such as `p -> p`. Both can still be duplicates.
 - Numbers and types need no words. A number that has none is never mentioned in a name.
 - If a conclusion has nothing to name, the name begins with `of`, as in `of_not_not`.
-- A name is a swapped variant if it would pass with `left` and `right` exchanged, with some operands
-  read the other way round, or with two neighboring `of` parts exchanged.
-- A name that an earlier lemma already has is reported, and gets a suggestion.
+- A name is a swapped variant if it would pass with one `left` or `right` changed to the other, or
+  all of them, with some operands read the other way round, or with two neighboring `of` parts
+  exchanged.
+- A name that an earlier lemma already has is reported, and gets a suggestion if it was judged.
 - A suggestion keeps the namespace. If the best name is taken, another that's at least as long is
   tried, and then the best one with a tag. Earlier lemmas choose first.
 - Duplicates have to agree in their variables' types, in their unused variables, and in how often an

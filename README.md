@@ -56,18 +56,50 @@ each after `of`, as in `lt_of_le_of_lt`.
 
 ## What's proved, and what's tested
 
-**Proved:** a suggested name is never the name of a lemma that was read, and is never suggested for
-two lemmas. The check of a duplicate accepts exactly the one-to-one renamings and reorderings that
-make two statements equal.
+The proofs cover runs that finish. They don't show that the program never stops with a panic.
 
-**Checked on every run,** and proved never to be skipped: each duplicate passes that check, and each
-suggestion passes the same judgment as any other name. If one didn't, the program would stop.
+**Renaming variables**
+- Proved: a verdict depends only on the lemma's name, the vocabulary, and the statement with numbers
+  in place of its variables. Reading gives each declaration a number of its own, which is used only
+  in its scope. Looking up a word gives the innermost variable of that name, or else a constant, and
+  gives the same after a one-to-one renaming that captures no constant.
+- Only tested: that a whole statement is read as it was meant, whatever its variables are called.
 
-**Only tested:** that the judgment follows the convention, that every duplicate is found, and that
-renaming variables changes no verdict. These are tried on random libraries, the first two against
-plain models. The code that judges and compares never sees a variable's name. Reading the files,
-telling a swap from a misleading name, deciding who needs a suggestion, and wording the report are
-only tested too.
+**Verdicts**
+- Proved: a name is judged exactly if each symbol, other than numbers and types, has a word, and the
+  grammar derived from the statement has a name. Then it passes exactly if it fits that grammar.
+  When sides or assumptions are called swapped, the mended name fits. Each reused name is noticed.
+- Only tested: that deriving the grammar and fitting a name to it follow the convention, telling a
+  swapped variant from a misleading name, and finding the part that disagrees.
+
+**Suggestions**
+- Proved: a lemma is offered a name exactly if its own was judged, and is wrong or is an earlier
+  lemma's. That name is never the name of a lemma that was read, and is never offered twice.
+- Checked on every run: each suggestion passes the same judgment as any other name.
+- Only tested: which of the free names is chosen.
+
+**Duplicates**
+- Proved: the check of a duplicate accepts exactly the one-to-one renamings and reorderings that make
+  two statements equal. A lemma is a duplicate whenever its statement, with numbers for variables,
+  equals an earlier one. The fingerprints that save comparing every pair never hide a match.
+- Checked on every run: each duplicate passes that check.
+- Only tested: that the search finds the match when assumptions or declarations are reordered.
+
+**The report**
+- Proved: there is none if a reader found a mistake. Otherwise it has a finding for each name that
+  doesn't pass or is reused, and for just the duplicates that were checked. Each suggestion is
+  printed letter for letter in its lemma's finding. A run ends as clean only if there are no findings.
+  The renaming that's worked out for a duplicate is the checked one, and is one to one in the names
+  that are shown. The order that's worked out pairs each assumption with its renamed copy.
+- Only tested: splitting files into entries, the wording of statements, renamings, orders and all
+  other lines, and the exit codes' numbers.
+
+The checks on every run are proved never to be skipped. If one failed, the program would stop.
+
+The tests draw libraries with quantifiers, types, named functions, called variables and shadowed
+names. They compare verdicts, suggestions, duplicates and the printed report with a plain model,
+which lists every name that the example vocabulary allows, for statements of about nine symbols at
+most. Which term is shown beside an expected word, or as swapped, is tested only on examples.
 
 200,000 lemmas that all need new names take about 20 seconds and 1.2 GB. Finding duplicates is as hard
 as matching graphs, so two lemmas with hundreds of nearly symmetric assumptions can take minutes or more.
