@@ -12,6 +12,12 @@ test "a lemma may have comments, and go on over indented lines" {
   expect lemmas.map(lemma => "{lemma.location.text()} {lemma.name}") == ["f:2 Nat.a'", "f:6 b"]
 }
 
+test "a comment doesn't hide the lemmas of a file whose lines end in carriage returns" {
+  var lemmas = List<Lemma>()
+  expect read_lemmas("f", "# Sums\rlemma a : 1 # why\rlemma b : 1\r", edit lemmas).is_empty()
+  expect lemmas.map(lemma => "{lemma.location.text()} {lemma.name}") == ["f:2 a", "f:3 b"]
+}
+
 test "every entry that can't be read is reported, at its own line and column" {
   expect mistakes_in("  stray\nlemma : 1\nlemma a-b : 1\nlemma c :\n\n  1 +  # gone\n\nlemma d : 1")
     == [
