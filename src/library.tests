@@ -33,9 +33,15 @@ test "a file with no lemmas is fine" { expect mistakes_in(each("", "\n \n", "# n
 type Line = good | broken | continuation | stray_word | comment | indented_comment | blank
 type Entry { line: Int, is_good: Bool, continuations: Int = 0 }
 
-test "each entry is either read in full or reported" (lines: List<Line>, uses_returns: Bool) {
+table Ending      | chars: Str {
+  line_feed       | "\n"
+  carriage_return | "\r"
+  both            | "\r\n"
+}
+
+test "each entry is either read in full or reported" (lines: List<(Line, Ending)>) {
   var text = "", written = List<Entry>()
-  for at, line in lines {
+  for at, (line, ending) in lines {
     text.add(match line {
       :good => "lemma a : 1 # lemma b : 1"
       :broken => "lemma a : )"
@@ -46,7 +52,7 @@ test "each entry is either read in full or reported" (lines: List<Line>, uses_re
       :blank => " "
     })
 
-    text.add(if uses_returns { "\r\n" } else { "\n" })
+    text.add(ending.chars)
     if line is :continuation and edit written.last() is some(entry) {
       entry.continuations += 1
     } else if line is :good | :broken | :stray_word | :continuation {
