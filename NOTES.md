@@ -20,6 +20,7 @@
 7. The name, renaming and order of assumptions that the report prints are the ones that were checked.
 
 ## Other rules
+- A line may end in LF, CR LF or CR.
 - If any entry can't be read, all such entries are listed and there is no report.
 - A statement with a symbol that isn't in the vocabulary is reported as unjudged, and gets no
   suggestion. So is one with nothing to name, such as `p -> p`. Both can still be duplicates.

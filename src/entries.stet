@@ -32,7 +32,8 @@ type Entry { line: Int, text: Text }
 
 fn split_entries(text: Str) -> List<Entry> {
   var entries = List<Entry>()
-  for index, line in text.trim_prefix("\u{feff}").lines() {
+  with_line_feeds = text.replace("\r\n", "\n").replace("\r", "\n")
+  for index, line in with_line_feeds.trim_prefix("\u{feff}").lines() {
     (code, _) = line.cut('#')
     if code.is_blank() or code[0].is_space() {
       if edit entries.last() is some(entry) {
