@@ -26,6 +26,12 @@ test "a law's assumptions match different ones, in any order" {
   expect not accepts("le_trans", "(a) : a <= a -> a <= a")
 }
 
+test "a law doesn't take away the names that begin with `of`" {
+  law = "law by_contra (p) : ~~p -> p"
+  expect accepts(each("by_contra", "of_not_not"), "(p) : ~~p -> p", law)
+  expect not accepts("of_not_not", "(a) : ~~a < 0 -> a < 0", law)
+}
+
 test "a slot may be filled from any assumption" {
   law = `law lt_from_{a} (a b c) : a <= b -> b < c`
   expect accepts(each("lt_from_one", "lt_from_two"), "(x y) : 1 <= x -> 2 <= x -> x < y", law)
