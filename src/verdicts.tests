@@ -59,6 +59,23 @@ test "a name isn't passed if it can't be judged" {
   expect verdict("add", "(a : Ring(Z)) : a + 17 = 17") == :passes
 }
 
+test "a name that passes still does when the vocabulary gains a law" (seed: u32) {
+  var rng = random.new(seed)
+  model = Convention()
+  shapes = ["p", "q", "7", "r(p)", "r(p, q)"]
+  laws = shapes.map(shape => "\nlaw bare (r p q) : {shape}\nlaw assuming (r p q) : p -> {shape}")
+  words = vocabulary_of(convention.vocabulary_text)
+  more_words = vocabulary_of(convention.vocabulary_text + rng.sample(laws, 2).join(""))
+  for _ in 0..5 {
+    fact = drawing.random_statement(edit rng, model)
+    text = fact.written(edit rng)
+    name = drawing.random_name(edit rng, model, fact, model.names(fact))
+    if judge(name, parsed(text), words) is :passes {
+      expect (name, text, outline(judge(name, parsed(text), more_words))) == (name, text, "passes")
+    }
+  }
+}
+
 // Returns the kind of each verdict.
 fn compare_with_model(seed: u32, statement_count: Int) -> List<Text> {
   var rng = random.new(seed), kinds = List<Text>()
