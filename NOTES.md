@@ -25,7 +25,8 @@
 - A statement with a symbol that isn't in the vocabulary is reported as unjudged, and gets no
   suggestion. So is one with nothing to name, such as `p -> p`. Both can still be duplicates.
 - Numbers and types need no words. A number that has none is never mentioned in a name.
-- If a conclusion has nothing to name, the name begins with `of`, as in `of_not_not`.
+- If a conclusion has nothing to name, the name begins with `of`, as in `of_not_not`, or with a law's
+  name. Adding a law never makes a name fail.
 - A name is a swapped variant if it would pass with one `left` or `right` changed to the other, or
   all of them, with some operands read the other way round, or with two neighboring `of` parts
   exchanged.

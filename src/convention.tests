@@ -3,13 +3,15 @@
 import ./helpers { mathlib_text, parsed, words_of }
 import ./samples { Fact, Tree, quantifiers }
 
-// These add a phrase of two words, more sides, and laws whose assumptions fill or share a slot.
+// These add a phrase of two words, more sides, laws whose assumptions fill or share a slot, and
+// one whose conclusion has nothing to name.
 pub const vocabulary_text: Text = mathlib_text + """
   symbol <= not_gt
   symbol Monotone monotone
   pattern \{op}_one_left (op a) : op(1, a)
   pattern \{op}_one_right (op a) : op(a, 1)
   law lt_from_\{a} (a b c) : a <= b -> b < c
+  law absurd (p q) : ~p -> q
   law \{f}_mono (f a b) : Monotone(f) -> a <= b -> f(a) <= f(b)
   """
 
@@ -154,13 +156,14 @@ pub fn Convention.law_names(self, fact: Fact) -> Names {
 }
 
 pub fn Convention.names(self, fact: Fact) -> Names {
-  var choices: List<Names> = [@law_names(fact), @descriptions(fact.conclusion)]
+  var choices: List<Names> = [@descriptions(fact.conclusion)]
   if fact.conclusion is :node(symbol, [left, right]) and @implied.has(symbol) {
     choices += [@descriptions(left), swapped(@descriptions(right))]
   }
 
   conclusion = either(choices)
-  var parts: List<Names> = [if conclusion.is_empty() { silence() } else { conclusion }]
+  start = if conclusion.is_empty() { silence() } else { conclusion }
+  var parts: List<Names> = [either([@law_names(fact), start])]
   for tree in fact.assumptions {
     parts.push(or_nothing(joined([said(["of"]), @descriptions(tree)])))
   }

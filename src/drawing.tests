@@ -61,7 +61,7 @@ pub fn random_statement(edit rng: random.Rng, model: Convention) -> Fact {
     }
 
     symbols = fact.trees().sum(tree => tree.parts().count(part => part is :node(_, _)))
-    if symbols <= most_symbols { return fact }
+    if symbols <= most_symbols and samples.can_conclude(fact.conclusion) { return fact }
   }
 }
 

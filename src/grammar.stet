@@ -61,7 +61,11 @@ pub spec fn Grammar.has_name(self) -> Bool {
 pub fn Grammar.name_pieces(self) -> List<Piece> {
   claim (not result.is_empty()) == @has_name()
 
-  @must(@conclusion) + @assumptions.map(assumption => Piece.may(assumption))
+  // A law only adds a name. If the conclusion itself has nothing to name, it can still be left out.
+  forms = @rules[@conclusion].forms
+  has_only_laws = @can_describe(@conclusion) and forms.all(form => form.kind is :law | :mirrored)
+  start: List<Piece> = if has_only_laws { [:may(@conclusion)] } else { @must(@conclusion) }
+  start + @assumptions.map(assumption => Piece.may(assumption))
 }
 
 pub fn Grammar.can_describe(self, id: RuleId) -> Bool {

@@ -109,13 +109,12 @@ pub fn random_fact(edit rng: random.Rng) -> Fact {
 
   loop {
     conclusion = random_claim(edit rng, visible, rng.below(3))
-
-    // These would be read as one more premise.
-    if conclusion is not :node("->" | "forall", _) {
-      return Fact { types, assumptions, conclusion }
-    }
+    if can_conclude(conclusion) { return Fact { types, assumptions, conclusion } }
   }
 }
+
+// An implication or a `forall` would be read as one more premise.
+pub fn can_conclude(tree: Tree) -> Bool { tree is not :node("->" | "forall", _) }
 
 pub fn permutations(count: Size) -> List<List<Int>> {
   if count == 0 { return [[]] }
