@@ -131,6 +131,28 @@ test "each kind of swap is shown, and exchanged names are pointed out" with scen
   )
 }
 
+test "an `of` in a symbol's words isn't taken for an assumption" with scenarios {
+  with_tool(() => {
+    write_file("v", "{mathlib_text}symbol ofNat of_nat\nsymbol ofInt of_int")
+    write_file(
+      "a",
+      """
+        lemma of_int_of_nat (a) : ofNat(ofInt(a)) = a
+        lemma lt_of_lt_of_of_nat_le (a b c) : ofNat(a) <= b -> b < c -> a < c
+        lemma of_nat_lt_of_lt_of_le (a b c) : a <= b -> b < c -> ofNat(a) < c
+        """,
+    )
+    lines = run_command("v a").stdout.lines()
+    expect lines.filter(line => line.starts_with("a:") or line.contains("out of order")) == [
+      "a:1: misleading name: of_int_of_nat",
+      "a:2: swapped variant: lt_of_lt_of_of_nat_le",
+      "    the name has the assumptions out of order, which read: of_of_nat_le_of_lt",
+      "a:3: swapped variant: of_nat_lt_of_lt_of_le",
+      "    the name has the assumptions out of order, which read: of_le_of_lt",
+    ]
+  })
+}
+
 test "a name that's taken isn't called exchanged unless both lemmas have the other's"
     with scenarios {
   with_tool(() => {
