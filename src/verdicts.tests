@@ -76,6 +76,31 @@ test "a name that passes still does when the vocabulary gains a law" (seed: u32)
   }
 }
 
+// Each of these is the last word of a symbol's entry, and is in no pattern's or law's name.
+const respelled: List<Text> = ["add", "mul", "eq", "abs", "succ", "exists", "forall", "fun", "two"]
+
+fn with_of(words: [Text]) -> Text {
+  words.map(word => if respelled.has(word) { "of_{word}" } else { "{word}" }).join("_")
+}
+
+test "a verdict is the same when the symbols' words begin with `of`" (seed: u32) {
+  var rng = random.new(seed), other_text = copy convention.vocabulary_text
+  for word in respelled { other_text = other_text.replace(" {word}\n", " of_{word}\n") }
+  model = Convention()
+  (words, other_words) = (vocabulary_of(convention.vocabulary_text), vocabulary_of(other_text))
+  for _ in 0..10 {
+    fact = drawing.random_statement(edit rng, model)
+    statement = parsed(fact.written(edit rng))
+    name = drawing.random_name(edit rng, model, fact, model.names(fact))
+    plain = judge(name, statement, words)
+    other = outline(judge(with_of(words_of(name)), statement, other_words))
+    expect (name, other.cut(' ').0) == (name, outline(plain).cut(' ').0)
+    if outline(plain).strip_prefix("assumptions ") is some(mended) {
+      expect other == "assumptions {with_of(words_of(mended))}"
+    }
+  }
+}
+
 // Returns the kind of each verdict.
 fn compare_with_model(seed: u32, statement_count: Int) -> List<Text> {
   var rng = random.new(seed), kinds = List<Text>()
