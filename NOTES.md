@@ -28,8 +28,8 @@
 - If a conclusion has nothing to name, the name begins with `of`, as in `of_not_not`, or with a law's
   name. Adding a law never makes a name fail.
 - A name is a swapped variant if it would pass with one `left` or `right` changed to the other, or
-  all of them, with some operands read the other way round, or with two neighboring `of` parts
-  exchanged.
+  all of them, with some operands read the other way round, or with two neighboring assumptions
+  exchanged. An `of` in a symbol's words, as in `of_nat`, doesn't begin an assumption.
 - A name that an earlier lemma already has is reported, and gets a suggestion if it was judged.
 - A suggestion keeps the namespace. If the best name is taken, another that's at least as long is
   tried, and then the best one with a tag. Earlier lemmas choose first.

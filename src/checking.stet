@@ -105,7 +105,7 @@ fn candidate_names(
   var candidates: List<List<Text>> = match verdict {
     :unknown_symbols(_) | :nothing_to_name => return []
     :passes => if is_name_taken { [name.words] } else { return [] }
-    :wrong_side(_, mended) | :swapped_assumptions(mended) => [mended]
+    :wrong_side(_, mended) | :swapped_assumptions(mended, _) => [mended]
     :misleading(_) | :swapped_operands(_) => []
   }
 

@@ -61,11 +61,14 @@ pub spec fn Grammar.has_name(self) -> Bool {
 pub fn Grammar.name_pieces(self) -> List<Piece> {
   claim (not result.is_empty()) == @has_name()
 
-  // A law only adds a name. If the conclusion itself has nothing to name, it can still be left out.
-  forms = @rules[@conclusion].forms
-  has_only_laws = @can_describe(@conclusion) and forms.all(form => form.kind is :law | :mirrored)
-  start: List<Piece> = if has_only_laws { [:may(@conclusion)] } else { @must(@conclusion) }
-  start + @assumptions.map(assumption => Piece.may(assumption))
+  @conclusion_pieces() + @assumptions.map(assumption => Piece.may(assumption))
+}
+
+// A law only adds a name. If the conclusion itself has nothing to name, it can still be left out.
+pub fn Grammar.conclusion_pieces(self) -> List<Piece> {
+  if not @can_describe(@conclusion) { return [] }
+  has_only_laws = @rules[@conclusion].forms.all(form => form.kind is :law | :mirrored)
+  if has_only_laws { [:may(@conclusion)] } else { [:must(@conclusion)] }
 }
 
 pub fn Grammar.can_describe(self, id: RuleId) -> Bool {

@@ -39,7 +39,7 @@ pub fn outline(verdict: Verdict) -> Text {
     :misleading(mismatch) => "misleading {agreement(mismatch)}"
     :wrong_side(mismatch, mended) => "side {agreement(mismatch)} {mended.join("_")}"
     :swapped_operands(swapped) => "operands {swapped.size}"
-    :swapped_assumptions(mended) => "assumptions {mended.join("_")}"
+    :swapped_assumptions(mended, _) => "assumptions {mended.join("_")}"
     :unknown_symbols(symbols) => "unknown {symbols.map(symbol => symbol.spelling()).sorted()}"
     :nothing_to_name => "nothing"
     :passes => "passes"

@@ -28,7 +28,7 @@ test "names are judged and suggested as the model says" (seed: u32) {
     expect suggestion.starts_with("Nat.") == name.starts_with("Nat.")
 
     // A swap of sides or assumptions is just put right, if that name is free.
-    if review.verdict is :wrong_side(_, words) | :swapped_assumptions(words) {
+    if review.verdict is :wrong_side(_, words) | :swapped_assumptions(words, _) {
       mended = "{if name.starts_with("Nat.") { "Nat." } else { "" }}{words.join("_")}"
       expect suggestion == mended or used.has(mended)
     }

@@ -36,6 +36,35 @@ pub fn find_swaps(words: [Text], grammar: Grammar) -> List<Term>? {
   swapped
 }
 
+// Some of a name's words, from `start` up to `end`.
+pub data Span { start: Size, end: Size }
+
+// Returns the parts of the name that describe an assumption, whatever their order. It can't just be
+// cut at each connective, since a phrase such as `of_nat` may have that word too.
+pub fn find_assumptions(words: [Text], grammar: Grammar) -> List<Span> {
+  var reader = Reader { words, grammar, allows_swaps: false }, spans = Set<Span>()
+  reaches = reader.read_pieces(grammar.conclusion_pieces(), grammar.conclusion, Reach { end: 0 })
+  var starts = Set.of(reaches.map(reach => reach.end))
+  for start in 0..words.size {
+    if not starts.has(start) { continue }
+    for id in grammar.assumptions {
+      for reach in reader.read_rule(id, start) {
+        spans.add(Span { start, end: reach.end })
+        starts.add(reach.end)
+      }
+    }
+  }
+
+  // A span only counts if the rest of the name describes assumptions too.
+  var ends = Set<Size>()
+  ends.add(words.size)
+  for span in reverse spans.keys() {
+    if ends.has(span.end) { ends.add(span.start) }
+  }
+
+  spans.keys().filter(span => ends.has(span.end))
+}
+
 // A way to read the words before `end`, and the rules that it read mirrored.
 type Reach { end: Size, swaps: List<RuleId> = [] }
 

@@ -177,9 +177,9 @@ fn verdict_finding(lemma: Lemma, variables: [Text], verdict: Verdict) -> Finding
         term => "the name has the operands the other way round in: {printing.term_text(term, variables)}"
       ),
     )
-    :swapped_assumptions(mended) => (
+    :swapped_assumptions(mended, start) => (
       :swapped,
-      ["the name has the assumptions out of order, which read: {assumptions_in(mended)}"],
+      ["the name has the assumptions out of order, which read: {mended[start..].join("_")}"],
     )
     :unknown_symbols(symbols) => (
       :unjudged,
@@ -189,11 +189,6 @@ fn verdict_finding(lemma: Lemma, variables: [Text], verdict: Verdict) -> Finding
   }
 
   Finding { kind, lemma, variables, details }
-}
-
-fn assumptions_in(words: [Text]) -> Text {
-  start = words.find(grammar.connective) else panic("a name with assumptions has the connective")
-  words[start..].join("_")
 }
 
 // Shows the first word that's wrong, beside the parts of the statement that could be named there.

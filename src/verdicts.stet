@@ -1,5 +1,5 @@
 // Judges a name against its statement.
-import ./grammar { Grammar, connective }
+import ./grammar { Grammar }
 import ./names
 import ./reading { Mismatch }
 import ./terms { Statement, Symbol, Term }
@@ -9,8 +9,8 @@ pub type Verdict =
   | passes
   | misleading(Mismatch)
   | wrong_side(Mismatch, mended: List<Text>)  // It says left for right, or right for left.
-  | swapped_operands(List<Term>)              // It reads these terms from right to left.
-  | swapped_assumptions(mended: List<Text>)
+  | swapped_operands(List<Term>)  // It reads these terms from right to left.
+  | swapped_assumptions(mended: List<Text>, start: Size)  // They begin at the word `start`.
   | unknown_symbols(List<Symbol>)  // It can't be judged without words for these.
   | nothing_to_name
 
@@ -43,7 +43,7 @@ pub fn judge(name: Str, statement: Statement, vocabulary: Vocabulary) -> Verdict
       == reading.fits(names.split(name).words, grammar.derive(statement, vocabulary))
   }
 
-  claim if result is :wrong_side(_, mended) | :swapped_assumptions(mended) {
+  claim if result is :wrong_side(_, mended) | :swapped_assumptions(mended, _) {
     reading.fits(mended, grammar.derive(statement, vocabulary))
   }
 
@@ -54,8 +54,8 @@ pub fn judge(name: Str, statement: Statement, vocabulary: Vocabulary) -> Verdict
   words = names.split(name).words
   mismatch = reading.find_mismatch(words, acceptable) else return :passes
   if with_other_side(words, acceptable) is some(mended) { return :wrong_side(mismatch, mended) }
-  if with_assumption_moved(words, acceptable) is some(mended) {
-    return :swapped_assumptions(mended)
+  if with_assumption_moved(words, acceptable) is some((mended, start)) {
+    return :swapped_assumptions(mended, start)
   }
 
   if reading.find_swaps(words, acceptable) is some(swapped) { return :swapped_operands(swapped) }
@@ -112,14 +112,16 @@ fn with_other_side(words: [Text], acceptable: Grammar) -> List<Text>? {
   if reading.fits(all_changed, acceptable) { all_changed } else { none }
 }
 
-// Tries each assumption that the name mentions ahead of the one before it.
-fn with_assumption_moved(words: [Text], acceptable: Grammar) -> List<Text>? {
-  parts = words.split_where(word => word == connective).map(part => copy part)
-  for at in 2..parts.size {
-    var moved = copy parts
-    moved.swap(at - 1, at)
-    changed = moved.join(["{connective}"])
-    if reading.fits(changed, acceptable) { return changed }
+// Tries each assumption that the name mentions ahead of the one before it. Returns the words that
+// fit, and where their assumptions begin.
+fn with_assumption_moved(words: [Text], acceptable: Grammar) -> (List<Text>, Size)? {
+  spans = reading.find_assumptions(words, acceptable)
+  for first in spans {
+    for second in spans.filter(span => span.start == first.end) {
+      exchanged = words[second.start..second.end] + words[first.start..first.end]
+      changed = words[..first.start] + exchanged + words[second.end..]
+      if reading.fits(changed, acceptable) { return (changed, spans[0].start) }
+    }
   }
 
   none

@@ -44,7 +44,7 @@ test "operands or assumptions in the wrong order are a swap" {
   expect verdict("add_zero", "(a) : a = a + 0")
     == :swapped_operands([parsed("(a) : a = a + 0").conclusion])
   expect verdict("lt_of_lt_of_le", "(a b c) : a <= b -> b < c -> a < c")
-    == :swapped_assumptions(words_of("lt_of_le_of_lt"))
+    == :swapped_assumptions(words_of("lt_of_le_of_lt"), 1)
 }
 
 test "a function and its argument aren't operands that could be swapped" {
