@@ -38,6 +38,12 @@ test "left for right, or right for left, is a swap" {
     is :wrong_side(_, [_, _, "right", _, _, _, "left"])
 }
 
+test "two wrong sides out of three are a swap" {
+  name = "gcd_zero_left_add_gcd_zero_left_eq_gcd_zero_left"
+  expect verdict(name, "(a) : gcd(a, 0) + gcd(a, 0) = gcd(0, a)")
+    is :wrong_side(_, [_, _, "right", _, _, _, "right", _, _, _, "left"])
+}
+
 test "operands or assumptions in the wrong order are a swap" {
   sum = parsed("(a) : a + 0").conclusion
   expect verdict("zero_add", "(a) : a + 0 = a") == :swapped_operands([sum])
