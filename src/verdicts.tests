@@ -44,6 +44,27 @@ test "two wrong sides out of three are a swap" {
     is :wrong_side(_, [_, _, "right", _, _, _, "right", _, _, _, "left"])
 }
 
+table Side | term: Str {
+  left     | "gcd(0, a)"
+  right    | "gcd(a, 0)"
+}
+
+type Summand { side: Side, named_side: Side }
+type Summands = List<Summand> where 1 <= it.size <= 20
+
+fn sum_name(sides: [Side]) -> Text { sides.map(side => "gcd_zero_{side.name}").join("_add_") }
+
+test "a name that's wrong only in its sides is a swap, whichever they are" (summands: Summands) {
+  name = sum_name(summands.map(summand => summand.named_side))
+  true_name = sum_name(summands.map(summand => summand.side))
+  found = verdict(name, "(a) : {summands.map(summand => summand.side.term).join(" + ")}")
+  if name == true_name {
+    expect found is :passes
+  } else {
+    expect found is :wrong_side(_, mended) and mended == words_of(true_name)
+  }
+}
+
 test "operands or assumptions in the wrong order are a swap" {
   sum = parsed("(a) : a + 0").conclusion
   expect verdict("zero_add", "(a) : a + 0 = a") == :swapped_operands([sum])
