@@ -8,7 +8,6 @@
   never collide with an existing name, so each is offered a free name.
 - Are `a > b` and `b < a`, or `a = b` and `b = a`, the same statement? Here they aren't, since no
   renaming makes them match.
-- Is a name a swapped variant if two of its three `left`s are wrong? Here it's just misleading.
 
 ## Rules that must always hold
 1. Renaming a statement's variables never changes its verdict.
@@ -27,9 +26,9 @@
 - Numbers and types need no words. A number that has none is never mentioned in a name.
 - If a conclusion has nothing to name, the name begins with `of`, as in `of_not_not`, or with a law's
   name. Adding a law never makes a name fail.
-- A name is a swapped variant if it would pass with one `left` or `right` changed to the other, or
-  all of them, with some operands read the other way round, or with two neighboring assumptions
-  exchanged. An `of` in a symbol's words, as in `of_nat`, doesn't begin an assumption.
+- A name is a swapped variant if it would pass with any of its `left`s and `right`s changed to the
+  other, with some operands read the other way round, or with two neighboring assumptions exchanged.
+  There, an `of` in a symbol's words, as in `of_nat`, doesn't begin an assumption.
 - A name that an earlier lemma already has is reported, and gets a suggestion if it was judged.
 - A suggestion keeps the namespace. If the best name is taken, another that's at least as long is
   tried, and then the best one with a tag. Earlier lemmas choose first.

@@ -178,17 +178,23 @@ fn Convention.unknown_symbols(self, tree: Tree) -> List<Text> {
   if @phrases.has(symbol) or symbol[0].is_digit() { inside } else { inside + [symbol] }
 }
 
-// The name with one `left` or `right` changed to the other, and then with all of them changed.
+// The name with any of its `left`s and `right`s changed to the other. The fewest changes come
+// first, and then the earliest.
 pub fn other_sides(name: Str) -> List<Text> {
   words = words_of(name)
-  opposites: List<Text> = words.map(word => match word {
-    "left" => "right"
-    "right" => "left"
-    else => word
-  })
+  var choices: List<List<Int>> = [[]]
+  for at, word in words {
+    if word is "left" | "right" { choices += choices.map(places => places + [at]) }
+  }
 
-  singles = List.filled_by(words.size, at => words[..at] + [opposites[at]] + words[at + 1..])
-  (singles + [opposites]).map(each => each.join("_")).filter(other => other != name)
+  choices[1..].sorted_by(places => (places.size, copy places)).map(places => {
+    var changed = copy words
+    for at in places {
+      changed[at] = if words[at] == "left" { "right" } else { "left" }
+    }
+
+    changed.join("_")
+  })
 }
 
 // The name with each two neighboring `of` parts exchanged.

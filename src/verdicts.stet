@@ -47,13 +47,21 @@ pub fn judge(name: Str, statement: Statement, vocabulary: Vocabulary) -> Verdict
     reading.fits(mended, grammar.derive(statement, vocabulary))
   }
 
+  // A name is said to have the wrong side only if nothing else has to change.
+  claim if result is :wrong_side(_, mended) {
+    reading.differ_only_in_sides(names.split(name).words, mended)
+  }
+
   unknown = unknown_symbols(statement, vocabulary)
   if not unknown.is_empty() { return :unknown_symbols(unknown) }
   acceptable = grammar.derive(statement, vocabulary)
   if acceptable.name_pieces().is_empty() { return :nothing_to_name }
   words = names.split(name).words
   mismatch = reading.find_mismatch(words, acceptable) else return :passes
-  if with_other_side(words, acceptable) is some(mended) { return :wrong_side(mismatch, mended) }
+  if reading.with_other_sides(words, acceptable) is some(mended) {
+    return :wrong_side(mismatch, mended)
+  }
+
   if with_assumption_moved(words, acceptable) is some((mended, start)) {
     return :swapped_assumptions(mended, start)
   }
@@ -90,26 +98,6 @@ fn add_symbols(edit symbols: Set<Symbol>, term: Term) {
   if symbol is :declaration { return }
   symbols.add(symbol)
   for operand in operands { add_symbols(edit symbols, operand) }
-}
-
-table other_side(word: Str) -> Str? {
-  "left"  => "right"
-  "right" => "left"
-  else    => none
-}
-
-// Tries the opposite of each `left` or `right` by itself, and then of all of them at once.
-fn with_other_side(words: [Text], acceptable: Grammar) -> List<Text>? {
-  var all_changed = copy words
-  for at, word in words {
-    other = other_side(word) else continue
-    all_changed[at] = other
-    var changed = copy words
-    changed[at] = other
-    if reading.fits(changed, acceptable) { return changed }
-  }
-
-  if reading.fits(all_changed, acceptable) { all_changed } else { none }
 }
 
 // Tries each assumption that the name mentions ahead of the one before it. Returns the words that
