@@ -119,6 +119,17 @@ test "a statement is shown so that it reads back the same" (seed: u32) {
   }
 }
 
+fn shown(text: Str) -> Text {
+  Written { statement, variable_names } = read_statement(scan.new(text))
+  printing.statement_text(statement, printing.unambiguous_names(statement, variable_names))
+}
+
+test "a quantifier's variable isn't shown hiding a name in the type that it shares" {
+  expect shown("(T) : exists (T a : T), a") == "exists T#2 : T, exists a : T, a"
+  expect shown(": exists N n : N, n") == "exists N#2 : N, exists n : N, n"
+  expect shown("(T) : exists (a T : T), a") == "exists a : T, exists T : T, a"
+}
+
 fn declared_numbers(term: Term) -> List<Size> {
   :apply(symbol, operands) = term else return []
   inside = operands.flat_map(operand => declared_numbers(operand))
