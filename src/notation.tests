@@ -130,6 +130,30 @@ test "a quantifier's variable isn't shown hiding a name in the type that it shar
   expect shown("(T) : exists (a T : T), a") == "exists a : T, exists T : T, a"
 }
 
+// Uses a few words as variables and as constants, with no care for which hides which.
+fn careless_text(edit rng: random.Rng, depth: Int) -> Text {
+  var words: List<Text> = ["a", "b", "c"]
+  rng.shuffle(edit words)
+  if depth == 0 { return words[0] }
+  first = careless_text(edit rng, rng.below(depth))
+  second = careless_text(edit rng, depth - 1)
+  match rng.below(5) {
+    0 => "({first} + {second})"
+    1 => "{words[0]}({second})"
+    2 => "(fun {words[0]} {words[1]} => {second})"
+    3 => "(exists ({words[0]}) ({words[1]} : {first}), {second})"
+    else => "(exists {words[0]} {words[1]} : {first}, {second})"
+  }
+}
+
+test "a statement reads back the same, however its names hide one another" (seed: u32) {
+  var rng = random.new(seed)
+  for depth in 1..=4 {
+    text = "(a) : {careless_text(edit rng, depth)}"
+    expect (text, parsed("(a) : {shown(text).replace("#", "_")}")) == (text, parsed(text))
+  }
+}
+
 fn declared_numbers(term: Term) -> List<Size> {
   :apply(symbol, operands) = term else return []
   inside = operands.flat_map(operand => declared_numbers(operand))
