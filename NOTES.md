@@ -38,4 +38,4 @@
 - Patterns and laws can't have types or inner quantifiers, and only laws can have assumptions.
 - Parentheses around a function's name change nothing, so `(abs)(x)` is `abs(x)`.
 - The report numbers a variable that shares its name with a constant or an earlier variable, as in
-  `x#2`. It does so in every duplicate, and elsewhere if one of the lemma's own variables needs it.
+  `x#2`. It does so in every duplicate, and elsewhere if the statement could be misread.

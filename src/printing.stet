@@ -53,7 +53,25 @@ pub fn unambiguous_names(statement: Statement, names: [Text]) -> List<Text> {
     premise is :apply(:declaration, [:variable(number), ..]) and distinct[number] != names[number]
   })
 
-  if is_ambiguous { distinct } else { names }
+  has_hidden_name = statement.premises.any(premise => hides_name(premise, [], names))
+    or hides_name(statement.conclusion, [], names)
+  if is_ambiguous or has_hidden_name { distinct } else { names }
+}
+
+// Whether a name would be taken for a quantifier's variable that it isn't. That can happen because
+// `exists N n : N` is written as `exists N : N, exists n : N`.
+fn hides_name(term: Term, bound: [Size], names: [Text]) -> Bool {
+  match term {
+    :variable(number) =>
+      bound.last_where(other => names[other] == names[number]) is some(meant) and meant != number
+    :apply(:constant(name), _) if bound.any(number => names[number] == name) => true
+    :apply(:binder(_), [declaration, body])
+        if declaration is :apply(:declaration, [:variable(number), ..]) => {
+      hides_name(declaration, bound, names) or hides_name(body, bound + [number], names)
+    }
+    :apply(:declaration, operands) => operands[1..].any(kind => hides_name(kind, bound, names))
+    :apply(_, operands) => operands.any(operand => hides_name(operand, bound, names))
+  }
 }
 
 fn add_constants(edit taken: Map<Text, Int>, term: Term) {
