@@ -36,6 +36,10 @@ test "a mistake in a symbol's entry is reported" {
   expect mistakes_in("+ add")[0].starts_with("v:1:1: expected `symbol`")
 }
 
+test "a quantifier can't be implied" {
+  expect mistakes_in("implied = Coprime exists") == ["v:1:19: `exists` has no left side"]
+}
+
 test "a mistake in a pattern or a law is reported" {
   lines = [
     `pattern {b}_pos (a b) : 0 < a`,
