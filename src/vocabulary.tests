@@ -40,6 +40,23 @@ test "a quantifier can't be implied" {
   expect mistakes_in("implied = Coprime exists") == ["v:1:19: `exists` has no left side"]
 }
 
+test "a symbol can be implied exactly if it can be written with two sides" {
+  symbol = each(
+    Symbol.operator(each(terms.Operator.all)),
+    Symbol.binder(each(terms.Binder.all)),
+    Symbol.constant("Coprime"),
+    Symbol.numeral("10"),
+    Symbol.call,
+  )
+  spelling = symbol.spelling()
+  has_sides = [": a {spelling} b", ": {spelling}(a, b)"].any(text => {
+    written = notation.read_statement(scan.new(text)) catch _ { return false }
+    written.statement.conclusion is not :apply(:call, _)
+  })
+
+  expect (spelling, mistakes_in("implied {spelling}").is_empty()) == (spelling, has_sides)
+}
+
 test "a mistake in a pattern or a law is reported" {
   lines = [
     `pattern {b}_pos (a b) : 0 < a`,
