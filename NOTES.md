@@ -36,6 +36,7 @@
   assumption is repeated. Their namespaces don't matter. Each is reported against the earliest.
 - A `forall` at the start of a statement, or after an assumption, declares the lemma's own variables.
 - Patterns and laws can't have types or inner quantifiers, and only laws can have assumptions.
+- Only an infix operator or a named constant can be `implied`.
 - Parentheses around a function's name change nothing, so `(abs)(x)` is `abs(x)`.
 - The report numbers a variable that shares its name with a constant or an earlier variable, as in
   `x#2`. It does so in every duplicate, and elsewhere if the statement could be misread.

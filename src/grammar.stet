@@ -100,7 +100,7 @@ fn Grammar.add_term(edit self, term: read Term, vocabulary: Vocabulary) -> RuleI
 
   for phrase in vocabulary.phrases_for(symbol) {
     forms.push(Form { kind: :plain, pieces: reading(symbol, phrase, operands) })
-    if operands.size == 2 and symbol is :operator(_) | :constant(_) {
+    if operands.size == 2 and symbol.has_sides() {
       forms.push(Form { kind: :mirrored, pieces: reading(symbol, phrase, operands.reversed()) })
     }
   }

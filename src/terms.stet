@@ -68,6 +68,11 @@ pub fn Symbol.spelling(self) -> Text {
   }
 }
 
+// Whether the symbol can have a left and a right operand, as in `a < b` or `Coprime(a, b)`.
+pub fn Symbol.has_sides(self) -> Bool {
+  self is :constant(_) or self is :operator(operator) and operator.fixity is not :prefix
+}
+
 // Every declaration in a statement, even a quantifier's, has a variable number of its own. So one
 // renaming covers both free and bound variables, and can't capture any.
 pub type Term = variable(Size) | apply(Symbol, List<Term>)

@@ -55,7 +55,14 @@ fn Vocabulary.add_symbol(edit self, take input: scan.Scanner) {
 
 fn Vocabulary.add_implied(edit self, take input: scan.Scanner) {
   loop {
-    @implied.add(read_symbol(edit input))
+    _ = input.skip_to_token()
+    start = input.offset()
+    symbol = read_symbol(edit input)
+    if not symbol.has_sides() {
+      fail input.error_at(start, "`{symbol.spelling()}` has no left side")
+    }
+
+    @implied.add(symbol)
     if input.is_at_end() { break }
   }
 }
