@@ -78,6 +78,16 @@ test "a statement at the limit is read" {
   expect refusal(": {"-".repeat(max_height - 1)}1") == "accepted"
 }
 
+test "a short statement can't double in size at each level of its types" {
+  text = ": {"exists (a b : ".repeat(17)}1{"), 1".repeat(17)}"
+  expect refusal(text).ends_with("this type is too large for 2 variables to share")
+}
+
+test "thousands of variables can share an ordinary type" {
+  names = List.filled_by(2_000, number => "v{number}").join(" ")
+  expect refusal("(n) ({names} : Fin(n) -> Nat) : 1") == "accepted"
+}
+
 // Builds a term on a stack, as a calculator does.
 type Step = push_variable | push_numeral | operate(Operator) | call_constant | call_top
 
