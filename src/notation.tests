@@ -83,6 +83,23 @@ test "a short statement can't double in size at each level of its types" {
   expect refusal(text).ends_with("this type is too large for 2 variables to share")
 }
 
+fn part_count(term: Term) -> Int {
+  :apply(_, operands) = term else return 1
+  1 + operands.sum(operand => part_count(operand))
+}
+
+test "nested groups are read until one's copies of its type pass 10,000 parts" (seed: u32) {
+  var rng = random.new(seed), kind = "1"
+  loop {
+    count = 1 + rng.below(6)
+    copied = (count - 1) * part_count(parsed(": {kind}").conclusion)
+    group = "{"{"x".repeat(1 + rng.below(9))} ".repeat(count)}: {kind}"
+    kind = samples.pick(edit rng, ["exists ({group}), 1", "g(fun {group} => 1)"])
+    expect (refusal(": {kind}") == "accepted") == (copied <= 10_000)
+    if copied > 10_000 { break }
+  }
+}
+
 test "thousands of variables can share an ordinary type" {
   names = List.filled_by(2_000, number => "v{number}").join(" ")
   expect refusal("(n) ({names} : Fin(n) -> Nat) : 1") == "accepted"
