@@ -35,6 +35,8 @@
 - Duplicates have to agree in their variables' types, in their unused variables, and in how often an
   assumption is repeated. Their namespaces don't matter. Each is reported against the earliest.
 - A `forall` at the start of a statement, or after an assumption, declares the lemma's own variables.
+- In `(a b c : T)`, each variable after the first gets a copy of the type. A group whose copies have
+  more than 10,000 symbols, variables and declarations in all can't be read.
 - Patterns and laws can't have types or inner quantifiers, and only laws can have assumptions.
 - Only an infix operator or a named constant can be `implied`.
 - Parentheses around a function's name change nothing, so `(abs)(x)` is `abs(x)`.

@@ -6,6 +6,10 @@ import ./terms { Binder, Operator, Statement, Symbol, Term }
 // Every pass over a term recurses, so a term has to be shallow enough for the stack.
 pub const max_height = 2_000
 
+// Each variable of a group gets a copy of its type, so groups inside types multiply. This bounds
+// the parts that one group adds. It doesn't count bytes, which a renaming would change.
+const max_copied_parts = 10_000
+
 // A statement, and the name that each of its variables was given.
 pub data Written { statement: Statement, variable_names: List<Text> }
 
@@ -95,6 +99,19 @@ fn too_deep(input: scan.Scanner) -> scan.ParseError {
 fn is_within(term: Term, height: Int) -> Bool {
   :apply(_, operands) = term else return height > 0
   height > 0 and operands.all(operand => is_within(operand, height - 1))
+}
+
+fn check_sharing(kind: Term, count: Size, start: scan.Scanner) fails scan.ParseError | TooDeep {
+  if count <= 1 { return }
+  if not is_within(kind, max_height) { fail TooDeep {} }  // Counting its parts recurses.
+  if count_parts(kind) > max_copied_parts / (count - 1) {
+    fail start.error("this type is too large for {count} variables to share")
+  }
+}
+
+fn count_parts(term: Term) -> Int {
+  :apply(_, operands) = term else return 1
+  1 + operands.sum(operand => count_parts(operand))
 }
 
 // Moves each leading `forall` and each assumption from the body to the premises.
@@ -299,7 +316,9 @@ fn Parser.declarations(edit self) -> List<Term> fails scan.ParseError | TooDeep 
     // The type is read again for each name, so that its quantifiers get variables of their own.
     if has_type {
       @input = type_start
-      operands.push(@expression(0))
+      kind = @expression(0)
+      check_sharing(kind, names.size, type_start)
+      operands.push(kind)
     }
 
     declarations.push(:apply(:declaration, operands))

@@ -69,6 +69,7 @@ test "a statement that's too deep for the stack is refused, however it is nested
     ": 1{" + 1".repeat(200_000)}",
     "(f) : f{"(1)".repeat(50_000)}",
     "(a : 1{" + 1".repeat(5_000)}) : a",
+    "(a b : 1{" + 1".repeat(200_000)}) : a",
   )
   expect refusal(text) == "1: the statement is nested more than 2000 levels deep"
 }
