@@ -42,6 +42,9 @@ fn run(options: Options) -> Outcome {
       and (every vocabulary.read_vocabulary(_, _, _) returned found { found.is_empty() })
   }
 
+  // No file is skipped.
+  claim if succeeds { library.read_lemmas.calls.size == options.libraries.size }
+
   // Files that could be opened are refused only for a mistake.
   claim if succeeds and result is :bad_input {
     (any library.read_lemmas(_, _, _) returned found { not found.is_empty() })

@@ -38,6 +38,21 @@ test "a duplicate in another file is shown with its renaming and its order" with
   })
 }
 
+test "a name is taken, and a statement repeated, whichever file has it" with scenarios {
+  files = ["b", "c", "d", "e"]
+  chosen = each("b", "c", "d", "e")
+  with_tool(() => {
+    write_file("a", "lemma mul_zero (a) : a * 1 = a")
+    for file in files {
+      write_file(file, if file == chosen { "lemma mul_one (x) : x * 1 = x" } else { "" })
+    }
+
+    lines = run_command("v a b c d e").stdout.lines()
+    expect lines.has("    suggested name: mul_one_eq")
+    expect lines.has("{chosen}:1: duplicate: mul_one")
+  })
+}
+
 test "input that can't be read gives exit code 2, and no report" with scenarios {
   with_tool(() => {
     write_file("a", "lemma a : 1 +\nlemma b : 1\nlemma c")
