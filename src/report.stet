@@ -231,6 +231,8 @@ fn advice(at: Size, lemmas: [Lemma], reviews: [Review], owners: Map<Text, Size>)
 
 fn duplicate(lemma: Lemma, original: Lemma, found: Match) -> Finding {
   proved require matching.makes_equal(found, lemma.statement, original.statement)
+  claim result.kind is :duplicate and result.lemma == lemma
+  claim result.details.first() == "repeats {original.name} at {original.location.text()}"
 
   // A renaming can only be followed if each variable has a name to itself.
   variables = printing.distinct_names(lemma.statement, lemma.variable_names)
