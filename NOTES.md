@@ -8,6 +8,13 @@
   never collide with an existing name, so each is offered a free name.
 - Are `a > b` and `b < a`, or `a = b` and `b = a`, the same statement? Here they aren't, since no
   renaming makes them match.
+- Does the exporter write assumptions as Lean does, in `(h : a < b)`? Here that's a variable with a
+  type. So `le_of_lt` is then called misleading, and is no duplicate of the form with `->`. It could
+  instead be read as an assumption, or refused.
+- Should a law name a lemma that has more assumptions than the law? Here it does. That allows
+  `mul_right_cancel` with `c != 0`, but also `lt_refl` for `a < b -> b < a -> a < a`.
+- Should a pattern be enough to name a symbol? Here it needs a `symbol` entry too, or it's unjudged.
+- Should a library with no lemmas pass? Here it does, so an export that came out empty gives exit code 0.
 
 ## Rules that must always hold
 1. Renaming a statement's variables never changes its verdict.
@@ -31,7 +38,8 @@
   There, an `of` in a symbol's words, as in `of_nat`, doesn't begin an assumption.
 - A name that an earlier lemma already has is reported, and gets a suggestion if it was judged.
 - A suggestion keeps the namespace. If the best name is taken, another that's at least as long is
-  tried, and then the best one with a tag. Earlier lemmas choose first.
+  tried, and then the best one with a tag. Earlier lemmas choose first. A name with assumptions is
+  preferred if the old one has the word `of`.
 - Duplicates have to agree in their variables' types, in their unused variables, and in how often an
   assumption is repeated. Their namespaces don't matter. Each is reported against the earliest.
 - A `forall` at the start of a statement, or after an assumption, declares the lemma's own variables.

@@ -17,7 +17,7 @@ The first file is the vocabulary, and any number of library files may follow. Th
         suggested name: mul_one
 
 The exit code is 0 if there's nothing to report, 1 if there is, 2 if the input can't be read, and 3
-if the report can't be written.
+if the report can't be written. A pipe that's closed early, as by `head`, ends it quietly with 141.
 
 ## Statements
 
@@ -25,8 +25,9 @@ if the report can't be written.
 
 An entry begins with `lemma` or `theorem`, and may go on over indented lines. `#` begins a comment.
 Variables are declared in parentheses, with or without a type, and any other identifier is a constant.
-Assumptions are written before `->`, and not among the variables. A call is `max(a, b)`. There are
-also `forall x, …`, `exists x : T, …` and `fun x => …`, and these operators, loosest first:
+Assumptions are written before `->`. In `(h : a < b)`, the `a < b` is only a type, so no name can
+mention it. A call is `max(a, b)`. There are also
+`forall x, …`, `exists x : T, …` and `fun x => …`, and these operators, loosest first:
 
     <->   ->   \/   /\   ~   = != < <= > >= | ∈ ⊆   + - ++ ∪   * / % ∩   -a   ^   ∘
 
@@ -68,7 +69,8 @@ The proofs cover runs that finish. They don't show that the program never stops 
 **Verdicts**
 - Proved: a name is judged exactly if each symbol, other than numbers and types, has a word, and the
   grammar derived from the statement has a name. Then it passes exactly if it fits that grammar.
-  When sides or assumptions are called swapped, the mended name fits. Each reused name is noticed.
+  When sides or assumptions are called swapped, the mended name fits, and for sides it differs only
+  in `left` and `right`. Each reused name is noticed.
 - Only tested: that deriving the grammar and fitting a name to it follow the convention, telling a
   swapped variant from a misleading name, and finding the part that disagrees.
 
@@ -86,13 +88,15 @@ The proofs cover runs that finish. They don't show that the program never stops 
 - Only tested: that the search finds the match when assumptions or declarations are reordered.
 
 **The report**
-- Proved: there is none if a reader found a mistake. Otherwise it has a finding for each name that
-  doesn't pass or is reused, and for just the duplicates that were checked. Each suggestion is
-  printed letter for letter in its lemma's finding. A run ends as clean only if there are no findings.
-  The renaming that's worked out for a duplicate is the checked one, and is one to one in the names
-  that are shown. The order that's worked out pairs each assumption with its renamed copy.
-- Only tested: splitting files into entries, the wording of statements, renamings, orders and all
-  other lines, and the exit codes' numbers.
+- Proved: the reader runs as many times as there are library files, and there is no report if a
+  reader found a mistake. Otherwise it has a finding for each name that doesn't pass or is reused, and
+  for just the duplicates that were checked, each naming its original. Each suggestion is printed
+  letter for letter in its lemma's finding. A run ends as clean only if there are no findings.
+  Given a checked match and the two lemmas' variables, the renaming that's worked out is that match's,
+  and is one to one. The order that's worked out pairs each assumption with its renamed copy.
+- Only tested: that every entry of every file reaches the checks, that a renaming is shown the right
+  way round, the label of a name's finding, the wording of statements, renamings, orders and all other
+  lines, and the exit codes' numbers.
 
 The checks on every run are proved never to be skipped. If one failed, the program would stop.
 
@@ -101,5 +105,11 @@ names. They compare verdicts, suggestions, duplicates and the printed report wit
 which lists every name that the example vocabulary allows, for statements of about nine symbols at
 most. Which term is shown beside an expected word, or as swapped, is tested only on examples.
 
-200,000 lemmas that all need new names take about 20 seconds and 1.2 GB. Finding duplicates is as hard
-as matching graphs, so two lemmas with hundreds of nearly symmetric assumptions can take minutes or more.
+200,000 lemmas that all need new names take up to about 20 seconds and 1.2 GB. Some contrived input is
+much slower:
+- Finding duplicates is as hard as matching graphs, so two lemmas with many hundreds of nearly
+  symmetric assumptions can take minutes or more. Lemmas that differ only in how such assumptions are
+  linked are compared pair by pair.
+- Matching a chain of thousands of variables, each the type of the next, takes quadratic time and
+  memory.
+- A name that repeats one word hundreds of times, for a statement that does too, can take gigabytes.
