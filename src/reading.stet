@@ -43,11 +43,13 @@ table other_side(word: Str) -> Str {
 }
 
 // Returns the words as they'd fit, with the fewest of `left` and `right` changed to the other.
+// Returns none if they have neither, or if no such change is enough.
 pub fn with_other_sides(words: [Text], grammar: Grammar) -> List<Text>? {
   claim if result is some(mended) {
     fits(mended, grammar) and differ_only_in_sides(words, mended)
   }
 
+  if words.all(word => other_side(word) == word) { return none }
   var reader = Reader { words, grammar, leeway: :sides }
   reach = try reader.read_name()
   mended: List<Text> = List.filled_by(words.size, at => {

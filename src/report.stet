@@ -1,7 +1,6 @@
 // Words the findings for the person who reads them.
 import ./checking { Review }
 import ./duplicates { Repeat }
-import ./grammar
 import ./library { Lemma }
 import ./matching { Match }
 import ./names
