@@ -69,8 +69,9 @@ The proofs cover runs that finish. They don't show that the program never stops 
 **Verdicts**
 - Proved: a name is judged exactly if each symbol, other than numbers and types, has a word, and the
   grammar derived from the statement has a name. Then it passes exactly if it fits that grammar.
-  When sides or assumptions are called swapped, the mended name fits, and for sides it differs only
-  in `left` and `right`. Each reused name is noticed.
+  When sides are called swapped, the mended name differs only in `left` and `right`. Each reused name
+  is noticed.
+- Checked on every run: when sides or assumptions are called swapped, the mended name fits.
 - Only tested: that deriving the grammar and fitting a name to it follow the convention, telling a
   swapped variant from a misleading name, and finding the part that disagrees.
 
