@@ -35,12 +35,13 @@ mention it. A call is `max(a, b)`. There are also
 
 ## The vocabulary
 
-[examples/mathlib.vocabulary](examples/mathlib.vocabulary) is one to start from. It has four kinds of entry:
+[examples/mathlib.vocabulary](examples/mathlib.vocabulary) is one to start from. It has five kinds of entry:
 
 | Entry | Meaning |
 |-|-|
 | `symbol max max sup` | The words for a symbol. `unary-` is negation, and `()` is a call of a variable. |
 | `implied = <->` | Relations whose left side is enough to name a conclusion. |
+| `predicate Prime Even False` | Named constants that make propositions. It gives them no words. |
 | `pattern {a}_pos (a) : 0 < a` | Another description for any part of a statement. |
 | `law {r}_symm (r a b) : r(a, b) -> r(b, a)` | A name for a whole statement, with its assumptions in any order. |
 

@@ -43,6 +43,9 @@ symbol Prime   prime
 # implied SYMBOL...: if a conclusion has one of these relations, its left side is enough of a name.
 implied = <->
 
+# predicate CONSTANT...: these make propositions, so `(h : Prime(p))` is an assumption.
+predicate Prime
+
 # pattern NAME (VARIABLES) : EXPRESSION: another way to describe any part of a statement.
 # In the name, {a} stands for the description of what the variable a matched.
 pattern {a}_pos         (a)    : 0 < a

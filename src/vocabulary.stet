@@ -21,6 +21,7 @@ pub data Pattern {
 pub data Vocabulary {
   phrases: Map<Symbol, List<Phrase>> = Map(),  // The preferred one comes first.
   implied: Set<Symbol> = Set(),                // Relations that a name may leave unsaid.
+  predicates: Set<Text> = Set(),               // Named constants that make propositions.
   patterns: List<Pattern> = [],                // These name any part of a statement.
   laws: List<Pattern> = [],                    // These name only a whole statement.
 }
@@ -36,9 +37,10 @@ fn Vocabulary.add_entry(edit self, take input: scan.Scanner) {
   match entries.eat_name(edit input) {
     "symbol" => @add_symbol(input)
     "implied" => @add_implied(input)
+    "predicate" => @add_predicates(input)
     "pattern" => @add_pattern(input)
     "law" => @laws.push(read_pattern(input))
-    else => fail input.error_at(0, "expected `symbol`, `implied`, `pattern` or `law`")
+    else => fail input.error_at(0, "expected `symbol`, `implied`, `predicate`, `pattern` or `law`")
   }
 }
 
@@ -63,6 +65,18 @@ fn Vocabulary.add_implied(edit self, take input: scan.Scanner) {
     }
 
     @implied.add(symbol)
+    if input.is_at_end() { break }
+  }
+}
+
+fn Vocabulary.add_predicates(edit self, take input: scan.Scanner) {
+  loop {
+    field = next_field(edit input)
+    if notation.read_symbol(field) is not some(:constant(_)) {
+      fail error_in(input, field, "expected a named constant")
+    }
+
+    @predicates.add(field)
     if input.is_at_end() { break }
   }
 }

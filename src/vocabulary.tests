@@ -57,6 +57,27 @@ test "a symbol can be implied exactly if it can be written with two sides" {
   expect (spelling, mistakes_in("implied {spelling}").is_empty()) == (spelling, has_sides)
 }
 
+test "predicates may be listed in several entries, which give no words" {
+  var vocabulary = Vocabulary {}
+  text = "predicate Prime Nat.Even\n  False\npredicate Odd Prime"
+  expect read_vocabulary("v", text, edit vocabulary).is_empty()
+  expect vocabulary.predicates.keys() == ["Prime", "Nat.Even", "False", "Odd"]
+  expect vocabulary.phrases.is_empty()
+}
+
+test "only a named constant can be a predicate" {
+  field = each(
+    Symbol.operator(each(terms.Operator.all)).spelling(),
+    Symbol.binder(each(terms.Binder.all)).spelling(),
+    each("≤", "λ", "10", "()", "Even(n)", "Even,"),
+  )
+  expect mistakes_in("predicate Prime {field} Odd") == ["v:1:17: expected a named constant"]
+}
+
+test "a list of predicates can't be empty" {
+  expect mistakes_in("predicate # none") == ["v:1:10: expected a named constant"]
+}
+
 test "a mistake in a pattern or a law is reported" {
   lines = [
     `pattern {b}_pos (a b) : 0 < a`,
