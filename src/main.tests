@@ -11,8 +11,9 @@ fn with_tool(scene: fn()) {
   scenarios.run(main, autostart: false, files: [("v", mathlib_text)], scene)
 }
 
-fn expect_findings(lemmas: Str, stdout: Str) {
+fn expect_findings(lemmas: Str, stdout: Str, words: Str = mathlib_text) {
   with_tool(() => {
+    write_file("v", words)
     write_file("a", lemmas)
     expect run_command("v a") == CommandResult { exit_code: 1, stdout: "{stdout}\n" }
   })
@@ -249,6 +250,150 @@ test "variables that share a name are told apart where it matters" with scenario
       Checked 5 lemmas: 2 misleading names, 2 duplicates.
       """,
   )
+}
+
+// It has no predicates, and no word for `|`.
+const small_vocabulary: Text = """
+  symbol = eq
+  symbol != ne
+  symbol < lt
+  symbol <= le
+  symbol /\\ and
+  symbol ~ not
+  symbol forall forall
+  symbol () apply
+  symbol + add
+  symbol 0 zero
+  symbol 2 two
+  symbol Prime prime
+  symbol get get
+  implied =
+  pattern \{a}_pos (a) : 0 < a
+  law \{r}_trans (r a b c) : r(a, b) -> r(b, c) -> r(a, c)
+  """
+
+test "a name may describe an assumption that's written as a variable" with scenarios {
+  with_tool(() => {
+    write_file("v", small_vocabulary)
+    write_file("empty", "# nothing was exported from this module\n")
+    write_file(
+      "a",
+      """
+        lemma le_of_lt (a b : Int) (h : a < b) : a <= b
+        lemma lt_of_le_of_lt (a b c : Int) (first : a <= b) : b < c -> a < c
+        lemma le_trans (a b : Int) (h : a ≤ b) (c : Int) (h : b ≤ c) : a ≤ c
+        lemma ne_zero_of_pos (n : Nat) : forall h : 0 < n, n != 0
+        """,
+    )
+    expect run_command("v empty a")
+      == CommandResult { stdout: "Checked 4 lemmas: nothing to report.\n" }
+  })
+}
+
+test "named assumptions count in their order when lemmas are compared" with scenarios {
+  expect_findings(
+    """
+      lemma lt_of_le_of_lt (a b c : Int) : a <= b -> b < c -> a < c
+      lemma lt_of_lt_of_le (x y z : Int) (h : y < z) (k : x <= y) : x < z
+      lemma le_of_lt (a b : Int) (h : a < b) : a <= b
+      lemma le_of_lt_of_lt (a b : Int) (h k : a < b) : a <= b
+      """,
+    """
+      a:2: duplicate: lt_of_lt_of_le
+          y < z -> x <= y -> x < z
+          repeats lt_of_le_of_lt at a:1
+          a <= b -> b < c -> a < c
+          after renaming x to a, y to b, z to c
+          with its assumptions in the order 2, 1
+
+      Checked 4 lemmas: 1 duplicate.
+      """,
+    words: small_vocabulary,
+  )
+}
+
+test "a named assumption is judged and shown like any other" with scenarios {
+  expect_findings(
+    """
+      lemma lt_of_lt_of_le (a b c : Int) (h : a <= b) : b < c -> a < c
+      lemma ne_of_le (a b : Int) (h : a < b) : a != b
+      lemma le (a b : Nat) (h : a | b) : a <= b
+      """,
+    """
+      a:1: swapped variant: lt_of_lt_of_le
+          a <= b -> b < c -> a < c
+          the name has the assumptions out of order, which read: of_le_of_lt
+          suggested name: lt_of_le_of_lt
+
+      a:2: misleading name: ne_of_le
+          a < b -> a != b
+          after `ne_of` the name says `le`, but the statement has
+            `lt` for: a < b
+          suggested name: ne_of_lt
+
+      a:3: unjudged name: le
+          a | b -> a <= b
+          `|` is neither in the vocabulary nor declared
+
+      Checked 3 lemmas: 1 misleading name, 1 swapped variant, 1 unjudged name.
+      """,
+    words: small_vocabulary,
+  )
+}
+
+test "a predicate or a variable can make a proposition" with scenarios {
+  expect_findings(
+    """
+      lemma two_le_of_prime (p : Nat) (hp : Prime(p)) : 2 <= p
+      lemma and (p q : Prop) (hp : p) (hq : q) : p /\\ q
+      lemma and' (r s : Prop) : s -> r -> r /\\ s
+      lemma apply_zero_of_forall_apply (P : Nat -> Prop) (h : forall n, P(n)) : P(0)
+      """,
+    """
+      a:3: duplicate: and'
+          s -> r -> r /\\ s
+          repeats and at a:2
+          p -> q -> p /\\ q
+          after renaming r to p, s to q
+          with its assumptions in the order 2, 1
+
+      Checked 4 lemmas: 1 duplicate.
+      """,
+    words: "{small_vocabulary}\npredicate Prime False",
+  )
+}
+
+test "a variable that's used, or whose type isn't a proposition, is no assumption" with scenarios {
+  expect_findings(
+    """
+      lemma two_le_of_prime (p : Nat) (hp : Prime(p)) : 2 <= p
+      lemma get_eq_of_lt (i n : Nat) (h : i < n) : get(i, h) = i
+      lemma pos (n : Nat) (h : Fin(n)) (f : Nat -> Prop) : 0 < n
+      """,
+    """
+      a:1: misleading name: two_le_of_prime
+          2 <= p
+          after `two_le` the name says `of`, but the statement has nothing more
+          suggested name: two_le
+
+      a:2: misleading name: get_eq_of_lt
+          get(i, h) = i
+          after `get_eq` the name says `of`, but the statement has nothing more
+          suggested name: get_eq
+
+      Checked 3 lemmas: 2 misleading names.
+      """,
+    words: small_vocabulary,
+  )
+}
+
+test "a predicate that isn't a named constant gives exit code 2" with scenarios {
+  with_tool(() => {
+    write_file("v", "symbol < lt\npredicate Prime +\n")
+    write_file("a", "lemma lt (a b) : a < b\n")
+    expect run_command("v a")
+      == CommandResult { exit_code: 2, stderr: "v:2:17: expected a named constant\n" }
+  })
 }
 
 test "the printed findings, names, renamings and orders are true" (seed: u32) with scenarios {
