@@ -3,6 +3,7 @@
 import random
 import ./convention { Convention, Names, Shape }
 import ./helpers { words_of }
+import ./propositions { as_meant, is_proposition }
 import ./samples { Fact, Tree, Visible, pick }
 
 // Returns a shape's assumptions and conclusion, with random values for its variables.
@@ -60,6 +61,7 @@ pub fn random_statement(edit rng: random.Rng, model: Convention) -> Fact {
       else => {}
     }
 
+    fact = as_meant(fact)
     symbols = fact.trees().sum(tree => tree.parts().count(part => part is :node(_, _)))
     if symbols <= most_symbols and samples.can_conclude(fact.conclusion) { return fact }
   }
@@ -119,7 +121,7 @@ pub fn random_library(edit rng: random.Rng, model: Convention) -> List<Named> {
     if earlier is some(original) and rng.chance(0.5) {
       fact = pick(edit rng, original.fact.redeclared())
       rng.shuffle(edit fact.assumptions)
-      if rng.chance(0.3) { fact = fact.with_slip(edit rng) }
+      if rng.chance(0.3) { fact = as_meant(fact.with_slip(edit rng)) }
     }
 
     var name = random_name(edit rng, model, fact, model.names(fact))
@@ -132,9 +134,63 @@ pub fn random_library(edit rng: random.Rng, model: Convention) -> List<Named> {
   library
 }
 
-// Writes each lemma, with new names for its variables, but without the word `lemma`.
-pub fn lines_of(edit rng: random.Rng, library: [Named]) -> List<Text> {
+// Writes each lemma, with new names for its variables, but without the word `lemma`. Assumptions
+// are written either way, or else with `only_arrows`, which changes nothing else.
+pub fn lines_of(edit rng: random.Rng, library: [Named], only_arrows: Bool = false) -> List<Text> {
   var lines = List<Text>()
-  for lemma in library { lines.push("{lemma.name} {lemma.fact.written(edit rng)}") }
+  for Named { name, fact } in library {
+    var named = List<Int>()
+    for at, tree in fact.assumptions {
+      if rng.chance(0.6) and is_proposition(tree, fact.types) and not only_arrows { named.push(at) }
+    }
+
+    lines.push("{name} {fact.written(edit rng, named)}")
+  }
+
   lines
+}
+
+const infix_symbols: Str = `<-> -> \/ /\ = != < <= > >= | ∈ ⊆ + - ++ ∪ * / % ∩ ^ ∘`
+
+// Returns a type, which may have any symbol, and is often a proposition or nearly one.
+fn random_type(edit rng: random.Rng, visible: Visible, depth: Int) -> Tree {
+  var operands = List<Tree>()
+  (symbol, count): (Text, Int) = match rng.below(if depth == 0 { 5 } else { 14 }) {
+    0 | 1 => return samples.random_variable(edit rng, visible)
+    2 | 3 => ("Prop", 0)
+    4 => (pick(edit rng, ["Prime", "Nat", "1"]), 0)
+    5 => (pick(edit rng, ["Prime", "Fin", "Prop", "~", "unary-"]), 1)
+    6 | 7 => (pick(edit rng, infix_symbols.words().list()), 2)
+    8 | 9 => ("->", 2)
+    10 | 11 => {
+      callee = random_type(edit rng, visible, depth - 1)
+      if callee is :node(_, []) { return callee }
+      operands.push(callee)
+      ("()", 1)
+    }
+    else => {
+      if rng.chance(0.7) { operands.push(random_type(edit rng, visible, depth - 1)) }
+      inside = Visible { ..visible, inner: visible.inner + 1 }
+      operands.push(random_type(edit rng, inside, depth - 1))
+      (pick(edit rng, samples.quantifiers + ["forall", "forall"]), 0)
+    }
+  }
+
+  for _ in 0..count { operands.push(random_type(edit rng, visible, depth - 1)) }
+  :node(symbol, operands)
+}
+
+// Returns a statement whose premises are all declarations. Many of its variables are unused.
+pub fn random_declarations(edit rng: random.Rng) -> Fact {
+  var types = List<Tree?>()
+  for own in 0..1 + rng.below(6) {
+    types.push(match rng.below(8) {
+      0 => none
+      1 if own > 0 => types[own - 1]
+      else => random_type(edit rng, Visible { own }, rng.below(4))
+    })
+  }
+
+  last = random_type(edit rng, Visible { own: types.size }, 2)
+  Fact { types, assumptions: [], conclusion: :node("~", [last]) }
 }

@@ -411,6 +411,23 @@ test "the printed findings, names, renamings and orders are true" (seed: u32) wi
   })
 }
 
+test "naming assumptions changes not a letter of the report" (seed: u32) with scenarios {
+  var rng = random.new(seed)
+  library = drawing.random_library(edit rng, Convention())
+  with_tool(() => {
+    write_file("v", convention.vocabulary_text)
+    var endings = List<CommandResult>()
+    for only_arrows in [false, true] {
+      var same_rng = random.new(seed)
+      lines = drawing.lines_of(edit same_rng, library, only_arrows)
+      write_file("a", lines.map(line => "lemma {line}\n").join(""))
+      endings.push(run_command("v a"))
+    }
+
+    expect endings[0] == endings[1] and endings[0].stderr.is_empty()
+  })
+}
+
 const example_library: Str = embed "../examples/algebra.lemmas"
 
 // Overwrites one byte, or cuts the file short there.

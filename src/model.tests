@@ -5,7 +5,18 @@ import ./convention { Convention, judged_part }
 import ./drawing { Named }
 import ./duplicates
 import ./helpers { lemmas_of, outline, vocabulary_of }
+import ./propositions
 import ./samples
+
+test "a variable is an assumption just when the model says, whatever it's called" (seed: u32) {
+  var rng = random.new(seed)
+  for _ in 0..50 {
+    fact = drawing.random_declarations(edit rng)
+    line = "x {fact.written(edit rng)}"
+    expect (line, samples.fact_of(lemmas_of([line])[0].statement))
+      == (line, propositions.as_meant(fact))
+  }
+}
 
 test "names are judged and suggested as the model says" (seed: u32) {
   var rng = random.new(seed)

@@ -82,9 +82,10 @@ pub fn random_tree(edit rng: random.Rng, visible: Visible, depth: Int) -> Tree {
 }
 
 fn random_type(edit rng: random.Rng, visible: Visible, depth: Int) -> Tree? {
-  match rng.below(6) {
+  match rng.below(7) {
     0 => Tree.node("Nat", [])
     1 => random_tree(edit rng, visible, depth)
+    2 => Tree.node("Prop", [])
     else => none
   }
 }
@@ -147,6 +148,7 @@ pub fn Fact.redeclared(self) -> List<Fact> {
 
 // Returns nearly the same statement, and now and then the very same.
 pub fn Fact.with_slip(self, edit rng: random.Rng) -> Fact {
+  if @types.is_empty() { return Fact { ..self, types: [none] } }
   var fact = copy self, values = List.filled_by(@types.size, number => Tree.own(number))
   values[rng.below(values.size)] = :own(rng.below(values.size))
   at = rng.below(max(@assumptions.size, 1))
@@ -165,12 +167,14 @@ pub fn Fact.with_slip(self, edit rng: random.Rng) -> Fact {
 // These are also symbols, words of the vocabulary, or close to the notation's own words.
 const letters: List<Text> = [
   "a", "b", "c", "abs", "succ", "max", "Nat", "zero", "of", "left", "lemma", "funny", "α₁", "x'",
+  "Prop", "Prime",
 ]
 
-// Writes a statement. Names are used again wherever that hides nothing that's needed.
-pub fn Fact.written(self, edit rng: random.Rng) -> Text {
+// Writes a statement. Names are used again wherever that hides nothing that's needed. The
+// assumptions whose positions are in `named` are written as variables, which changes no other name.
+pub fn Fact.written(self, edit rng: random.Rng, named: [Int] = []) -> Text {
   var writer = Writer { rng: random.new(rng.next()), pool: rng.sample(letters, 3) }
-  var text = ""
+  var style = random.new(rng.next()), head = "", body = ""
   trees = @trees()
   for at, tree in trees {
     var count = writer.own.size
@@ -180,17 +184,24 @@ pub fn Fact.written(self, edit rng: random.Rng) -> Text {
     }
 
     groups = writer.declare(@types, count, trees[at..])
-    if at == 0 and rng.chance(0.8) {
-      text.add("{groups} : ")
-    } else {
-      text.add(if at == 0 { ": " } else { " -> " })
-      if not groups.is_empty() { text.add("forall {groups}, ") }
+    is_in_head = body.is_empty() and style.chance(0.8)
+    if is_in_head {
+      head.add(groups)
+    } else if not groups.is_empty() {
+      body.add("forall {groups}, ")
     }
 
-    text.add(writer.write(tree))
+    text = writer.write(tree)
+    if named.has(at) {
+      free = writer.free_names(trees[at + 1..] + @types[count..].filter_map(kind => kind))
+      declared = "{style.choice(free) else "h"} : {text}"
+      if is_in_head { head.add("({declared})") } else { body.add("forall {declared}, ") }
+    } else {
+      body.add(if at == trees.size - 1 { text } else { "{text} -> " })
+    }
   }
 
-  text
+  "{head} : {body}"
 }
 
 type Writer { rng: random.Rng, pool: List<Text>, own: List<Text> = [], inner: List<Text> = [] }
@@ -204,7 +215,7 @@ fn Writer.declare(edit self, types: [Tree?], count: Int, later: [Tree]) -> Text 
     var group = List<Text>()
     while group.is_empty() or @own.size < count and types[@own.size] == kind and @rng.chance(0.7) {
       scope = later + types[@own.size + 1..].filter_map(other => other)
-      name = @new_name(scope.flat_map(tree => @names_in(tree, 0)))
+      name = @new_name(scope, 0)
       @own.push(name)
       group.push(name)
     }
@@ -215,8 +226,14 @@ fn Writer.declare(edit self, types: [Tree?], count: Int, later: [Tree]) -> Text 
   text
 }
 
-fn Writer.new_name(edit self, needed: [Text]) -> Text {
-  free = @pool.filter(name => not needed.has(name))
+// The names that would hide nothing that the trees need, inside `depth` more quantifiers.
+fn Writer.free_names(self, scope: [Tree], depth: Int = 0) -> List<Text> {
+  needed = scope.flat_map(tree => @names_in(tree, depth))
+  @pool.filter(name => not needed.has(name))
+}
+
+fn Writer.new_name(edit self, scope: [Tree], depth: Int) -> Text {
+  free = @free_names(scope, depth)
   @rng.choice(free) else "v{@own.size}.{@inner.size}"
 }
 
@@ -255,7 +272,7 @@ fn Writer.write(edit self, tree: Tree) -> Text {
 fn Writer.write_quantifier(edit self, symbol: Str, operands: [Tree]) -> Text {
   body = operands[operands.size - 1]
   suffix = if operands.size == 2 { " : {@write(operands[0])}" } else { "" }
-  name = @new_name(@names_in(body, 1))
+  name = @new_name([body], 1)
   declared = if @rng.chance(0.5) { "({name}{suffix})" } else { "{name}{suffix}" }
   @inner.push(name)
   text = "({symbol} {declared}{if symbol == "fun" { " =>" } else { "," }} {@write(body)})"
