@@ -8,22 +8,21 @@
   never collide with an existing name, so each is offered a free name.
 - Are `a > b` and `b < a`, or `a = b` and `b = a`, the same statement? Here they aren't, since no
   renaming makes them match.
-- Does the exporter write assumptions as Lean does, in `(h : a < b)`? Here that's a variable with a
-  type. So `le_of_lt` is then called misleading, and is no duplicate of the form with `->`. It could
-  instead be read as an assumption, or refused.
 - Should a law name a lemma that has more assumptions than the law? Here it does. That allows
   `mul_right_cancel` with `c != 0`, but also `lt_refl` for `a < b -> b < a -> a < a`.
 - Should a pattern be enough to name a symbol? Here it needs a `symbol` entry too, or it's unjudged.
 - Should a library with no lemmas pass? Here it does, so an export that came out empty gives exit code 0.
 
 ## Rules that must always hold
-1. Renaming a statement's variables never changes its verdict.
+1. Renaming a statement's variables, those that name assumptions included, never changes its verdict.
 2. Two lemmas are called duplicates only if a one-to-one renaming makes them match.
 3. A lemma that repeats an earlier one, with variables renamed or assumptions reordered, is reported.
 4. A suggested name passes the convention.
 5. A suggested name never collides with an existing name, or with another suggestion.
 6. A name passes exactly if the convention allows it, and nothing unread or unjudged counts as passed.
 7. The name, renaming and order of assumptions that the report prints are the ones that were checked.
+8. Writing an assumption as `(h : …)` or before `->`, in the same order, never changes a verdict, a
+   suggestion or which lemmas are duplicates.
 
 ## Other rules
 - A line may end in LF, CR LF or CR.
@@ -42,10 +41,12 @@
   preferred if the old one has the word `of`.
 - Duplicates have to agree in their variables' types, in their unused variables, and in how often an
   assumption is repeated. Their namespaces don't matter. Each is reported against the earliest.
-- A `forall` at the start of a statement, or after an assumption, declares the lemma's own variables.
+- `forall n, Fin(n) -> Prop` ends in `-> Prop`, and `forall n, Prop` doesn't. A variable that's called
+  `Prop`, or has a predicate's name, is just a variable.
 - In `(a b c : T)`, each variable after the first gets a copy of the type. A group whose copies have
   more than 10,000 symbols, variables and declarations in all can't be read.
-- Patterns and laws can't have types or inner quantifiers, and only laws can have assumptions.
+- Patterns and laws can't have types or inner quantifiers, and only laws can have assumptions, which
+  are written before `->`.
 - Only an infix operator or a named constant can be `implied`.
 - Parentheses around a function's name change nothing, so `(abs)(x)` is `abs(x)`.
 - The report numbers a variable that shares its name with a constant or an earlier variable, as in

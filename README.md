@@ -25,13 +25,37 @@ if the report can't be written. A pipe that's closed early, as by `head`, ends i
 
 An entry begins with `lemma` or `theorem`, and may go on over indented lines. `#` begins a comment.
 Variables are declared in parentheses, with or without a type, and any other identifier is a constant.
-Assumptions are written before `->`. In `(h : a < b)`, the `a < b` is only a type, so no name can
-mention it. A call is `max(a, b)`. There are also
+Assumptions are written before `->`, or are named as below. A call is `max(a, b)`. There are also
 `forall x, …`, `exists x : T, …` and `fun x => …`, and these operators, loosest first:
 
     <->   ->   \/   /\   ~   = != < <= > >= | ∈ ⊆   + - ++ ∪   * / % ∩   -a   ^   ∘
 
 `∀ ∃ λ ↔ → ∨ ∧ ¬ ≠ ≤ ≥ ∣ −` work too. A statement may be nested 2,000 levels deep.
+
+### Named assumptions
+
+    lemma le_of_lt (a b : Int) (h : a < b) : a <= b
+
+This is exactly the lemma `(a b : Int) : a < b -> a <= b`. The report shows it that way, without `h`,
+and the assumption's symbols need words. Assumptions count in the order that they're written, however
+each is spelled, and `(h k : a < b)` is two.
+
+A lemma's own variables are those in its parentheses, or in a `forall` at its start or after an
+assumption. One is an assumption if it's used nowhere in the statement, types included, and its type
+is a proposition. What it's called plays no part. A proposition is one of these:
+
+- An expression whose outermost symbol is one of `= != < <= > >= | ∈ ⊆ ~ /\ \/ <-> exists`.
+- An `->` or a `forall` whose last part is a proposition.
+- A variable, called or not, whose own type is `Prop` or ends in `-> Prop`.
+- A named constant, called or not, that the vocabulary lists as a `predicate`.
+
+Every other declaration is a variable with a type, which no name can mention and the report doesn't
+show as an assumption. So these aren't assumptions:
+
+- `(h : Even(n))`, unless the vocabulary lists `Even`. The text alone can't tell it from `Fin(n)`.
+- `(h : p)`, if `p` was declared with no type, or with another name for `Prop`.
+- `(h : i < n)`, if the statement uses `h`, as in `get(i, h)`.
+- An inner quantifier's variable, as in `exists h : a < b, …` or `~(forall h : a < b, …)`.
 
 ## The vocabulary
 
@@ -114,4 +138,6 @@ much slower:
   linked are compared pair by pair.
 - Matching a chain of thousands of variables, each the type of the next, takes quadratic time and
   memory.
+- Named assumptions in a lemma's parentheses add no depth, so it can have more than 2,000. With tens
+  of thousands, it can take minutes and gigabytes.
 - A name that repeats one word hundreds of times, for a statement that does too, can take gigabytes.

@@ -28,8 +28,8 @@ pub fn accepts(name: Str, text: Str, extra: Str = "") -> Bool {
 
 pub fn lemmas_of(lines: [Text]) -> List<Lemma> {
   var lemmas = List<Lemma>()
-  expect library.read_lemmas("f", lines.map(line => "lemma {line}\n").join(""), edit lemmas)
-    .is_empty()
+  text = lines.map(line => "lemma {line}\n").join("")
+  expect library.read_lemmas("f", text, Set.of(["Prime"]), edit lemmas).is_empty()
   lemmas
 }
 

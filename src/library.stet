@@ -1,5 +1,6 @@
 // Reads a file of exported lemmas, such as `lemma add_zero (a) : a + 0 = a`.
 import scan
+import ./assumptions
 import ./entries { Location, Mistake }
 import ./notation
 import ./terms { Statement }
@@ -16,11 +17,21 @@ pub type Lemma {
   claim @statement.has_own_numbers() and @statement.is_closed()
 
 // Adds the file's lemmas to `lemmas`, and returns a mistake for each entry that isn't one.
-pub fn read_lemmas(file: Str, text: Str, edit lemmas: List<Lemma>) -> List<Mistake> {
-  entries.each_entry(file, text, (location, input) => lemmas.push(read_lemma(location, input)))
+// `predicates` are the vocabulary's.
+pub fn read_lemmas(
+  file: Str,
+  text: Str,
+  predicates: Set<Text>,
+  edit lemmas: List<Lemma>,
+) -> List<Mistake> {
+  entries.each_entry(
+    file,
+    text,
+    (location, input) => lemmas.push(read_lemma(location, input, predicates)),
+  )
 }
 
-fn read_lemma(location: Location, take input: scan.Scanner) -> Lemma {
+fn read_lemma(location: Location, take input: scan.Scanner, predicates: Set<Text>) -> Lemma {
   if entries.eat_name(edit input) is not "lemma" | "theorem" {
     fail input.error_at(0, "expected `lemma` or `theorem`")
   }
@@ -30,6 +41,6 @@ fn read_lemma(location: Location, take input: scan.Scanner) -> Lemma {
     fail input.error_at(input.offset() - name.size, "expected the lemma's name")
   }
 
-  written = notation.read_statement(input)
+  written = assumptions.drop_names(notation.read_statement(input), predicates)
   Lemma { name, location, statement: written.statement, variable_names: written.variable_names }
 }

@@ -1,20 +1,21 @@
+import ./helpers
 import ./printing
 
 fn mistakes_in(text: Str) -> List<Text> {
   var lemmas = List<Lemma>()
-  read_lemmas("f", text, edit lemmas).map(mistake => mistake.text())
+  read_lemmas("f", text, Set(), edit lemmas).map(mistake => mistake.text())
 }
 
 test "a lemma may have comments, and go on over indented lines" {
   text = "\u{feff}# Sums\r\nlemma Nat.a'(x): # why\r\n\r\n# more\r\n  x = x\r\ntheorem b : 1"
   var lemmas = List<Lemma>()
-  expect read_lemmas("f", text, edit lemmas).is_empty()
+  expect read_lemmas("f", text, Set(), edit lemmas).is_empty()
   expect lemmas.map(lemma => "{lemma.location.text()} {lemma.name}") == ["f:2 Nat.a'", "f:6 b"]
 }
 
 test "a comment doesn't hide the lemmas of a file whose lines end in carriage returns" {
   var lemmas = List<Lemma>()
-  expect read_lemmas("f", "# Sums\rlemma a : 1 # why\rlemma b : 1\r", edit lemmas).is_empty()
+  expect read_lemmas("f", "# Sums\rlemma a : 1 # why\rlemma b : 1\r", Set(), edit lemmas).is_empty()
   expect lemmas.map(lemma => "{lemma.location.text()} {lemma.name}") == ["f:2 a", "f:3 b"]
 }
 
@@ -29,6 +30,34 @@ test "every entry that can't be read is reported, at its own line and column" {
 }
 
 test "a file with no lemmas is fine" { expect mistakes_in(each("", "\n \n", "# none")).is_empty() }
+
+fn read_with_prime(text: Str) -> (Statement, List<Text>) {
+  lemma = helpers.lemmas_of(["x {text}"])[0]
+  (lemma.statement, lemma.variable_names)
+}
+
+test "a named assumption leaves no trace of its variable" {
+  (named, plain) = each(
+    ("(a) (h : 0 < a) (h : Nat) : a < h", "(a) : 0 < a -> forall h : Nat, a < h"),
+    ("(h k : exists x, x) : 1", ": (exists x, x) -> (exists x, x) -> 1"),
+    ("(a) : 0 < a -> forall h : Prime(a), 1", "(a) : 0 < a -> Prime(a) -> 1"),
+    ("(h : 0 < 1) (k : g(h) = 1) : 1", "(h : 0 < 1) : g(h) = 1 -> 1"),
+    ("(h : forall p : Prop, p) : 1", ": (forall p : Prop, p) -> 1"),
+  )
+  expect read_with_prime(named) == read_with_prime(plain)
+}
+
+test "any other declaration stays a variable with a type" {
+  text = each(
+    "(Prop) (p : Prop) (h : p) : 1",
+    "(Prime a) (h : Prime(a)) : 1",
+    "(p) (h : p) : 1",
+    "(a) (f : 0 < a -> Nat) : 1",
+    ": ~(forall h : 0 < 1, 1)",
+    ": exists h : 0 < 1, 1",
+  )
+  expect read_with_prime(text).0 == helpers.parsed(text)
+}
 
 type Line = good | broken | continuation | stray_word | comment | indented_comment | blank
 type Entry { line: Int, is_good: Bool, continuations: Int = 0 }
@@ -61,7 +90,7 @@ test "each entry is either read in full or reported" (lines: List<(Line, Ending)
   }
 
   var lemmas = List<Lemma>()
-  mistakes = read_lemmas("f", text, edit lemmas)
+  mistakes = read_lemmas("f", text, Set(), edit lemmas)
   expect mistakes.map(mistake => mistake.location.line)
     == written.filter(entry => not entry.is_good).map(entry => entry.line)
   expect lemmas.map(

@@ -38,7 +38,7 @@ fn main() -> u8 {
 fn run(options: Options) -> Outcome {
   // There is no report unless every entry was read.
   claim before report.write_report(_, _, _) {
-    (every library.read_lemmas(_, _, _) returned found { found.is_empty() })
+    (every library.read_lemmas(_, _, _, _) returned found { found.is_empty() })
       and (every vocabulary.read_vocabulary(_, _, _) returned found { found.is_empty() })
   }
 
@@ -47,7 +47,7 @@ fn run(options: Options) -> Outcome {
 
   // Files that could be opened are refused only for a mistake.
   claim if succeeds and result is :bad_input {
-    (any library.read_lemmas(_, _, _) returned found { not found.is_empty() })
+    (any library.read_lemmas(_, _, _, _) returned found { not found.is_empty() })
       or (any vocabulary.read_vocabulary(_, _, _) returned found { not found.is_empty() })
   }
 
@@ -71,7 +71,8 @@ fn run(options: Options) -> Outcome {
   text = io.read_text(options.vocabulary.path())
   var mistakes = vocabulary.read_vocabulary(shown_name(options.vocabulary), text, edit convention)
   for file in options.libraries {
-    mistakes += library.read_lemmas(shown_name(file), io.read_text(file.path()), edit lemmas)
+    exported = io.read_text(file.path())
+    mistakes += library.read_lemmas(shown_name(file), exported, convention.predicates, edit lemmas)
   }
 
   // A report on part of a library could miss a duplicate, or suggest a name that's taken.

@@ -42,6 +42,16 @@ pub fn Operator.right_power(self) -> Int {
   if @fixity is :infix_right | :prefix { @power } else { @power + 1 }
 }
 
+// Whether the result is a proposition, whatever the operands are. An `->` may be a function's type.
+pub fn Operator.makes_proposition(self) -> Bool {
+  match self {
+    :iff | :either | :both | :negation | :equal | :unequal | :less | :at_most => true
+    :greater | :at_least | :divides | :member | :subset => true
+    :implies | :plus | :minus | :append | :union | :times | :over | :modulo => false
+    :intersection | :negative | :raised | :composed => false
+  }
+}
+
 pub table Binder | plain: Str | fancy: Str | separator: Str {
   universal      | "forall"   | "∀"        | ","
   existential    | "exists"   | "∃"        | ","

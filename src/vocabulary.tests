@@ -86,6 +86,7 @@ test "a mistake in a pattern or a law is reported" {
     `pattern x (a) : 0 < a -> 0 <= a`,
     `law x (a : Nat) : 0 <= a`,
     `law x (a) : exists b, a < b`,
+    `law x (a) (h : 0 < a) : 0 <= a`,
   ]
   expect mistakes_in(lines.join("\n")) == [
     "v:1:9: expected words, and the statement's variables in braces",
@@ -94,5 +95,6 @@ test "a mistake in a pattern or a law is reported" {
     "v:4:1: only a law can have assumptions",
     "v:5:1: a pattern or a law can't have types or inner quantifiers",
     "v:6:1: a pattern or a law can't have types or inner quantifiers",
+    "v:7:1: a pattern or a law can't have types or inner quantifiers",
   ]
 }

@@ -37,9 +37,17 @@ awk 'BEGIN {
 }' > chain
 expect_summary chain 'Checked 2 lemmas: 2 misleading names, 1 duplicate.'
 
+# Naming those assumptions changes nothing in the report.
+mv out with_arrows
+sed -e 's/) : /) /' -e 's/\(v[0-9]* < v[0-9]*\) -> /(h : \1) /g' -e 's/0 < 1$/: &/' chain > named
+mv named chain
+expect_summary chain 'Checked 2 lemmas: 2 misleading names, 1 duplicate.'
+cmp out with_arrows
+
 for name in x y; do
   echo "lemma sum_$name (a) : a$(repeat ' + a' 1999)"
   echo "lemma calls_$name (a) : $(repeat 'abs(' 1999)a$(repeat ')' 1999)"
   echo "lemma types_$name : $(repeat 'exists (a : ' 999)1$(repeat '), 1' 999)"
+  echo "lemma named_$name (p : Prop) (h : $(repeat 'p -> ' 1998)p) : ~p"
 done > deep
-expect_summary deep 'Checked 6 lemmas: 6 misleading names, 3 duplicates.'
+expect_summary deep 'Checked 8 lemmas: 8 misleading names, 4 duplicates.'
