@@ -91,6 +91,12 @@ The proofs cover runs that finish. They don't show that the program never stops 
   gives the same after a one-to-one renaming that captures no constant.
 - Only tested: that a whole statement is read as it was meant, whatever its variables are called.
 
+**Named assumptions**
+- Proved: when the variables that name assumptions are dropped, each one's type takes its place. No
+  premise is lost, added or moved, and the other variables keep their names and their order.
+- Checked on every run: a variable that's dropped is used nowhere.
+- Only tested: which variables name assumptions, and that the report is the same as with `->`.
+
 **Verdicts**
 - Proved: a name is judged exactly if each symbol, other than numbers and types, has a word, and the
   grammar derived from the statement has a name. Then it passes exactly if it fits that grammar.
@@ -126,10 +132,11 @@ The proofs cover runs that finish. They don't show that the program never stops 
 
 The checks on every run are proved never to be skipped. If one failed, the program would stop.
 
-The tests draw libraries with quantifiers, types, named functions, called variables and shadowed
-names. They compare verdicts, suggestions, duplicates and the printed report with a plain model,
-which lists every name that the example vocabulary allows, for statements of about nine symbols at
-most. Which term is shown beside an expected word, or as swapped, is tested only on examples.
+The tests draw libraries with quantifiers, types, named functions, called variables, shadowed names
+and assumptions written either way. They compare verdicts, suggestions, duplicates and the printed
+report with a plain model, which lists every name that the example vocabulary allows, for statements
+of about nine symbols at most. Which term is shown beside an expected word, or as swapped, is tested
+only on examples.
 
 200,000 lemmas that all need new names take up to about 20 seconds and 1.2 GB. Some contrived input is
 much slower:

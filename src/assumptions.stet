@@ -1,12 +1,19 @@
 // Turns a variable that only names an assumption, as in `(h : a < b)`, into that assumption. The
 // variable leaves no trace, so nothing later can tell how an assumption was written.
+part proofs/assumptions
+
+import ./matching { renames_to }
 import ./notation { Written }
 import ./terms { Statement, Term }
 
 // `predicates` has the named constants that make propositions.
 pub fn drop_names(take written: Written, predicates: Set<Text>) -> Written {
+  proved require written.is_well_formed()
+  claim result.is_well_formed()
+
   names = find_names(written.statement, predicates)
-  if names.is_empty() { written } else { without_variables(written, names) }
+  if names.is_empty() { return written }
+  Renumbering.without(names, written.statement.variable_count).rewrite(written)
 }
 
 // Returns the statement's own variables that are unused, and whose types are propositions.
@@ -70,33 +77,80 @@ fn Survey.is_predicate(self, term: Term) -> Bool {
   }
 }
 
-// Puts each of these variables' types in place of its declaration, and closes the gaps in the
-// numbers of the rest.
-fn without_variables(written: Written, dropped: Set<Size>) -> Written {
-  var numbers = Map<Size, Size>(), variable_names = List<Text>()
-  for number, name in written.variable_names {
-    if dropped.has(number) { continue }
-    numbers[number] = variable_names.size
-    variable_names.push(name)
+// Closes the gaps that some of a statement's variables leave. The rest keep their order.
+type Renumbering {
+  kept: List<Size> = [],                 // The old number of each variable that's left.
+  new_numbers: Map<Size, Size> = Map(),  // The inverse of that.
+}
+  claim is_rising(@kept) and every number in @kept { @new_numbers.has(number) }
+  claim every number, new in @new_numbers { new < @kept.size and @kept[new] == number }
+
+fn Renumbering.without(dropped: Set<Size>, variable_count: Size) -> Renumbering {
+  claim every number: Size {
+    result.kept.has(number) == (number < variable_count and not dropped.has(number))
   }
 
-  premises = written.statement.premises.map(premise => {
-    if premise is :apply(:declaration, [:variable(number), kind]) and dropped.has(number) {
-      renumbered(kind, numbers)
-    } else {
-      renumbered(premise, numbers)
-    }
-  })
+  var kept = List<Size>(), new_numbers = Map<Size, Size>()
+  for number in 0..variable_count {
+    invariant is_rising(kept) and every each in kept { new_numbers.has(each) }
+    invariant every each: Size { kept.has(each) == (each < number and not dropped.has(each)) }
+    invariant every each, new in new_numbers { new < kept.size and kept[new] == each }
 
-  conclusion = renumbered(written.statement.conclusion, numbers)
-  statement = Statement { variable_count: variable_names.size, premises, conclusion }
-  Written { statement, variable_names }
+    if dropped.has(number) { continue }
+    new_numbers[number] = kept.size
+    kept.push(number)
+  }
+
+  Renumbering { kept, new_numbers }
 }
 
-fn renumbered(term: Term, numbers: Map<Size, Size>) -> Term {
+// The premise is what it was, or else it's the type of a variable that was dropped.
+spec fn stands_for(premise: Term, was: Term, kept: [Size]) -> Bool {
+  if was is :apply(:declaration, [:variable(number), kind]) and not kept.has(number) {
+    renames_to(premise, kind, kept)
+  } else {
+    renames_to(premise, was, kept)
+  }
+}
+
+// No premise is lost, added or moved, and the conclusion is what it was.
+spec fn is_rewritten(statement: Statement, was: Statement, kept: [Size]) -> Bool {
+  statement.variable_count == kept.size
+    and statement.premises.size == was.premises.size
+    and renames_to(statement.conclusion, was.conclusion, kept)
+    and every at, premise in statement.premises { stands_for(premise, was.premises[at], kept) }
+}
+
+// Puts each dropped variable's type in place of its declaration.
+fn Renumbering.rewrite(self, written: Written) -> Written {
+  proved require written.is_well_formed()
+  proved require every number in @kept { number < written.statement.variable_count }
+  claim is_rewritten(result.statement, written.statement, @kept) and result.is_well_formed()
+  claim every new, name in result.variable_names { name == written.variable_names[@kept[new]] }
+
+  premises = written.statement.premises.map(premise => @rewrite_premise(premise))
+  conclusion = @rewrite_term(written.statement.conclusion)
+  statement = Statement { variable_count: @kept.size, premises, conclusion }
+  proof stays_well_formed(statement, written.statement, @kept)
+  Written { statement, variable_names: @kept.map(number => written.variable_names[number]) }
+}
+
+fn Renumbering.rewrite_premise(self, premise: Term) -> Term {
+  claim stands_for(result, premise, @kept)
+
+  if premise is :apply(:declaration, [:variable(number), kind]) and not @new_numbers.has(number) {
+    return @rewrite_term(kind)
+  }
+
+  @rewrite_term(premise)
+}
+
+fn Renumbering.rewrite_term(self, term: Term) -> Term {
+  claim renames_to(result, term, @kept)
+
   match term {
-    :variable(number) => :variable(numbers.get(number) else panic("a dropped variable is used"))
-    :apply(symbol, operands) =>
-      :apply(symbol, operands.map(operand => renumbered(operand, numbers)))
+    :variable(number) =>
+      :variable(@new_numbers.get(number) else panic("a dropped variable is used"))
+    :apply(symbol, operands) => :apply(symbol, operands.map(operand => @rewrite_term(operand)))
   }
 }

@@ -13,6 +13,12 @@ const max_copied_parts = 10_000
 // A statement, and the name that each of its variables was given.
 pub data Written { statement: Statement, variable_names: List<Text> }
 
+pub spec fn Written.is_well_formed(self) -> Bool {
+  @statement.has_own_numbers()
+    and @statement.is_closed()
+    and @variable_names.size == @statement.variable_count
+}
+
 type Parser {
   input: scan.Scanner,
   variable_names: List<Text> = [],
