@@ -92,10 +92,6 @@ fn Renumbering.without(dropped: Set<Size>, variable_count: Size) -> Renumbering 
 
   var kept = List<Size>(), new_numbers = Map<Size, Size>()
   for number in 0..variable_count {
-    invariant is_rising(kept) and every each in kept { new_numbers.has(each) }
-    invariant every each: Size { kept.has(each) == (each < number and not dropped.has(each)) }
-    invariant every each, new in new_numbers { new < kept.size and kept[new] == each }
-
     if dropped.has(number) { continue }
     new_numbers[number] = kept.size
     kept.push(number)

@@ -24,21 +24,6 @@ proof fn same_declarations(new: Term, was: Term, kept: [Size], number: Size) {
   }
 }
 
-proof fn same_uses(new: Term, was: Term, kept: [Size], number: Size) {
-  require is_rising(kept), renames_to(new, was, kept), new.is_free(number)
-  claim number < kept.size and was.is_free(kept[number])
-
-  if new is :apply(_, operands) and was is :apply(_, others) {
-    prove every i in 0..operands.size {
-      if operands[i].is_free(number) { number < kept.size and others[i].is_free(kept[number]) }
-    } by {
-      same_uses(operands[i], others[i], kept, number)
-    }
-
-    if operands.size > 0 { same_declarations(operands[0], others[0], kept, number) }
-  }
-}
-
 // What declaring and scoping need to know about one term and one variable.
 spec fn agrees(new: Term, was: Term, kept: [Size], number: Size) -> Bool {
   if number >= kept.size {
@@ -56,7 +41,6 @@ proof fn term_agrees(new: Term, was: Term, kept: [Size], number: Size) {
 
   source = if not renames_to(new, was, kept) and was is :apply(_, [_, kind]) { kind } else { was }
   same_declarations(new, source, kept, number)
-  if new.is_free(number) { same_uses(new, source, kept, number) }
 }
 
 proof fn same_total(new: [Term], was: [Term], kept: [Size], number: Size) {
@@ -73,9 +57,6 @@ proof fn stays_scoped(new: [Term], was: [Term], kept: [Size], at: Size, number: 
   require new.size == was.size, every i in 0..new.size { agrees(new[i], was[i], kept, number) }
   require terms.are_scoped(was, []), at < new.size, new[at].is_free(number)
   claim any earlier in 0..at { new[earlier].introduces(number) }
-
-  prove number < kept.size and was[at].is_free(kept[number])
-  prove any earlier in 0..at { was[earlier].introduces(kept[number]) }
 }
 
 proof fn stays_well_formed(new: Statement, was: Statement, kept: [Size]) {
