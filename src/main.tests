@@ -70,6 +70,16 @@ test "input that can't be read gives exit code 2, and no report" with scenarios 
   })
 }
 
+const no_lemmas: Str = "lemma-names: no lemmas\n"
+
+test "an export with no lemmas gives exit code 2, and no report" with scenarios {
+  with_tool(() => {
+    write_file("a", "")
+    write_file("b", "# exported 0 lemmas\n\n")
+    expect run_command("v a b") == CommandResult { exit_code: 2, stderr: no_lemmas }
+  })
+}
+
 test "a misleading name is shown with the part that disagrees" with scenarios {
   expect_findings(
     """
