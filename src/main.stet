@@ -45,6 +45,11 @@ fn run(options: Options) -> Outcome {
   // No file is skipped.
   claim if succeeds { library.read_lemmas.calls.size == options.libraries.size }
 
+  // A run that checked no lemma never exits with 0.
+  claim if succeeds and result.exit_code == 0 {
+    any checking.review_names(checked, _) returned _ { not checked.is_empty() }
+  }
+
   // Files that could be opened are refused only for a mistake.
   claim if succeeds and result is :bad_input {
     (any library.read_lemmas(_, _, _, _) returned found { not found.is_empty() })

@@ -80,6 +80,33 @@ test "an export with no lemmas gives exit code 2, and no report" with scenarios 
   })
 }
 
+table Export | content: Str {
+  empty      | ""
+  comment    | "\u{feff}# lemma lt (a b) : a < b\r\n \n"
+  lemma      | "lemma lt (a b) : a < b"
+  broken     | "lemma"
+}
+
+test "a library passes only if some file has a lemma, and a mistake is said first" with scenarios {
+  exports = [each(Export.all), each(Export.all), each(Export.all)]
+  is_vocabulary_broken = each(false, true)
+  with_tool(() => {
+    if is_vocabulary_broken { write_file("v", "predicate") }
+    for at, export in exports { write_file("f{at}", export.content) }
+    ended = run_command("v f0 f1 f2")
+    count = exports.count(export => export is :lemma)
+    if is_vocabulary_broken or exports.has(:broken) {
+      expect ended.exit_code == 2 and ended.stdout.is_empty()
+      expect ended.stderr.contains("expected") and not ended.stderr.contains("no lemmas")
+    } else if count == 0 {
+      expect ended == CommandResult { exit_code: 2, stderr: no_lemmas }
+    } else {
+      expect ended.exit_code == if count == 1 { 0 } else { 1 }
+      expect ended.stdout.contains("Checked {count} lemma") and ended.stderr.is_empty()
+    }
+  })
+}
+
 test "a misleading name is shown with the part that disagrees" with scenarios {
   expect_findings(
     """
