@@ -11,7 +11,7 @@
 - Should a law name a lemma that has more assumptions than the law? Here it does. That allows
   `mul_right_cancel` with `c != 0`, but also `lt_refl` for `a < b -> b < a -> a < a`.
 - Should a pattern be enough to name a symbol? Here it needs a `symbol` entry too, or it's unjudged.
-- Should a library with no lemmas pass? Here it does, so an export that came out empty gives exit code 0.
+- Does rule 9 cover `--help`? Here it doesn't: asking for help checks nothing, and exits with 0.
 
 ## Rules that must always hold
 1. Renaming a statement's variables, those that name assumptions included, never changes its verdict.
@@ -23,6 +23,7 @@
 7. The name, renaming and order of assumptions that the report prints are the ones that were checked.
 8. Writing an assumption as `(h : …)` or before `->`, in the same order, never changes a verdict, a
    suggestion or which lemmas are duplicates.
+9. A run that checked no lemma never exits with 0.
 
 ## Other rules
 - A line may end in LF, CR LF or CR.

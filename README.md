@@ -18,6 +18,8 @@ The first file is the vocabulary, and any number of library files may follow. Th
 
 The exit code is 0 if there's nothing to report, 1 if there is, 2 if the input can't be read, and 3
 if the report can't be written. A pipe that's closed early, as by `head`, ends it quietly with 141.
+If the library files have no lemma between them, and nothing else is wrong, it prints no report, says
+`no lemmas` on standard error and exits with 2. An empty file beside one that has lemmas is fine.
 
 ## Statements
 
@@ -121,9 +123,10 @@ The proofs cover runs that finish. They don't show that the program never stops 
 
 **The report**
 - Proved: the reader runs as many times as there are library files, and there is no report if a
-  reader found a mistake. Otherwise it has a finding for each name that doesn't pass or is reused, and
-  for just the duplicates that were checked, each naming its original. Each suggestion is printed
-  letter for letter in its lemma's finding. A run ends as clean only if there are no findings.
+  reader found a mistake. Files that could be opened are refused only for that, or for having no
+  lemma. A report has a finding for each name that doesn't pass or is reused, and for just the
+  duplicates that were checked, each naming its original. Each suggestion is printed letter for letter
+  in its lemma's finding. A run ends as clean only if it checked some lemma and has no findings.
   Given a checked match and the two lemmas' variables, the renaming that's worked out is that match's,
   and is one to one. The order that's worked out pairs each assumption with its renamed copy.
 - Only tested: that every entry of every file reaches the checks, that a renaming is shown the right

@@ -29,7 +29,9 @@ test "every entry that can't be read is reported, at its own line and column" {
     ]
 }
 
-test "a file with no lemmas is fine" { expect mistakes_in(each("", "\n \n", "# none")).is_empty() }
+test "a file with no lemmas has no mistakes" {
+  expect mistakes_in(each("", "\n \n", "# none")).is_empty()
+}
 
 fn read_with_prime(text: Str) -> (Statement, List<Text>) {
   lemma = helpers.lemmas_of(["x {text}"])[0]

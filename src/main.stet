@@ -50,10 +50,12 @@ fn run(options: Options) -> Outcome {
     any checking.review_names(checked, _) returned _ { not checked.is_empty() }
   }
 
-  // Files that could be opened are refused only for a mistake.
+  // Files that could be opened are refused only for a mistake, or if they have no lemma between
+  // them.
   claim if succeeds and result is :bad_input {
     (any library.read_lemmas(_, _, _, _) returned found { not found.is_empty() })
       or (any vocabulary.read_vocabulary(_, _, _) returned found { not found.is_empty() })
+      or (last library.read_lemmas(_, _, _, gathered) returned _ and gathered.is_empty())
   }
 
   // The report is about the very lemmas that were checked, and it's all that is printed.
@@ -83,6 +85,12 @@ fn run(options: Options) -> Outcome {
   // A report on part of a library could miss a duplicate, or suggest a name that's taken.
   if not mistakes.is_empty() {
     for mistake in mistakes { Log.line("{system.unquoted_line(mistake.text())}") }
+    return :bad_input
+  }
+
+  // A broken export mustn't look like a clean library.
+  if lemmas.is_empty() {
+    Log.line("lemma-names: no lemmas")
     return :bad_input
   }
 
