@@ -1,16 +1,6 @@
 # Notes
 
 ## Open questions about the spec
-- The spec fixes no notation, vocabulary format or naming convention. They are modeled on Lean's
-  Mathlib. Does the group's exporter need another notation?
-- Is a short name that says nothing false, such as `add` for `a + 0 = a`, misleading? Here it isn't.
-- When two lemmas have each other's names, the natural mend is to exchange them. But a suggestion may
-  never collide with an existing name, so each is offered a free name.
-- Are `a > b` and `b < a`, or `a = b` and `b = a`, the same statement? Here they aren't, since no
-  renaming makes them match.
-- Should a law name a lemma that has more assumptions than the law? Here it does. That allows
-  `mul_right_cancel` with `c != 0`, but also `lt_refl` for `a < b -> b < a -> a < a`.
-- Should a pattern be enough to name a symbol? Here it needs a `symbol` entry too, or it's unjudged.
 - Does rule 9 cover `--help`? Here it doesn't: asking for help checks nothing, and exits with 0.
 
 ## Rules that must always hold
@@ -30,18 +20,23 @@
 - If any entry can't be read, all such entries are listed and there is no report.
 - A statement with a symbol that isn't in the vocabulary is reported as unjudged, and gets no
   suggestion. So is one with nothing to name, such as `p -> p`. Both can still be duplicates.
+- A pattern isn't enough to give a symbol a word. It needs a `symbol` entry too.
 - Numbers and types need no words. A number that has none is never mentioned in a name.
+- A short name that says nothing false passes, such as `add` for `a + 0 = a`.
+- A law also names a lemma that has further assumptions.
 - If a conclusion has nothing to name, the name begins with `of`, as in `of_not_not`, or with a law's
   name. Adding a law never makes a name fail.
 - A name is a swapped variant if it would pass with any of its `left`s and `right`s changed to the
   other, with some operands read the other way round, or with two neighboring assumptions exchanged.
   There, an `of` in a symbol's words, as in `of_nat`, doesn't begin an assumption.
 - A name that an earlier lemma already has is reported, and gets a suggestion if it was judged.
+- Two lemmas that have each other's names are each offered a free name.
 - A suggestion keeps the namespace. If the best name is taken, another that's at least as long is
   tried, and then the best one with a tag. Earlier lemmas choose first. A name with assumptions is
   preferred if the old one has the word `of`.
 - Duplicates have to agree in their variables' types, in their unused variables, and in how often an
   assumption is repeated. Their namespaces don't matter. Each is reported against the earliest.
+- `a > b` isn't the same statement as `b < a`, and `a = b` isn't `b = a`.
 - `forall n, Fin(n) -> Prop` ends in `-> Prop`, and `forall n, Prop` doesn't. A variable that's called
   `Prop`, or has a predicate's name, is just a variable.
 - In `(a b c : T)`, each variable after the first gets a copy of the type. A group whose copies have
