@@ -79,8 +79,8 @@ fn Survey.is_predicate(self, term: Term) -> Bool {
 
 // Closes the gaps that some of a statement's variables leave. The rest keep their order.
 type Renumbering {
-  kept: List<Size> = [],                 // The old number of each variable that's left.
-  new_numbers: Map<Size, Size> = Map(),  // The inverse of that.
+  kept: List<Size>,              // The old number of each variable that's left.
+  new_numbers: Map<Size, Size>,  // The inverse of that.
 }
   claim is_rising(@kept) and every number in @kept { @new_numbers.has(number) }
   claim every number, new in @new_numbers { new < @kept.size and @kept[new] == number }
