@@ -1,23 +1,32 @@
 # Notes
 
 ## Open questions about the spec
-- Does rule 9 cover `--help`? Here it doesn't: asking for help checks nothing, and exits with 0.
+- Two lemmas have each other's names, and only one's finding is accepted. Should the other's finding
+  still say that they have each other's names? Here it does, since that's still true.
+- May `--accepted` be given twice? Here that's refused with exit code 2, so that no file is ignored.
 
 ## Rules that must always hold
 1. Renaming a statement's variables, those that name assumptions included, never changes its verdict.
 2. Two lemmas are called duplicates only if a one-to-one renaming makes them match.
-3. A lemma that repeats an earlier one, with variables renamed or assumptions reordered, is reported.
+3. Of lemmas that repeat one another, with variables renamed or assumptions reordered, each but the
+   original is a duplicate, and is reported unless that's accepted.
 4. A suggested name passes the convention.
 5. A suggested name never collides with an existing name, or with another suggestion.
 6. A name passes exactly if the convention allows it, and nothing unread or unjudged counts as passed.
 7. The name, renaming and order of assumptions that the report prints are the ones that were checked.
 8. Writing an assumption as `(h : …)` or before `->`, in the same order, never changes a verdict, a
    suggestion or which lemmas are duplicates.
-9. A run that checked no lemma never exits with 0.
+9. A run that checked no lemma never exits with 0. `--help` isn't a check, and exits with 0.
+10. A finding is hidden only by an entry with its kind and with its lemma's name and statement. A reused
+    name is never hidden.
+11. Once what `--record` prints is added to the accepted file, only reused names and unused entries are
+    left to report.
+12. Renaming variables, in a lemma or an entry, or reordering the lemmas, never changes the exit code.
 
 ## Other rules
 - A line may end in LF, CR LF or CR.
-- If any entry can't be read, all such entries are listed and there is no report.
+- If any entry can't be read, all such entries are listed and there is no report. The accepted file's
+  come last.
 - A statement with a symbol that isn't in the vocabulary is reported as unjudged, and gets no
   suggestion. So is one with nothing to name, such as `p -> p`. Both can still be duplicates.
 - A pattern isn't enough to give a symbol a word. It needs a `symbol` entry too.
@@ -31,11 +40,14 @@
   There, an `of` in a symbol's words, as in `of_nat`, doesn't begin an assumption.
 - A name that an earlier lemma already has is reported, and gets a suggestion if it was judged.
 - Two lemmas that have each other's names are each offered a free name.
+- A lemma whose name's finding is accepted is offered no name, unless its name is also reused. Its own
+  name is still taken.
 - A suggestion keeps the namespace. If the best name is taken, another that's at least as long is
   tried, and then the best one with a tag. Earlier lemmas choose first. A name with assumptions is
   preferred if the old one has the word `of`.
 - Duplicates have to agree in their variables' types, in their unused variables, and in how often an
-  assumption is repeated. Their namespaces don't matter. Each is reported against the earliest.
+  assumption is repeated. Their namespaces don't matter. Each is reported against the earliest that
+  isn't an alias.
 - `a > b` isn't the same statement as `b < a`, and `a = b` isn't `b = a`.
 - `forall n, Fin(n) -> Prop` ends in `-> Prop`, and `forall n, Prop` doesn't. A variable that's called
   `Prop`, or has a predicate's name, is just a variable.
@@ -47,3 +59,8 @@
 - Parentheses around a function's name change nothing, so `(abs)(x)` is `abs(x)`.
 - The report numbers a variable that shares its name with a constant or an earlier variable, as in
   `x#2`. It does so in every duplicate, and elsewhere if the statement could be misread.
+- The accepted file's statements are read as a library's are, with the vocabulary's predicates.
+- The summary counts accepted findings, and not entries. The copies of a repeated entry are all used, or
+  are each reported as unused.
+- A recorded line never begins with a space, even if its lemma did, since it would then continue the
+  entry above it. Lemmas that are exactly alike each get their lines.
