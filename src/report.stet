@@ -1,6 +1,7 @@
 // Words the findings for the person who reads them.
 import ./checking { Review }
 import ./duplicates { Repeat }
+import ./kinds { Kind }
 import ./library { Lemma }
 import ./matching { Match }
 import ./names
@@ -119,14 +120,6 @@ fn name_findings(
   findings
 }
 
-table Kind    | label: Str        | plural: Str {
-  misleading  | "misleading name" | "misleading names"
-  swapped     | "swapped variant" | "swapped variants"
-  reused_name | "reused name"     | "reused names"
-  unjudged    | "unjudged name"   | "unjudged names"
-  duplicate   | "duplicate"       | "duplicates"
-}
-
 // `variables` has the name that each of the lemma's variables is shown by.
 type Finding { kind: Kind, lemma: read Lemma, variables: List<Text>, details: List<Text> }
 
@@ -166,25 +159,20 @@ fn summary(lemma_count: Size, findings: [Finding]) -> Text {
 fn verdict_finding(lemma: Lemma, variables: [Text], verdict: Verdict) -> Finding? {
   from lemma
 
-  (kind, details): (Kind, List<Text>) = match verdict {
+  kind = try verdict.kind()
+  details: List<Text> = match verdict {
     :passes => return none
-    :misleading(mismatch) => (:misleading, disagreement(lemma.name, variables, mismatch))
-    :wrong_side(mismatch, _) => (:swapped, disagreement(lemma.name, variables, mismatch))
-    :swapped_operands(swapped) => (
-      :swapped,
-      swapped.map(
-        term => "the name has the operands the other way round in: {printing.term_text(term, variables)}"
-      ),
+    :misleading(mismatch) | :wrong_side(mismatch, _) =>
+      disagreement(lemma.name, variables, mismatch)
+    :swapped_operands(swapped) => swapped.map(
+      term => "the name has the operands the other way round in: {printing.term_text(term, variables)}"
     )
-    :swapped_assumptions(mended, start) => (
-      :swapped,
-      ["the name has the assumptions out of order, which read: {mended[start..].join("_")}"],
-    )
-    :unknown_symbols(symbols) => (
-      :unjudged,
-      symbols.map(symbol => "`{symbol.spelling()}` is neither in the vocabulary nor declared"),
-    )
-    :nothing_to_name => (:unjudged, ["the vocabulary gives no name for this statement"])
+    :swapped_assumptions(mended, start) => [
+      "the name has the assumptions out of order, which read: {mended[start..].join("_")}",
+    ]
+    :unknown_symbols(symbols) =>
+      symbols.map(symbol => "`{symbol.spelling()}` is neither in the vocabulary nor declared")
+    :nothing_to_name => ["the vocabulary gives no name for this statement"]
   }
 
   Finding { kind, lemma, variables, details }

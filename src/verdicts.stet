@@ -1,5 +1,6 @@
 // Judges a name against its statement.
 import ./grammar { Grammar }
+import ./kinds { Kind }
 import ./names
 import ./reading { Mismatch }
 import ./terms { Statement, Symbol, Term }
@@ -15,6 +16,16 @@ pub type Verdict =
   | nothing_to_name
 
 pub spec fn Verdict.is_judged(self) -> Bool { self is not :unknown_symbols(_) | :nothing_to_name }
+
+// The kind of finding that the verdict is, unless the name passes.
+pub fn Verdict.kind(self) -> Kind? {
+  match self {
+    :passes => none
+    :misleading(_) => :misleading
+    :wrong_side(_, _) | :swapped_operands(_) | :swapped_assumptions(_, _) => :swapped
+    :unknown_symbols(_) | :nothing_to_name => :unjudged
+  }
+}
 
 // The symbol occurs in the term, and not just in a type.
 pub spec fn mentions(term: Term, symbol: Symbol) -> Bool {
