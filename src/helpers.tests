@@ -1,4 +1,5 @@
 import scan
+import ./accepted { Entry }
 import ./grammar
 import ./library { Lemma }
 import ./notation
@@ -31,6 +32,12 @@ pub fn lemmas_of(lines: [Text]) -> List<Lemma> {
   text = lines.map(line => "lemma {line}\n").join("")
   expect library.read_lemmas("f", text, Set.of(["Prime"]), edit lemmas).is_empty()
   lemmas
+}
+
+pub fn entries_of(lines: [Text]) -> List<Entry> {
+  var entries = List<Entry>()
+  expect accepted.read_entries("ok", lines.join("\n"), Set.of(["Prime"]), edit entries).is_empty()
+  entries
 }
 
 // All of a verdict but its terms, as the model of the convention words it.

@@ -36,6 +36,15 @@ fn read_lemma(location: Location, take input: scan.Scanner, predicates: Set<Text
     fail input.error_at(0, "expected `lemma` or `theorem`")
   }
 
+  read_after_keyword(location, input, predicates)
+}
+
+// Reads a lemma's name and statement, to the end of the input.
+pub fn read_after_keyword(
+  location: Location,
+  take input: scan.Scanner,
+  predicates: Set<Text>,
+) -> Lemma {
   name = entries.eat_name(edit input)
   if name.is_empty() or not name.char_list().all(notation.continues_identifier) {
     fail input.error_at(input.offset() - name.size, "expected the lemma's name")
