@@ -150,6 +150,41 @@ pub fn lines_of(edit rng: random.Rng, library: [Named], only_arrows: Bool = fals
   lines
 }
 
+// An entry of the accepted file. `kind` is its first word.
+pub data Accepted { kind: Text, named: Named }
+
+pub const acceptable_kinds: List<Text> = ["misleading", "swapped", "unjudged", "duplicate"]
+
+// Most of the entries are about one of the library's lemmas, and the rest nearly are.
+pub fn random_entries(edit rng: random.Rng, library: [Named]) -> List<Accepted> {
+  var entries = List<Accepted>()
+  for _ in 0..rng.below(16) {
+    var named = pick(edit rng, library)
+    named.fact = pick(edit rng, named.fact.redeclared())
+    rng.shuffle(edit named.fact.assumptions)
+    match rng.below(12) {
+      0 => named.fact = as_meant(named.fact.with_slip(edit rng))
+      1 => named.name = pick(edit rng, library).name
+      2 => named.name = if rng.chance(0.5) { "Nat.{named.name}" } else { "{named.name}'" }
+      else => {}
+    }
+
+    entries.push(Accepted { kind: pick(edit rng, acceptable_kinds + ["duplicate"]), named })
+  }
+
+  entries
+}
+
+pub fn entry_lines_of(edit rng: random.Rng, entries: [Accepted]) -> List<Text> {
+  lines = lines_of(edit rng, entries.map(entry => entry.named))
+  List.filled_by(lines.size, at => "{entries[at].kind} {lines[at]}")
+}
+
+// The plain model of what an entry covers.
+pub fn Accepted.covers(self, lemma: Named) -> Bool {
+  @named.name == lemma.name and convention.is_same_fact(@named.fact, lemma.fact)
+}
+
 const infix_symbols: Str = `<-> -> \/ /\ = != < <= > >= | ∈ ⊆ + - ++ ∪ * / % ∩ ^ ∘`
 
 // Returns a type, which may have any symbol, and is often a proposition or nearly one.

@@ -2,9 +2,11 @@
 import random
 import ./checking
 import ./convention { Convention, judged_part }
+import ./covering
 import ./drawing { Named }
 import ./duplicates
-import ./helpers { lemmas_of, outline, vocabulary_of }
+import ./helpers { entries_of, lemmas_of, outline, vocabulary_of }
+import ./kinds { Kind }
 import ./propositions
 import ./samples
 
@@ -68,5 +70,21 @@ test "each lemma is a duplicate of the first that the model finds the same" (see
   for at, repeat in duplicates.find_repeats(lemmas_of(drawing.lines_of(edit rng, named))) {
     expect repeat?.original
       == named[..at].find_where(earlier => convention.is_same_fact(named[at].fact, earlier.fact))
+  }
+}
+
+test "an entry covers just the lemmas that the model says" (seed: u32) {
+  var rng = random.new(seed)
+  named = drawing.random_library(edit rng, Convention())
+  entries = drawing.random_entries(edit rng, named)
+  coverage = covering.find_coverage(
+    lemmas_of(drawing.lines_of(edit rng, named)),
+    entries_of(drawing.entry_lines_of(edit rng, entries)),
+  )
+  for at, lemma in named {
+    for kind in Kind.all {
+      expect coverage.has(at, kind)
+        == entries.any(entry => entry.kind == kind.name and entry.covers(lemma))
+    }
   }
 }
