@@ -1,4 +1,5 @@
 // Judges every name in a library, and suggests a free name for each lemma that needs one.
+import ./covering { Coverage }
 import ./grammar
 import ./library { Lemma }
 import ./names { Name }
@@ -8,6 +9,7 @@ import ./vocabulary { Vocabulary }
 
 pub data Review {
   verdict: Verdict,
+  is_accepted: Bool,    // The verdict is a finding, and an entry accepts it.
   namesake: Size?,      // An earlier lemma that has the very same name.
   natural_name: Text?,  // The name that it would be given, if every name were free.
   suggestion: Text?,
@@ -22,10 +24,14 @@ pub spec fn is_name_reused(lemmas: [Lemma], at: Size) -> Bool {
   at < lemmas.size and any earlier in 0..at { lemmas[earlier].name == lemmas[at].name }
 }
 
-pub fn review_names(lemmas: [Lemma], vocabulary: Vocabulary) -> List<Review> {
+pub fn review_names(lemmas: [Lemma], vocabulary: Vocabulary, coverage: Coverage) -> List<Review> {
   claim result.size == lemmas.size
   claim every at, review in result {
     review.verdict == verdicts.judge(lemmas[at].name, lemmas[at].statement, vocabulary)
+  }
+
+  claim every at, review in result {
+    review.is_accepted == (review.verdict.kind() is some(kind) and coverage.has(at, kind))
   }
 
   // Every reused name is noticed, and traced to a lemma that has it.
@@ -34,9 +40,12 @@ pub fn review_names(lemmas: [Lemma], vocabulary: Vocabulary) -> List<Review> {
     if review.namesake is some(earlier) { earlier < at and lemmas[earlier].name == lemmas[at].name }
   }
 
-  // Each lemma that needs another name is offered one, and no other lemma is.
+  // Each lemma that needs another name is offered one, and no other lemma is. A name that's
+  // accepted is kept, unless it's reused.
   claim every review in result {
-    (review.suggestion is not none) == needs_name(review.verdict, review.namesake is not none)
+    (review.suggestion is not none)
+      == (needs_name(review.verdict, review.namesake is not none)
+        and (not review.is_accepted or review.namesake is not none))
   }
 
   // A suggested name passes the convention.
@@ -70,11 +79,13 @@ pub fn review_names(lemmas: [Lemma], vocabulary: Vocabulary) -> List<Review> {
     invariant every earlier in 0..at { first_with_name.has(lemmas[earlier].name) }
 
     verdict = verdicts.judge(lemma.name, lemma.statement, vocabulary)
+    is_accepted = verdict.kind() is some(kind) and coverage.has(at, kind)
     namesake = first_with_name.get(lemma.name)
     if namesake is none { first_with_name[lemma.name] = at }
     candidates = candidate_names(lemma, verdict, namesake is not none, vocabulary)
     var suggestion: Text? = none
-    if not candidates.is_empty() {
+    keeps_name = is_accepted and namesake is none
+    if not candidates.is_empty() and not keeps_name {
       name = free_name(candidates, taken, edit next_tags)
       if verdicts.judge(name, lemma.statement, vocabulary) is not :passes {
         panic("a derived name doesn't pass the convention")
@@ -84,7 +95,13 @@ pub fn review_names(lemmas: [Lemma], vocabulary: Vocabulary) -> List<Review> {
       suggestion = name
     }
 
-    reviews.push(Review { verdict, namesake, natural_name: candidates.first(), suggestion })
+    reviews.push(Review {
+      verdict,
+      is_accepted,
+      namesake,
+      natural_name: candidates.first(),
+      suggestion,
+    })
   }
 
   reviews

@@ -1,7 +1,7 @@
-import ./helpers { lemmas_of, mathlib }
+import ./helpers { lemmas_of, mathlib, no_coverage }
 
 fn suggestions(lines: List<Text>) -> List<Text?> {
-  review_names(lemmas_of(lines), mathlib()).map(review => review.suggestion)
+  review_names(lemmas_of(lines), mathlib(), no_coverage()).map(review => review.suggestion)
 }
 
 test "only a name that needs it gets a suggestion, which keeps its namespace" {
@@ -28,8 +28,11 @@ test "once the natural names run out, tags that are free are used" {
 }
 
 test "the second lemma with a name is given another" {
-  reviews =
-    review_names(lemmas_of(["add_le (a b) : a + b <= b", "add_le (a b) : a + 0 <= b"]), mathlib())
+  reviews = review_names(
+    lemmas_of(["add_le (a b) : a + b <= b", "add_le (a b) : a + 0 <= b"]),
+    mathlib(),
+    no_coverage(),
+  )
   expect reviews.map(review => review.namesake) == [none, 0]
   expect reviews.map(review => review.suggestion) == [none, "add_zero_le"]
 }

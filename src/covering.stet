@@ -22,6 +22,17 @@ pub type Coverage {
 
 pub fn Coverage.has(self, at: Size, kind: Kind) -> Bool { @covering.has((at, kind)) }
 
+// Returns, for each finding that's accepted, the entry that accepts it. `has_finding` says whether
+// a lemma has a finding of a kind.
+pub fn Coverage.accepting(self, has_finding: fn(Size, Kind) -> Bool) -> List<Size> {
+  var numbers = List<Size>()
+  for (at, kind), number in @covering {
+    if has_finding(at, kind) { numbers.push(number) }
+  }
+
+  numbers
+}
+
 pub fn find_coverage(lemmas: [Lemma], take entries: List<Entry>) -> Coverage {
   // A lemma is covered only by an entry of that kind, with its name and its statement.
   claim every at, lemma in lemmas {

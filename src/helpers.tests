@@ -1,5 +1,6 @@
 import scan
 import ./accepted { Entry }
+import ./covering { Coverage }
 import ./grammar
 import ./library { Lemma }
 import ./notation
@@ -39,6 +40,8 @@ pub fn entries_of(lines: [Text]) -> List<Entry> {
   expect accepted.read_entries("ok", lines.join("\n"), Set.of(["Prime"]), edit entries).is_empty()
   entries
 }
+
+pub fn no_coverage() -> Coverage { covering.find_coverage([], []) }
 
 // All of a verdict but its terms, as the model of the convention words it.
 pub fn outline(verdict: Verdict) -> Text {

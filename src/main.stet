@@ -3,7 +3,9 @@ import cli
 import io
 import printf
 import system
+import ./accepted { Entry }
 import ./checking
+import ./covering
 import ./duplicates
 import ./library { Lemma }
 import ./report
@@ -13,11 +15,14 @@ import ./vocabulary { Vocabulary }
 data Options {
   vocabulary: cli.File,  // the group's naming vocabulary
   libraries: Libraries,  // files of exported lemmas, which are checked as one library
+  accepted: cli.File?,   // a file of findings that the group means to keep
 }
 
 type Libraries = List<cli.File> where it.size > 0
 
-Options is cli.Cli { vocabulary as "VOCABULARY", libraries as "LIBRARY" }
+Options is cli.Cli {
+  vocabulary as "VOCABULARY", libraries as "LIBRARY", accepted as "--accepted FILE"
+}
 
 table Outcome | exit_code: u8 {
   clean       | 0
@@ -27,7 +32,7 @@ table Outcome | exit_code: u8 {
 }
 
 fn main() -> u8 {
-  options = cli.read<Options>("lemma-names") catch e { return cli.report(e) }
+  options = cli.read<Options>("lemma-names", reject_repeats: true) catch e { return cli.report(e) }
   outcome = run(options) catch e {
     return io.report(Outcome.bad_input.exit_code, "lemma-names: {e}")
   }
@@ -37,17 +42,21 @@ fn main() -> u8 {
 
 fn run(options: Options) -> Outcome {
   // There is no report unless every entry was read.
-  claim before report.write_report(_, _, _) {
+  claim before report.write_report(_, _, _, _) {
     (every library.read_lemmas(_, _, _, _) returned found { found.is_empty() })
       and (every vocabulary.read_vocabulary(_, _, _) returned found { found.is_empty() })
+      and (every accepted.read_entries(_, _, _, _) returned found { found.is_empty() })
   }
 
   // No file is skipped.
   claim if succeeds { library.read_lemmas.calls.size == options.libraries.size }
+  claim if succeeds {
+    (accepted.read_entries.calls.size == 1) == (options.accepted is not none)
+  }
 
   // A run that checked no lemma never exits with 0.
   claim if succeeds and result.exit_code == 0 {
-    any checking.review_names(checked, _) returned _ { not checked.is_empty() }
+    any checking.review_names(checked, _, _) returned _ { not checked.is_empty() }
   }
 
   // Files that could be opened are refused only for a mistake, or if they have no lemma between
@@ -55,21 +64,25 @@ fn run(options: Options) -> Outcome {
   claim if succeeds and result is :bad_input {
     (any library.read_lemmas(_, _, _, _) returned found { not found.is_empty() })
       or (any vocabulary.read_vocabulary(_, _, _) returned found { not found.is_empty() })
+      or (any accepted.read_entries(_, _, _, _) returned found { not found.is_empty() })
       or (last library.read_lemmas(_, _, _, gathered) returned _ and gathered.is_empty())
   }
 
   // The report is about the very lemmas that were checked, and it's all that is printed.
-  claim before report.write_report(reported, reviewed, repeated) {
-    (any checking.review_names(checked, _) returned answer {
-      checked == reported and answer == reviewed
+  claim before report.write_report(reported, reviewed, repeated, covered) {
+    (any covering.find_coverage(checked, _) returned answer {
+      checked == reported and answer == covered
     })
+      and (any checking.review_names(checked, _, given) returned answer {
+        checked == reported and given == covered and answer == reviewed
+      })
       and (any duplicates.find_repeats(checked) returned answer {
         checked == reported and answer == repeated
       })
   }
 
   claim if succeeds and result is :clean | :findings {
-    any report.write_report(_, _, _) returned answer {
+    any report.write_report(_, _, _, _) returned answer {
       io.printed() == answer.text.bytes and (result is :findings) == answer.has_findings
     }
   }
@@ -80,6 +93,12 @@ fn run(options: Options) -> Outcome {
   for file in options.libraries {
     exported = io.read_text(file.path())
     mistakes += library.read_lemmas(shown_name(file), exported, convention.predicates, edit lemmas)
+  }
+
+  var entries = List<Entry>()
+  if options.accepted is some(file) {
+    listed = io.read_text(file.path())
+    mistakes += accepted.read_entries(shown_name(file), listed, convention.predicates, edit entries)
   }
 
   // A report on part of a library could miss a duplicate, or suggest a name that's taken.
@@ -94,8 +113,9 @@ fn run(options: Options) -> Outcome {
     return :bad_input
   }
 
-  reviews = checking.review_names(lemmas, convention)
-  written = report.write_report(lemmas, reviews, duplicates.find_repeats(lemmas))
+  coverage = covering.find_coverage(lemmas, entries)
+  reviews = checking.review_names(lemmas, convention, coverage)
+  written = report.write_report(lemmas, reviews, duplicates.find_repeats(lemmas), coverage)
   io.with_stdout(add => add(written.text)) catch e {
     Log.line("lemma-names: the report is incomplete: {e}")
     return :lost_output

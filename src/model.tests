@@ -5,7 +5,7 @@ import ./convention { Convention, judged_part }
 import ./covering
 import ./drawing { Named }
 import ./duplicates
-import ./helpers { entries_of, lemmas_of, outline, vocabulary_of }
+import ./helpers { entries_of, lemmas_of, no_coverage, outline, vocabulary_of }
 import ./kinds { Kind }
 import ./propositions
 import ./samples
@@ -26,7 +26,8 @@ test "names are judged and suggested as the model says" (seed: u32) {
   named = drawing.random_library(edit rng, model)
   lemmas = lemmas_of(drawing.lines_of(edit rng, named))
   var used = named.map(lemma => lemma.name)
-  for at, review in checking.review_names(lemmas, vocabulary_of(convention.vocabulary_text)) {
+  reviews = checking.review_names(lemmas, vocabulary_of(convention.vocabulary_text), no_coverage())
+  for at, review in reviews {
     Named { name, fact } = named[at]
     all_names = model.names(fact)
     verdict = model.verdict(judged_part(name), fact, all_names)
@@ -58,8 +59,10 @@ test "renaming variables changes no verdict, suggestion or duplicate" (seed: u32
   for edit lemma in named { lemma.fact = samples.pick(edit rng, lemma.fact.redeclared()) }
   renamed = lemmas_of(drawing.lines_of(edit rng, named))
   words = vocabulary_of(convention.vocabulary_text)
-  expect checking.review_names(renamed, words).map(each => (outline(each.verdict), each.suggestion))
-    == checking.review_names(plain, words).map(each => (outline(each.verdict), each.suggestion))
+  expect checking.review_names(renamed, words, no_coverage())
+      .map(each => (outline(each.verdict), each.suggestion))
+    == checking.review_names(plain, words, no_coverage())
+      .map(each => (outline(each.verdict), each.suggestion))
   expect duplicates.find_repeats(renamed).map(repeat => repeat?.original)
     == duplicates.find_repeats(plain).map(repeat => repeat?.original)
 }

@@ -1,5 +1,6 @@
 // Words the findings for the person who reads them.
 import ./checking { Review }
+import ./covering { Coverage }
 import ./duplicates { Repeat }
 import ./kinds { Kind }
 import ./library { Lemma }
@@ -13,7 +14,13 @@ import ./verdicts { Verdict }
 pub data Report { text: Text, has_findings: Bool }
 
 pub spec fn is_name_faulty(review: Review) -> Bool {
-  review.verdict is not :passes or review.namesake is not none
+  review.verdict is not :passes and not review.is_accepted or review.namesake is not none
+}
+
+// The lemma has a finding that isn't accepted.
+pub spec fn is_faulty(at: Size, reviews: [Review], repeats: [Repeat?], coverage: Coverage) -> Bool {
+  at < reviews.size and is_name_faulty(reviews[at])
+    or at < repeats.size and repeats[at] is not none and not coverage.has(at, :duplicate)
 }
 
 // There is a review and a repeat for each lemma, and they keep the promises of their makers.
@@ -26,30 +33,51 @@ pub spec fn are_checked(lemmas: [Lemma], reviews: [Review], repeats: [Repeat?]) 
     }
 }
 
-pub fn write_report(lemmas: [Lemma], reviews: [Review], repeats: [Repeat?]) -> Report {
+pub fn write_report(
+  lemmas: [Lemma],
+  reviews: [Review],
+  repeats: [Repeat?],
+  coverage: Coverage,
+) -> Report {
   proved require are_checked(lemmas, reviews, repeats)
   claim result.has_findings
-    == any at in 0..lemmas.size { is_name_faulty(reviews[at]) or repeats[at] is not none }
-  claim every finding in list_findings(lemmas, reviews, repeats) {
+    == any at in 0..lemmas.size { is_faulty(at, reviews, repeats, coverage) }
+  claim every finding in list_findings(lemmas, reviews, repeats, coverage) {
     result.text.contains(finding.text())
   }
 
-  findings = list_findings(lemmas, reviews, repeats)
-  text = surround("", findings.map(finding => finding.text()), summary(lemmas.size, findings))
+  findings = list_findings(lemmas, reviews, repeats, coverage)
+  accepting = coverage.accepting((at, kind) => has_finding(reviews[at], repeats[at], kind))
+  last_line = summary(lemmas.size, findings, accepting.size)
+  text = surround("", findings.map(finding => finding.text()), last_line)
   Report { text, has_findings: not findings.is_empty() }
+}
+
+// Whether a lemma has a finding of this kind, be it accepted or not.
+fn has_finding(review: Review, repeat: Repeat?, kind: Kind) -> Bool {
+  match kind {
+    :misleading | :swapped | :unjudged => review.verdict.kind() == kind
+    :reused_name => review.namesake is not none
+    :duplicate => repeat is not none
+  }
 }
 
 spec fn suggests(finding: Finding, lemma: Lemma, name: Text) -> Bool {
   finding.lemma == lemma and finding.details.last() == "suggested name: {name}"
 }
 
-fn list_findings(lemmas: [Lemma], reviews: [Review], repeats: [Repeat?]) -> List<Finding> {
+fn list_findings(
+  lemmas: [Lemma],
+  reviews: [Review],
+  repeats: [Repeat?],
+  coverage: Coverage,
+) -> List<Finding> {
   proved require are_checked(lemmas, reviews, repeats)
   claim (not result.is_empty())
-    == any at in 0..lemmas.size { is_name_faulty(reviews[at]) or repeats[at] is not none }
+    == any at in 0..lemmas.size { is_faulty(at, reviews, repeats, coverage) }
 
-  // Each wrong name is reported, and each suggestion is given letter for letter, under its own
-  // lemma.
+  // Each wrong name that isn't accepted is reported, and each suggestion is given letter for
+  // letter, under its own lemma.
   claim every at, review in reviews {
     if is_name_faulty(review) {
       any finding in result {
@@ -64,16 +92,18 @@ fn list_findings(lemmas: [Lemma], reviews: [Review], repeats: [Repeat?]) -> List
     }
   }
 
-  // The duplicates that are reported are just those that were checked.
+  // The duplicates that are reported are just those that were checked, and aren't accepted.
   claim every at, entry in repeats {
-    if entry is some(repeat) {
+    if entry is some(repeat) and not coverage.has(at, :duplicate) {
       result.has(duplicate(lemmas[at], lemmas[repeat.original], repeat.found))
     }
   }
 
   claim every finding in result {
     if finding.kind is :duplicate {
-      any at, entry in repeats { entry is not none and finding.lemma == lemmas[at] }
+      any at, entry in repeats {
+        entry is not none and not coverage.has(at, :duplicate) and finding.lemma == lemmas[at]
+      }
     }
   }
 
@@ -81,7 +111,7 @@ fn list_findings(lemmas: [Lemma], reviews: [Review], repeats: [Repeat?]) -> List
   for at, lemma in reverse lemmas { owners[lemma.name] = at }
   for at, lemma in lemmas {
     findings += name_findings(at, lemmas, reviews, owners)
-    if repeats[at] is some(repeat) {
+    if repeats[at] is some(repeat) and not coverage.has(at, :duplicate) {
       findings.push(duplicate(lemma, lemmas[repeat.original], repeat.found))
     }
   }
@@ -107,10 +137,13 @@ fn name_findings(
 
   lemma = lemmas[at]
   review = reviews[at]
-  if review.verdict is :passes and review.namesake is none { return [] }
+  if (review.verdict is :passes or review.is_accepted) and review.namesake is none { return [] }
   variables = printing.unambiguous_names(lemma.statement, lemma.variable_names)
   var findings = List<Finding>()
-  if verdict_finding(lemma, variables, review.verdict) is some(finding) { findings.push(finding) }
+  if not review.is_accepted and verdict_finding(lemma, variables, review.verdict) is some(finding) {
+    findings.push(finding)
+  }
+
   if review.namesake is some(earlier) {
     details: List<Text> = ["the name is already used at {lemmas[earlier].location.text()}"]
     findings.push(Finding { kind: :reused_name, lemma, variables, details })
@@ -145,7 +178,7 @@ fn surround(take text: Text, parts: [Text], end: Str) -> Text {
   text
 }
 
-fn summary(lemma_count: Size, findings: [Finding]) -> Text {
+fn summary(lemma_count: Size, findings: [Finding], accepted_count: Size) -> Text {
   var counts = List<Text>()
   for kind in Kind.all {
     count = findings.count(finding => finding.kind == kind)
@@ -153,7 +186,8 @@ fn summary(lemma_count: Size, findings: [Finding]) -> Text {
   }
 
   outcome = if counts.is_empty() { "nothing to report" } else { counts.join(", ") }
-  "Checked {lemma_count.with_noun("lemma", "lemmas")}: {outcome}.\n"
+  remark = if accepted_count == 0 { "" } else { " ({accepted_count.with_commas()} accepted)" }
+  "Checked {lemma_count.with_noun("lemma", "lemmas")}: {outcome}{remark}.\n"
 }
 
 fn verdict_finding(lemma: Lemma, variables: [Text], verdict: Verdict) -> Finding? {

@@ -1,0 +1,171 @@
+// These tests run the real main with an accepted file.
+import server/scenarios { CommandResult, run_command, write_file }
+import ./main
+
+const ticket_vocabulary: Text = """
+  symbol = eq
+  symbol != ne
+  symbol < lt
+  symbol <= le
+  symbol \\/ or
+  symbol + add
+  symbol - sub
+  symbol * mul
+  symbol 0 zero
+  symbol 1 one
+  implied =
+  pattern \{a}_pos (a) : 0 < a
+  """
+
+// Runs a test's commands on a machine that has a vocabulary in the file v, a library in l, and
+// entries in ok.
+fn with_files(lemmas: Str, entries: Str, scene: fn()) {
+  files: [(Str, [u8])] = [("v", ticket_vocabulary), ("l", lemmas), ("ok", entries)]
+  scenarios.run(main.main, autostart: false, files: files, scene)
+}
+
+fn expect_accepted(lemmas: Str, entries: Str, stdout: Str, exit_code: u8 = 1) {
+  with_files(lemmas, entries, () => {
+    expect run_command("--accepted ok v l") == CommandResult { exit_code, stdout: "{stdout}\n" }
+  })
+}
+
+test "each kind of finding can be accepted, and the summary counts them" with scenarios {
+  expect_accepted(
+    """
+      lemma le_total (a b : Int) : a <= b \\/ b <= a
+      lemma zero_add (a) : a + 0 = a
+      lemma dvd_refl (a) : a | a
+      lemma lt_of_le_of_lt (a b c) : a <= b -> b < c -> a < c
+      lemma lt_of_lt_of_le (x y z) (h : y < z) (k : x <= y) : x < z
+      """,
+    """
+      # Agreed by the group.
+      misleading le_total (y x : Int) :  # traditional
+          x ≤ y ∨ y ≤ x
+      swapped zero_add (n) : n + 0 = n
+      unjudged dvd_refl (a) : a | a
+      duplicate lt_of_lt_of_le (a b c) : a <= b -> b < c -> a < c
+      unjudged dvd_refl (b) : b | b
+      """,
+    """
+      Checked 5 lemmas: nothing to report (4 accepted).
+      """,
+    exit_code: 0,
+  )
+}
+
+test "an accepted name is offered no other, unless it's reused" with scenarios {
+  expect_accepted(
+    """
+      lemma mul_zero (a : Nat) : a * 1 = a
+      lemma mul_add (a : Int) : a * 1 = a
+      lemma mul_sub (a) : a * 0 = 0
+      lemma sub_add_cancel (a b : Int) : a - b + b = a
+      lemma sub_add_cancel (a b : Rat) : a - b + b = a
+      """,
+    """
+      misleading mul_zero (a : Nat) : a * 1 = a
+      misleading sub_add_cancel (a b : Int) : a - b + b = a
+      misleading sub_add_cancel (a b : Rat) : a - b + b = a
+      """,
+    """
+      l:2: misleading name: mul_add
+          a * 1 = a
+          after `mul` the name says `add`, but the statement has
+            `one` for: 1
+            `eq` for: a * 1 = a
+          suggested name: mul_one
+
+      l:3: misleading name: mul_sub
+          a * 0 = 0
+          after `mul` the name says `sub`, but the statement has
+            `zero` for: 0
+            `eq` for: a * 0 = 0
+          `mul_zero` is taken at l:1
+          suggested name: mul_zero_eq_zero
+
+      l:5: reused name: sub_add_cancel
+          a - b + b = a
+          the name is already used at l:4
+          suggested name: sub_add
+
+      Checked 5 lemmas: 2 misleading names, 1 reused name (3 accepted).
+      """,
+  )
+}
+
+test "an accepted name is still taken, and can still be called exchanged" with scenarios {
+  expect_accepted(
+    "lemma zero_add (a) : a + 0 = a\nlemma add_zero (a) : 0 + a = a",
+    "swapped zero_add (a) : a + 0 = a",
+    """
+      l:2: swapped variant: add_zero
+          0 + a = a
+          the name has the operands the other way round in: 0 + a
+          `zero_add` is taken at l:1, and the two lemmas have each other's names
+          suggested name: zero_add_eq
+
+      Checked 2 lemmas: 1 swapped variant (1 accepted).
+      """,
+  )
+}
+
+test "an entry takes no name" with scenarios {
+  with_files("lemma mul_zero (a) : a * 1 = a", "misleading mul_one (a) : a * 1 = a", () => {
+    stdout = run_command("--accepted ok v l").stdout
+    expect stdout.contains("suggested name: mul_one\n") and not stdout.contains("duplicate")
+  })
+}
+
+test "an entry's assumptions are read with the vocabulary's predicates" with scenarios {
+  with_files("lemma x (p) : Prime(p) -> 1 < p", "unjudged x (n) (h : Prime(n)) : 1 < n", () => {
+    write_file("v", "{ticket_vocabulary}\npredicate Prime")
+    expect run_command("--accepted ok v l")
+      == CommandResult { stdout: "Checked 1 lemma: nothing to report (1 accepted).\n" }
+  })
+}
+
+test "a reused name can't be accepted" with scenarios {
+  with_files(
+    "lemma add_zero (a) : a + 0 = a\nlemma add_zero (a : Int) : a + 0 = a\n",
+    "# A reused name is never accepted.\nreused add_zero (a : Int) : a + 0 = a\n",
+    () => {
+      stderr = "ok:2:1: expected `misleading`, `swapped`, `unjudged` or `duplicate`\n"
+      expect run_command("--accepted ok v l") == CommandResult { exit_code: 2, stderr }
+    },
+  )
+}
+
+test "entries don't make up for an export that has no lemmas" with scenarios {
+  with_files("# exported 0 lemmas\n", "swapped zero_add (a) : a + 0 = a\n", () => {
+    expect run_command("--accepted ok v l")
+      == CommandResult { exit_code: 2, stderr: "lemma-names: no lemmas\n" }
+  })
+}
+
+test "an accepted file that can't be read is refused as a library is" with scenarios {
+  with_files("lemma a : 1 +", "swapped b", () => {
+    stderr = "l:1:14: expected an expression\nok:1:10: expected `:`\n"
+    expect run_command("--accepted ok v l") == CommandResult { exit_code: 2, stderr }
+    expect run_command("--accepted x v l") == run_command("v l x")
+    write_file("l", "")
+    expect run_command("--accepted ok v l")
+      == CommandResult { exit_code: 2, stderr: "ok:1:10: expected `:`\n" }
+  })
+}
+
+test "an empty accepted file changes nothing, and a second one is refused" with scenarios {
+  with_files(each("lemma add_zero (a) : a + 0 = a", "lemma zero_add (a) : a + 0 = a"), "", () => {
+    expect run_command("--accepted ok v l") == run_command("v l")
+    ended = run_command("--accepted ok --accepted ok v l")
+    expect ended.exit_code == 2 and ended.stdout.is_empty()
+  })
+}
+
+test "asking for help isn't a check, and exits with 0" with scenarios {
+  with_files("", "", () => {
+    ended = run_command("--help")
+    expect ended.exit_code == 0 and ended.stdout.contains("--accepted FILE")
+  })
+}
