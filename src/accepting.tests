@@ -111,6 +111,26 @@ test "an accepted name is still taken, and can still be called exchanged" with s
   )
 }
 
+test "an alias that comes first isn't the original" with scenarios {
+  expect_accepted(
+    """
+      lemma add_zero_eq (x) : x + 0 = x
+      lemma add_zero (a) : a + 0 = a
+      lemma add_zero' (n) : n + 0 = n
+      """,
+    "duplicate add_zero_eq (a) : a + 0 = a",
+    """
+      l:3: duplicate: add_zero'
+          n + 0 = n
+          repeats add_zero at l:2
+          a + 0 = a
+          after renaming n to a
+
+      Checked 3 lemmas: 1 duplicate (1 accepted).
+      """,
+  )
+}
+
 test "an entry takes no name" with scenarios {
   with_files("lemma mul_zero (a) : a * 1 = a", "misleading mul_one (a) : a * 1 = a", () => {
     stdout = run_command("--accepted ok v l").stdout

@@ -185,6 +185,17 @@ pub fn Accepted.covers(self, lemma: Named) -> Bool {
   @named.name == lemma.name and convention.is_same_fact(@named.fact, lemma.fact)
 }
 
+// The plain model of which lemma another is a duplicate of, if any.
+pub fn original_of(at: Size, library: [Named], entries: [Accepted]) -> Int? {
+  same = List
+    .filled_by(library.size, other => Int(other))
+    .filter(other => convention.is_same_fact(library[at].fact, library[other].fact))
+  original = same.first_where(
+    other => not entries.any(entry => entry.kind == "duplicate" and entry.covers(library[other]))
+  ) else same[0]
+  if original == at { none } else { original }
+}
+
 const infix_symbols: Str = `<-> -> \/ /\ = != < <= > >= | ∈ ⊆ + - ++ ∪ * / % ∩ ^ ∘`
 
 // Returns a type, which may have any symbol, and is often a proposition or nearly one.

@@ -1,33 +1,53 @@
-// Finds the lemmas that repeat an earlier one.
+// Finds the lemmas that repeat another.
 import ./coloring
+import ./covering { Coverage }
 import ./library { Lemma }
 import ./matching { Match }
 import ./search
 
-// `original` is the position of the earlier lemma, and `found` turns the repeat into it.
+// `original` is the position of the other lemma, and `found` turns the repeat into it.
 pub data Repeat { original: Size, found: Match }
 
 pub spec fn is_true_repeat(repeat: Repeat, lemmas: [Lemma], at: Size) -> Bool {
-  repeat.original < at < lemmas.size
+  at < lemmas.size
+    and repeat.original < lemmas.size
+    and repeat.original != at
     and matching.makes_equal(repeat.found, lemmas[at].statement, lemmas[repeat.original].statement)
 }
 
-spec fn is_found(lemmas: [Lemma], at: Int, original: Int) -> Bool {
-  0 <= original < at < lemmas.size
+spec fn is_found(lemmas: [Lemma], at: Size, original: Size) -> Bool {
+  at < lemmas.size
+    and original < lemmas.size
     and search.finds(lemmas[at].statement, lemmas[original].statement)
 }
 
-// Returns, for each lemma, the first one that has the same statement, unless that is itself.
-pub fn find_repeats(lemmas: [Lemma]) -> List<Repeat?> {
+// Of two lemmas that repeat one another, `first` is the better original. It's the one that isn't an
+// alias, or else the earlier.
+pub spec fn goes_before(first: Size, second: Size, coverage: Coverage) -> Bool {
+  if coverage.has(first, :duplicate) == coverage.has(second, :duplicate) {
+    first < second
+  } else {
+    coverage.has(second, :duplicate)
+  }
+}
+
+// Returns, for each lemma, the original of its statement, unless that is itself.
+pub fn find_repeats(lemmas: [Lemma], coverage: Coverage) -> List<Repeat?> {
   claim result.size == lemmas.size
   claim every at, entry in result {
-    if entry is some(repeat) { is_true_repeat(repeat, lemmas, at) }
+    if entry is some(repeat) {
+      is_true_repeat(repeat, lemmas, at) and goes_before(repeat.original, at, coverage)
+    }
   }
 
   // No fingerprint hides a match from the search.
   claim every at, entry in result {
-    every earlier in 0..at {
-      if result[earlier] is none and is_found(lemmas, at, earlier) { entry is not none }
+    every other in 0..lemmas.size {
+      if goes_before(other, at, coverage)
+          and result[other] is none
+          and is_found(lemmas, at, other) {
+        entry is not none
+      }
     }
   }
 
@@ -37,47 +57,36 @@ pub fn find_repeats(lemmas: [Lemma]) -> List<Repeat?> {
     }
   }
 
-  // A lemma that differs from an earlier one only in the names of its variables is always found.
+  // A lemma that differs from a better original only in the names of its variables is always found.
   claim every at, entry in result {
-    if any earlier in 0..at { lemmas[earlier].statement == lemmas[at].statement } {
-      entry is not none
+    every other in 0..lemmas.size {
+      if goes_before(other, at, coverage) and lemmas[other].statement == lemmas[at].statement {
+        entry is not none
+      }
     }
   }
 
-  var repeats = List<Repeat?>(), originals_by_fingerprint = Map<u64, List<Size>>()
-  for at, lemma in lemmas {
-    invariant repeats.size == at
-    invariant every _, originals in originals_by_fingerprint {
-      every original in originals { original < at and repeats[original] is none }
-    }
-
-    invariant every earlier, entry in repeats {
-      if entry is none {
-        originals_by_fingerprint.get(coloring.fingerprint_of(lemmas[earlier].statement))
-            is some(originals)
-          and originals.has(earlier)
-      }
-    }
-
+  var repeats: List<Repeat?> = List.filled(lemmas.size, none)
+  var originals_by_fingerprint = Map<u64, List<Size>>()
+  for at in aliases_last(lemmas.size, coverage) {
     edit originals =
-      originals_by_fingerprint.get_or_insert(coloring.fingerprint(lemma.statement), [])
+      originals_by_fingerprint.get_or_insert(coloring.fingerprint(lemmas[at].statement), [])
     repeat = find_repeat(lemmas, at, originals)
-    prove every earlier in 0..at {
-      if is_found(lemmas, at, earlier) {
-        coloring.fingerprint_of(lemma.statement)
-          == coloring.fingerprint_of(lemmas[earlier].statement)
-      }
-    } by {
-      if search.find_match(lemma.statement, lemmas[earlier].statement) is some(found) {
-        coloring.same_fingerprint(found, lemma.statement, lemmas[earlier].statement)
-      }
-    }
-
     if repeat is none { originals.push(at) }
-    repeats.push(repeat)
+    repeats[at] = repeat
   }
 
   repeats
+}
+
+// Returns the lemmas' positions, with the better originals first.
+fn aliases_last(count: Size, coverage: Coverage) -> List<Size> {
+  var others = List<Size>(), aliases = List<Size>()
+  for at in 0..count {
+    if coverage.has(at, :duplicate) { aliases.push(at) } else { others.push(at) }
+  }
+
+  others + aliases
 }
 
 fn find_repeat(lemmas: [Lemma], at: Size, originals: [Size]) -> Repeat? {
@@ -94,7 +103,7 @@ fn find_repeat(lemmas: [Lemma], at: Size, originals: [Size]) -> Repeat? {
   }
 
   for original in originals {
-    if original >= at { panic("an original comes before its repeats") }
+    if original == at { panic("a lemma is looked at only once") }
     if search.find_match(lemmas[at].statement, lemmas[original].statement) is some(found) {
       return Repeat { original, found }
     }

@@ -76,8 +76,8 @@ fn run(options: Options) -> Outcome {
       and (any checking.review_names(checked, _, given) returned answer {
         checked == reported and given == covered and answer == reviewed
       })
-      and (any duplicates.find_repeats(checked) returned answer {
-        checked == reported and answer == repeated
+      and (any duplicates.find_repeats(checked, given) returned answer {
+        checked == reported and given == covered and answer == repeated
       })
   }
 
@@ -115,7 +115,8 @@ fn run(options: Options) -> Outcome {
 
   coverage = covering.find_coverage(lemmas, entries)
   reviews = checking.review_names(lemmas, convention, coverage)
-  written = report.write_report(lemmas, reviews, duplicates.find_repeats(lemmas), coverage)
+  repeats = duplicates.find_repeats(lemmas, coverage)
+  written = report.write_report(lemmas, reviews, repeats, coverage)
   io.with_stdout(add => add(written.text)) catch e {
     Log.line("lemma-names: the report is incomplete: {e}")
     return :lost_output

@@ -63,14 +63,15 @@ test "renaming variables changes no verdict, suggestion or duplicate" (seed: u32
       .map(each => (outline(each.verdict), each.suggestion))
     == checking.review_names(plain, words, no_coverage())
       .map(each => (outline(each.verdict), each.suggestion))
-  expect duplicates.find_repeats(renamed).map(repeat => repeat?.original)
-    == duplicates.find_repeats(plain).map(repeat => repeat?.original)
+  expect duplicates.find_repeats(renamed, no_coverage()).map(repeat => repeat?.original)
+    == duplicates.find_repeats(plain, no_coverage()).map(repeat => repeat?.original)
 }
 
 test "each lemma is a duplicate of the first that the model finds the same" (seed: u32) {
   var rng = random.new(seed)
   named = drawing.random_library(edit rng, Convention())
-  for at, repeat in duplicates.find_repeats(lemmas_of(drawing.lines_of(edit rng, named))) {
+  lemmas = lemmas_of(drawing.lines_of(edit rng, named))
+  for at, repeat in duplicates.find_repeats(lemmas, no_coverage()) {
     expect repeat?.original
       == named[..at].find_where(earlier => convention.is_same_fact(named[at].fact, earlier.fact))
   }
@@ -89,5 +90,16 @@ test "an entry covers just the lemmas that the model says" (seed: u32) {
       expect coverage.has(at, kind)
         == entries.any(entry => entry.kind == kind.name and entry.covers(lemma))
     }
+  }
+}
+
+test "the original is the earliest lemma that isn't an alias, or else the earliest" (seed: u32) {
+  var rng = random.new(seed)
+  named = drawing.random_library(edit rng, Convention())
+  entries = drawing.random_entries(edit rng, named)
+  lemmas = lemmas_of(drawing.lines_of(edit rng, named))
+  coverage = covering.find_coverage(lemmas, entries_of(drawing.entry_lines_of(edit rng, entries)))
+  for at, repeat in duplicates.find_repeats(lemmas, coverage) {
+    expect repeat?.original == drawing.original_of(at, named, entries)
   }
 }
