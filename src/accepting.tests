@@ -131,6 +131,105 @@ test "an alias that comes first isn't the original" with scenarios {
   )
 }
 
+test "an entry that accepts nothing is reported last, with the reason" with scenarios {
+  expect_accepted(
+    """
+      lemma le_total (a b : Nat) : a <= b \\/ b <= a
+      lemma zero_add (a) : a + 0 = a
+      lemma Int.dvd_refl (a) : a | a
+      lemma mul_one (a) : a * 1 = a
+      """,
+    """
+      misleading le_total (a b : Int) : a <= b \\/ b <= a
+      misleading zero_add (x) : x + 0 = x
+      unjudged dvd_refl (a) : a | a
+      duplicate mul_one (a) : a * 1 = a
+      """,
+    """
+      l:1: misleading name: le_total
+          a <= b \\/ b <= a
+          after `le` the name says `total`, but the statement has
+            `or` for: a <= b \\/ b <= a
+          suggested name: le_or_le
+
+      l:2: swapped variant: zero_add
+          a + 0 = a
+          the name has the operands the other way round in: a + 0
+          suggested name: add_zero
+
+      l:3: unjudged name: Int.dvd_refl
+          a | a
+          `|` is neither in the vocabulary nor declared
+
+      ok:1: unused entry: le_total
+          a <= b \\/ b <= a
+          no lemma with this name has this statement
+
+      ok:2: unused entry: zero_add
+          x + 0 = x
+          the lemma has no such finding
+
+      ok:3: unused entry: dvd_refl
+          a | a
+          no lemma has this name
+
+      ok:4: unused entry: mul_one
+          a * 1 = a
+          the lemma has no such finding
+
+      Checked 4 lemmas: 1 misleading name, 1 swapped variant, 1 unjudged name, 4 unused entries.
+      """,
+  )
+}
+
+test "if all are aliases, the earliest is the original and its entry is unused" with scenarios {
+  expect_accepted(
+    """
+      lemma add_zero_eq (x) : x + 0 = x
+      lemma add_zero (a) : a + 0 = a
+      lemma add_zero' (n) : n + 0 = n
+      lemma mul_one (a) : a * 1 = a
+      lemma mul_one' (b) : b * 1 = b
+      """,
+    """
+      duplicate add_zero_eq (a) : a + 0 = a
+      duplicate mul_one' (a) : a * 1 = a
+      duplicate mul_one (a) : a * 1 = a
+      """,
+    """
+      l:3: duplicate: add_zero'
+          n + 0 = n
+          repeats add_zero at l:2
+          a + 0 = a
+          after renaming n to a
+
+      ok:3: unused entry: mul_one
+          a * 1 = a
+          the lemma has no such finding
+
+      Checked 5 lemmas: 1 duplicate, 1 unused entry (2 accepted).
+      """,
+  )
+}
+
+test "each copy of an unused entry is reported, and its variables are told apart" with scenarios {
+  expect_accepted(
+    "lemma add_zero (a) : a + 0 = a",
+    "swapped lt (a) : 0 < a -> forall a, a < 1\n\nswapped lt (x y) : 0 < x -> y < 1",
+    """
+      ok:1: unused entry: lt
+          0 < a -> a#2 < 1
+          no lemma has this name
+
+      ok:3: unused entry: lt
+          0 < x -> y < 1
+          no lemma has this name
+
+      Checked 1 lemma: 2 unused entries.
+      """,
+  )
+}
+
 test "an entry takes no name" with scenarios {
   with_files("lemma mul_zero (a) : a * 1 = a", "misleading mul_one (a) : a * 1 = a", () => {
     stdout = run_command("--accepted ok v l").stdout

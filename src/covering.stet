@@ -16,22 +16,12 @@ pub spec fn covers(entry: Entry, lemma: Lemma, kind: Kind) -> Bool {
 // its lemma aren't compared pair by pair.
 pub type Coverage {
   pub readonly entries: List<Entry>,
+  pub readonly first_copies: List<Size>,  // For each entry, the one that stands for it.
   // For a lemma and a kind, the entry that covers it.
   pub readonly covering: Map<(Size, Kind), Size>,
 }
 
 pub fn Coverage.has(self, at: Size, kind: Kind) -> Bool { @covering.has((at, kind)) }
-
-// Returns, for each finding that's accepted, the entry that accepts it. `has_finding` says whether
-// a lemma has a finding of a kind.
-pub fn Coverage.accepting(self, has_finding: fn(Size, Kind) -> Bool) -> List<Size> {
-  var numbers = List<Size>()
-  for (at, kind), number in @covering {
-    if has_finding(at, kind) { numbers.push(number) }
-  }
-
-  numbers
-}
 
 pub fn find_coverage(lemmas: [Lemma], take entries: List<Entry>) -> Coverage {
   // A lemma is covered only by an entry of that kind, with its name and its statement.
@@ -45,10 +35,12 @@ pub fn find_coverage(lemmas: [Lemma], take entries: List<Entry>) -> Coverage {
 
   claim result.entries == old entries
 
-  var firsts_by_key = Map<Key, List<Size>>()
+  var firsts_by_key = Map<Key, List<Size>>(), first_copies = List<Size>()
   for number, entry in entries {
     edit firsts = firsts_by_key.get_or_insert(key_of(entry.lemma), [])
-    if find_entry(entry.lemma, entry.kind, entries, firsts) is none { firsts.push(number) }
+    earlier = find_entry(entry.lemma, entry.kind, entries, firsts)
+    if earlier is none { firsts.push(number) }
+    first_copies.push(earlier else number)
   }
 
   var covering = Map<(Size, Kind), Size>()
@@ -59,7 +51,7 @@ pub fn find_coverage(lemmas: [Lemma], take entries: List<Entry>) -> Coverage {
     }
   }
 
-  Coverage { entries, covering }
+  Coverage { entries, first_copies, covering }
 }
 
 // An entry can only cover a lemma that has the same key.

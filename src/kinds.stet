@@ -7,4 +7,5 @@ pub table Kind | label: Str        | plural: Str        | can_be_accepted: Bool 
   reused_name  | "reused name"     | "reused names"     | false
   unjudged     | "unjudged name"   | "unjudged names"   | true
   duplicate    | "duplicate"       | "duplicates"       | true
+  unused_entry | "unused entry"    | "unused entries"   | false
 }

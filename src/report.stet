@@ -41,13 +41,15 @@ pub fn write_report(
 ) -> Report {
   proved require are_checked(lemmas, reviews, repeats)
   claim result.has_findings
-    == any at in 0..lemmas.size { is_faulty(at, reviews, repeats, coverage) }
+    == ((any at in 0..lemmas.size { is_faulty(at, reviews, repeats, coverage) })
+      or any first in coverage.first_copies { not is_used(first, reviews, repeats, coverage) })
   claim every finding in list_findings(lemmas, reviews, repeats, coverage) {
     result.text.contains(finding.text())
   }
 
-  findings = list_findings(lemmas, reviews, repeats, coverage)
-  accepting = coverage.accepting((at, kind) => has_finding(reviews[at], repeats[at], kind))
+  accepting = accepting_entries(reviews, repeats, coverage)
+  findings =
+    list_findings(lemmas, reviews, repeats, coverage) + unused_entries(lemmas, coverage, accepting)
   last_line = summary(lemmas.size, findings, accepting.size)
   text = surround("", findings.map(finding => finding.text()), last_line)
   Report { text, has_findings: not findings.is_empty() }
@@ -59,7 +61,63 @@ fn has_finding(review: Review, repeat: Repeat?, kind: Kind) -> Bool {
     :misleading | :swapped | :unjudged => review.verdict.kind() == kind
     :reused_name => review.namesake is not none
     :duplicate => repeat is not none
+    :unused_entry => false
   }
+}
+
+// The entry with this number covers a lemma that has a finding of its kind.
+pub spec fn is_used(
+  number: Size,
+  reviews: [Review],
+  repeats: [Repeat?],
+  coverage: Coverage,
+) -> Bool {
+  any (at, kind), covering in coverage.covering {
+    covering == number
+      and at < reviews.size
+      and at < repeats.size
+      and has_finding(reviews[at], repeats[at], kind)
+  }
+}
+
+// Returns, for each finding that's accepted, the entry that accepts it.
+fn accepting_entries(reviews: [Review], repeats: [Repeat?], coverage: Coverage) -> List<Size> {
+  claim every number: Size {
+    result.has(number) == is_used(number, reviews, repeats, coverage)
+  }
+
+  var numbers = List<Size>()
+  for (at, kind), number in coverage.covering {
+    if has_finding(reviews[at], repeats[at], kind) { numbers.push(number) }
+  }
+
+  numbers
+}
+
+// Returns a finding for each entry that accepts nothing, in the file's order.
+fn unused_entries(lemmas: [Lemma], coverage: Coverage, accepting: [Size]) -> List<Finding> {
+  from coverage
+  claim (not result.is_empty()) == any first in coverage.first_copies { not accepting.has(first) }
+
+  (used, matched) = (Set.of(accepting), Set.of(coverage.covering.values()))
+  lemma_names = Set.of(lemmas.map(lemma => lemma.name[..]))
+  var findings = List<Finding>()
+  for number, first in coverage.first_copies {
+    if used.has(first) { continue }
+    lemma = coverage.entries[number].lemma
+    reason: Text = if not lemma_names.has(lemma.name) {
+      "no lemma has this name"
+    } else if not matched.has(first) {
+      "no lemma with this name has this statement"
+    } else {
+      "the lemma has no such finding"
+    }
+
+    variables = printing.unambiguous_names(lemma.statement, lemma.variable_names)
+    findings.push(Finding { kind: :unused_entry, lemma, variables, details: [reason] })
+  }
+
+  findings
 }
 
 spec fn suggests(finding: Finding, lemma: Lemma, name: Text) -> Bool {
