@@ -1,4 +1,5 @@
-// Reads the findings that a group means to keep, such as `swapped zero_add (a) : a + 0 = a`.
+// Reads and writes the findings that a group means to keep, such as
+// `swapped zero_add (a) : a + 0 = a`.
 import scan
 import ./entries { Location, Mistake }
 import ./kinds { Kind }
@@ -29,4 +30,9 @@ fn read_entry(location: Location, take input: scan.Scanner, predicates: Set<Text
   }
 
   fail input.error_at(0, "expected `misleading`, `swapped`, `unjudged` or `duplicate`")
+}
+
+// Returns the entry that would accept a lemma's finding, on one line.
+pub fn entry_line(kind: Kind, lemma: Lemma) -> Text {
+  "{kind.name} {lemma.exported.words().list().join(" ")}\n"
 }

@@ -1,5 +1,5 @@
 // These tests run the real main with an accepted file.
-import server/scenarios { CommandResult, run_command, write_file }
+import server/scenarios { CommandResult, read_file, run_command, write_file }
 import ./main
 
 const ticket_vocabulary: Text = """
@@ -286,5 +286,68 @@ test "asking for help isn't a check, and exits with 0" with scenarios {
   with_files("", "", () => {
     ended = run_command("--help")
     expect ended.exit_code == 0 and ended.stdout.contains("--accepted FILE")
+  })
+}
+
+const untidy_library: Text = """
+  theorem le_total (a b : Int) :   # traditional
+      a ≤ b
+
+  \t∨ b ≤ a\u{20}\u{20}
+  lemma add_zero (a) : a + 0 = a
+  lemma  zero_add(x): x+0 = x  # an old spelling
+  lemma add_zero (a : Int) : a + 0 = a
+  lemma le_of_dvd (a b : Nat) (h : a | b) : a <= b
+  """
+
+test "each finding that can be accepted is recorded as it was exported, on one line"
+    with scenarios {
+  with_files(untidy_library, "", () => {
+    stdout = """
+      misleading le_total (a b : Int) : a ≤ b ∨ b ≤ a
+      swapped zero_add(x): x+0 = x
+      duplicate zero_add(x): x+0 = x
+      unjudged le_of_dvd (a b : Nat) (h : a | b) : a <= b
+
+      """
+    expect run_command("--record v l") == CommandResult { exit_code: 1, stdout }
+  })
+}
+
+test "only the entries that are missing are recorded" with scenarios {
+  entries = """
+    misleading le_total (a b : Int) : a <= b \\/ b <= a
+    duplicate zero_add (a) : a + 0 = a
+    misleading gone (a) : a = a
+    """
+  with_files(untidy_library, entries, () => {
+    stdout = """
+      swapped zero_add(x): x+0 = x
+      unjudged le_of_dvd (a b : Nat) (h : a | b) : a <= b
+
+      """
+    expect run_command("--record --accepted ok v l") == CommandResult { exit_code: 1, stdout }
+    expect read_file("ok") == entries
+  })
+}
+
+test "a recorded line has no indent, byte-order mark or line ending of the library's"
+    with scenarios {
+  with_files("\u{feff} \tlemma\r\n zero_add (a) :\r\u{c}a + 0 = a\r\n", "", () => {
+    expect run_command("--record v l").stdout == "swapped zero_add (a) : a + 0 = a\n"
+  })
+}
+
+test "with nothing to record, the exit code and the errors are the report's" with scenarios {
+  (lemmas, entries, exit_code) = each(
+    ("lemma add_zero (a) : a + 0 = a", "", u8(0)),
+    ("lemma add_zero (a) : a + 0 = a", "swapped gone : 1", 1),
+    ("lemma add_zero (a) : a + 0 = a\nlemma add_zero (a : Int) : a + 0 = a", "", 1),
+    ("lemma zero_add (a) : a + 0 = a", "swapped", 2),
+    ("", "", 2),
+  )
+  with_files(lemmas, entries, () => {
+    stderr = run_command("--accepted ok v l").stderr
+    expect run_command("--record --accepted ok v l") == CommandResult { exit_code, stderr }
   })
 }

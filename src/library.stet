@@ -10,6 +10,7 @@ pub type Lemma {
   pub readonly location: Location,
   pub readonly statement: Statement,
   pub readonly variable_names: List<Text>,
+  pub readonly exported: Text,  // All that follows its keyword, without comments.
 }
   claim @variable_names.size == @statement.variable_count
 
@@ -45,11 +46,18 @@ pub fn read_after_keyword(
   take input: scan.Scanner,
   predicates: Set<Text>,
 ) -> Lemma {
+  exported: Text = input.rest
   name = entries.eat_name(edit input)
   if name.is_empty() or not name.char_list().all(notation.continues_identifier) {
     fail input.error_at(input.offset() - name.size, "expected the lemma's name")
   }
 
   written = assumptions.drop_names(notation.read_statement(input), predicates)
-  Lemma { name, location, statement: written.statement, variable_names: written.variable_names }
+  Lemma {
+    name,
+    location,
+    statement: written.statement,
+    variable_names: written.variable_names,
+    exported,
+  }
 }

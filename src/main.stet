@@ -16,6 +16,7 @@ data Options {
   vocabulary: cli.File,  // the group's naming vocabulary
   libraries: Libraries,  // files of exported lemmas, which are checked as one library
   accepted: cli.File?,   // a file of findings that the group means to keep
+  record: Bool,          // in place of the report, print the entries that would accept its findings
 }
 
 type Libraries = List<cli.File> where it.size > 0
@@ -42,7 +43,7 @@ fn main() -> u8 {
 
 fn run(options: Options) -> Outcome {
   // There is no report unless every entry was read.
-  claim before report.write_report(_, _, _, _) {
+  claim before report.write_report(_, _, _, _, _) {
     (every library.read_lemmas(_, _, _, _) returned found { found.is_empty() })
       and (every vocabulary.read_vocabulary(_, _, _) returned found { found.is_empty() })
       and (every accepted.read_entries(_, _, _, _) returned found { found.is_empty() })
@@ -69,7 +70,7 @@ fn run(options: Options) -> Outcome {
   }
 
   // The report is about the very lemmas that were checked, and it's all that is printed.
-  claim before report.write_report(reported, reviewed, repeated, covered) {
+  claim before report.write_report(reported, reviewed, repeated, covered, _) {
     (any covering.find_coverage(checked, _) returned answer {
       checked == reported and answer == covered
     })
@@ -82,7 +83,7 @@ fn run(options: Options) -> Outcome {
   }
 
   claim if succeeds and result is :clean | :findings {
-    any report.write_report(_, _, _, _) returned answer {
+    any report.write_report(_, _, _, _, _) returned answer {
       io.printed() == answer.text.bytes and (result is :findings) == answer.has_findings
     }
   }
@@ -116,7 +117,7 @@ fn run(options: Options) -> Outcome {
   coverage = covering.find_coverage(lemmas, entries)
   reviews = checking.review_names(lemmas, convention, coverage)
   repeats = duplicates.find_repeats(lemmas, coverage)
-  written = report.write_report(lemmas, reviews, repeats, coverage)
+  written = report.write_report(lemmas, reviews, repeats, coverage, options.record)
   io.with_stdout(add => add(written.text)) catch e {
     Log.line("lemma-names: the report is incomplete: {e}")
     return :lost_output

@@ -1,4 +1,5 @@
 // Words the findings for the person who reads them.
+import ./accepted
 import ./checking { Review }
 import ./covering { Coverage }
 import ./duplicates { Repeat }
@@ -33,25 +34,37 @@ pub spec fn are_checked(lemmas: [Lemma], reviews: [Review], repeats: [Repeat?]) 
     }
 }
 
+// With `is_record`, the text is just the entries that would accept the findings.
 pub fn write_report(
   lemmas: [Lemma],
   reviews: [Review],
   repeats: [Repeat?],
   coverage: Coverage,
+  is_record: Bool,
 ) -> Report {
   proved require are_checked(lemmas, reviews, repeats)
   claim result.has_findings
     == ((any at in 0..lemmas.size { is_faulty(at, reviews, repeats, coverage) })
       or any first in coverage.first_copies { not is_used(first, reviews, repeats, coverage) })
   claim every finding in list_findings(lemmas, reviews, repeats, coverage) {
-    result.text.contains(finding.text())
+    if not is_record {
+      result.text.contains(finding.text())
+    } else if finding.kind.can_be_accepted {
+      result.text.contains(accepted.entry_line(finding.kind, finding.lemma))
+    }
   }
 
   accepting = accepting_entries(reviews, repeats, coverage)
   findings =
     list_findings(lemmas, reviews, repeats, coverage) + unused_entries(lemmas, coverage, accepting)
-  last_line = summary(lemmas.size, findings, accepting.size)
-  text = surround("", findings.map(finding => finding.text()), last_line)
+  text = if is_record {
+    acceptable = findings.filter(finding => finding.kind.can_be_accepted)
+    surround("", acceptable.map(finding => accepted.entry_line(finding.kind, finding.lemma)), "")
+  } else {
+    last_line = summary(lemmas.size, findings, accepting.size)
+    surround("", findings.map(finding => finding.text()), last_line)
+  }
+
   Report { text, has_findings: not findings.is_empty() }
 }
 
