@@ -1,6 +1,11 @@
 // These tests run the real main with an accepted file.
+import random
 import server/scenarios { CommandResult, read_file, run_command, write_file }
+import ./convention { Convention }
+import ./drawing
 import ./main
+import ./printed
+import ./samples
 
 const ticket_vocabulary: Text = """
   symbol = eq
@@ -349,5 +354,90 @@ test "with nothing to record, the exit code and the errors are the report's" wit
   with_files(lemmas, entries, () => {
     stderr = run_command("--accepted ok v l").stderr
     expect run_command("--record --accepted ok v l") == CommandResult { exit_code, stderr }
+  })
+}
+
+// Writes the model's vocabulary to v, the first three lemmas to a and the rest to b.
+fn write_library(lines: [Text]) {
+  write_file("v", convention.vocabulary_text)
+  write_file("a", lines[..3].map(line => "lemma {line}\n").join(""))
+  write_file("b", lines[3..].map(line => "theorem {line}\n").join(""))
+}
+
+test "the report and the record are the model's, whatever is accepted" (seed: u32) with scenarios {
+  var rng = random.new(seed)
+  model = Convention()
+  named = drawing.random_library(edit rng, model)
+  entries = drawing.random_entries(edit rng, named)
+  lines = drawing.lines_of(edit rng, named)
+  with_files("", drawing.entry_lines_of(edit rng, entries).join("\n"), () => {
+    write_library(lines)
+    ended = run_command("--accepted ok v a b")
+    printed.expect_true_report(named, model, ended.stdout, entries)
+    expect ended.exit_code == if printed.labels_in(ended.stdout).is_empty() { 0 } else { 1 }
+    expect run_command("--record --accepted ok v a b") == CommandResult {
+      exit_code: ended.exit_code,
+      stdout: printed.record_for(ended.stdout, lines),
+    }
+  })
+}
+
+test "adding the record leaves only reused names and unused entries" (seed: u32) with scenarios {
+  var rng = random.new(seed)
+  named = drawing.random_library(edit rng, Convention())
+  lines = drawing.lines_of(edit rng, named)
+  entries = drawing.entry_lines_of(edit rng, drawing.random_entries(edit rng, named))
+  with_files("", "", () => {
+    write_library(lines)
+    for listed in ["", entries.map(line => "{line}\n").join("")] {
+      write_file("ok", listed)
+      write_file("ok", listed + run_command("--record --accepted ok v a b").stdout)
+      ended = run_command("--accepted ok v a b")
+      expect ended.stderr.is_empty()
+      for label in printed.labels_in(ended.stdout) {
+        expect label == "reused name" or label == "unused entry" and not listed.is_empty()
+      }
+    }
+  })
+}
+
+// Nearly any library has a finding, so this begins with its record, and makes one change or none.
+test "renaming variables or reordering lemmas never changes the exit code" (seed: u32)
+    with scenarios {
+  var rng = random.new(seed)
+  var named = drawing.random_library(edit rng, Convention())
+  if rng.chance(0.8) {
+    for at, edit lemma in named { lemma.name = "N{at}.{lemma.name}" }
+  }
+
+  with_files("", "", () => {
+    write_library(drawing.lines_of(edit rng, named))
+    var entries = List<drawing.Accepted>()
+    for line in run_command("--record v a b").stdout.lines() {
+      [kind, name, ..] = line.words().list() else panic("an entry has a kind and a name")
+      for lemma in named.filter(lemma => lemma.name == name) {
+        entries.push(drawing.Accepted { kind, named: lemma })
+      }
+    }
+
+    match rng.below(4) {
+      0 => entries.push(drawing.Accepted {
+        kind: "duplicate",
+        named: samples.pick(edit rng, named),
+      })
+      1 if not entries.is_empty() => _ = entries.remove(rng.below(entries.size))
+      else => {}
+    }
+
+    var exit_codes = List<Int>()
+    for _ in 0..3 {
+      write_library(drawing.lines_of(edit rng, named))
+      write_file("ok", drawing.entry_lines_of(edit rng, entries).join("\n"))
+      exit_codes.push(run_command("--accepted ok v a b").exit_code)
+      rng.shuffle(edit named)
+      for edit lemma in named { lemma.fact = samples.pick(edit rng, lemma.fact.redeclared()) }
+    }
+
+    expect exit_codes == [0, 0, 0] or exit_codes == [1, 1, 1]
   })
 }

@@ -1,6 +1,6 @@
 // Reads the report as its user would, and checks what it says against the model.
 import ./convention { Convention, judged_part }
-import ./drawing { Named }
+import ./drawing { Accepted, Named }
 
 // `details` has the indented lines, beginning with the statement.
 type Printed { place: Text, label: Text, name: Text, details: List<Text> }
@@ -75,30 +75,85 @@ fn expect_same_text(finding: Printed) {
   expect reordered.join(" -> ") == finding.details[2]
 }
 
-fn summary_of(lemma_count: Int, findings: [Printed]) -> Text {
-  labels = ["misleading name", "swapped variant", "reused name", "unjudged name", "duplicate"]
-  counts = labels.filter_map(label => {
-    count = findings.count(finding => finding.label == label)
-    if count == 0 { none } else { "{count} {label}{if count == 1 { "" } else { "s" }}" }
-  })
-
-  "Checked {lemma_count} lemmas: {if counts.is_empty() { "nothing to report" } else { counts.join(", ") }}."
+table kind_of(label: Str) -> Str? {
+  "misleading name" => "misleading"
+  "swapped variant" => "swapped"
+  "unjudged name"   => "unjudged"
+  "duplicate"       => "duplicate"
+  else              => none
 }
 
-pub fn expect_true_report(named: [Named], model: Convention, report: Str) {
+fn accepts(entry: Accepted, lemma: Named, label: Str) -> Bool {
+  kind_of(label) == entry.kind and entry.covers(lemma)
+}
+
+fn summary_of(lemma_count: Int, findings: [Printed], accepted_count: Int) -> Text {
+  labels = [
+    "misleading name", "swapped variant", "reused name", "unjudged name", "duplicate",
+    "unused entry",
+  ]
+  counts = labels.filter_map(label => {
+    count = findings.count(finding => finding.label == label)
+    noun = "{label}{if count == 1 { "" } else { "s" }}".replace("entrys", "entries")
+    if count == 0 { none } else { "{count} {noun}" }
+  })
+
+  outcome = if counts.is_empty() { "nothing to report" } else { counts.join(", ") }
+  remark = if accepted_count == 0 { "" } else { " ({accepted_count} accepted)" }
+  "Checked {lemma_count} lemmas: {outcome}{remark}."
+}
+
+// `hidden` has the lemma and the label of each finding that's accepted. The entries are in the file
+// ok, one on each line.
+fn expect_unused_last(
+  findings: [Printed],
+  named: [Named],
+  entries: [Accepted],
+  hidden: [(Int, Text)],
+) {
+  var expected = List<Text>()
+  for number, entry in entries {
+    if hidden.any(((at, label)) => accepts(entry, named[at], label)) { continue }
+    reason = if named.any(lemma => entry.covers(lemma)) {
+      "the lemma has no such finding"
+    } else if named.any(lemma => lemma.name == entry.named.name) {
+      "no lemma with this name has this statement"
+    } else {
+      "no lemma has this name"
+    }
+
+    expected.push("ok:{number + 1} unused entry {entry.named.name} {reason}")
+  }
+
+  start = findings.find_where(finding => finding.place.starts_with("ok:")) else findings.size
+  expect findings[start..].map(
+    each => "{each.place} {each.label} {each.name} {each.details[1..].join("\n")}"
+  ) == expected
+}
+
+pub fn expect_true_report(
+  named: [Named],
+  model: Convention,
+  report: Str,
+  entries: [Accepted] = [],
+) {
   findings = read_report(report)
-  expect report.lines().last() == summary_of(named.size, findings)
-  var used = named.map(lemma => lemma.name)
+  var used = named.map(lemma => lemma.name), hidden = List<(Int, Text)>()
   for at, lemma in named {
     own = findings.filter(finding => finding.place == place_of(at))
     all_names = model.names(lemma.fact)
     verdict = model.verdict(judged_part(lemma.name), lemma.fact, all_names)
-    var labels = List<Text>()
-    if label_of(verdict.cut(' ').0) is some(label) { labels.push(label) }
-    if used[..at].has(lemma.name) { labels.push("reused name") }
-    needs_name = not labels.is_empty() and not labels.has("unjudged name")
-    original = named[..at].find_where(earlier => convention.is_same_fact(lemma.fact, earlier.fact))
-    if original is not none { labels.push("duplicate") }
+    var found = List<Text>(), labels = List<Text>()
+    if label_of(verdict.cut(' ').0) is some(label) { found.push(label) }
+    if used[..at].has(lemma.name) { found.push("reused name") }
+    original = drawing.original_of(at, named, entries)
+    if original is not none { found.push("duplicate") }
+    for label in found {
+      is_accepted = entries.any(entry => accepts(entry, lemma, label))
+      if is_accepted { hidden.push((at, label)) } else { labels.push(label) }
+    }
+
+    needs_name = labels.any(label => label != "duplicate") and not found.has("unjudged name")
     expect own.map(finding => finding.label) == labels
     expect own.all(finding => finding.name == lemma.name)
     expect own.filter_map(finding => finding.after("the name is already used at ")).first()
@@ -118,9 +173,28 @@ pub fn expect_true_report(named: [Named], model: Convention, report: Str) {
       used.push(suggestion)
     }
 
-    if original is some(first) and own.last() is some(finding) {
+    if original is some(first) and labels.has("duplicate") and own.last() is some(finding) {
       expect finding.after("repeats ") == "{named[first].name} at {place_of(first)}"
       expect_same_text(finding)
     }
   }
+
+  expect_unused_last(findings, named, entries, hidden)
+  expect report.lines().last() == summary_of(named.size, findings, hidden.size)
 }
+
+// Returns what `--record` should print in place of this report. `lines` are the lemmas' own.
+pub fn record_for(report: Str, lines: [Text]) -> Text {
+  read_report(report)
+    .filter_map(finding => {
+      kind = try kind_of(finding.label)
+      at = List.filled_by(lines.size, at => place_of(at)).find(finding.place)
+        else panic("it's a lemma's")
+      var line = "{kind} {lines[at]}\n"
+      while line.contains("  ") { line = line.replace("  ", " ") }
+      line
+    })
+    .join("")
+}
+
+pub fn labels_in(report: Str) -> List<Text> { read_report(report).map(finding => finding.label) }
