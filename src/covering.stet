@@ -35,6 +35,10 @@ pub fn find_coverage(lemmas: [Lemma], take entries: List<Entry>) -> Coverage {
 
   claim result.entries == old entries
 
+  if entries.is_empty() {
+    return Coverage { entries, first_copies: [], covering: Map() }
+  }
+
   var firsts_by_key = Map<Key, List<Size>>(), first_copies = List<Size>()
   for number, entry in entries {
     edit firsts = firsts_by_key.get_or_insert(key_of(entry.lemma), [])
