@@ -12,6 +12,14 @@ pub spec fn covers(entry: Entry, lemma: Lemma, kind: Kind) -> Bool {
     and search.finds(lemma.statement, entry.lemma.statement)
 }
 
+// They differ at most in the names of their variables.
+spec fn is_alike(a: Lemma, b: Lemma) -> Bool { a.name == b.name and a.statement == b.statement }
+
+// The entry covers the lemma, or is so like it that no search is needed to tell.
+spec fn stands_for(entry: Entry, lemma: Lemma, kind: Kind) -> Bool {
+  covers(entry, lemma, kind) or entry.kind == kind and is_alike(entry.lemma, lemma)
+}
+
 // The first copy of a repeated entry stands for them all, so that many copies of an entry and of
 // its lemma aren't compared pair by pair.
 pub type Coverage {
@@ -24,16 +32,32 @@ pub type Coverage {
 pub fn Coverage.has(self, at: Size, kind: Kind) -> Bool { @covering.has((at, kind)) }
 
 pub fn find_coverage(lemmas: [Lemma], take entries: List<Entry>) -> Coverage {
+  claim result.entries == old entries
+
   // A lemma is covered only by an entry of that kind, with its name and its statement.
+  claim every (at, kind), number in result.covering {
+    at < lemmas.size
+      and number < result.entries.size
+      and covers(result.entries[number], lemmas[at], kind)
+  }
+
+  // An entry that differs from a lemma only in the names of its variables always covers it.
   claim every at, lemma in lemmas {
-    every kind: Kind {
-      if result.has(at, kind) {
-        any entry in result.entries { covers(entry, lemma, kind) }
-      }
+    every entry in result.entries {
+      if is_alike(entry.lemma, lemma) { result.has(at, entry.kind) }
     }
   }
 
-  claim result.entries == old entries
+  // An entry stands only for itself and its copies.
+  claim result.first_copies.size == result.entries.size
+  claim every number, first in result.first_copies {
+    first <= number
+      and stands_for(
+        result.entries[first],
+        result.entries[number].lemma,
+        result.entries[number].kind,
+      )
+  }
 
   if entries.is_empty() {
     return Coverage { entries, first_copies: [], covering: Map() }
@@ -41,6 +65,19 @@ pub fn find_coverage(lemmas: [Lemma], take entries: List<Entry>) -> Coverage {
 
   var firsts_by_key = Map<Key, List<Size>>(), first_copies = List<Size>()
   for number, entry in entries {
+    invariant first_copies.size == number
+    invariant every _, firsts in firsts_by_key {
+      every first in firsts { first < number }
+    }
+
+    invariant every done, first in first_copies {
+      first <= done and stands_for(entries[first], entries[done].lemma, entries[done].kind)
+    }
+
+    invariant every done, first in first_copies {
+      is_listed(first, entries[done].lemma, firsts_by_key)
+    }
+
     edit firsts = firsts_by_key.get_or_insert(key_of(entry.lemma), [])
     earlier = find_entry(entry.lemma, entry.kind, entries, firsts)
     if earlier is none { firsts.push(number) }
@@ -49,6 +86,19 @@ pub fn find_coverage(lemmas: [Lemma], take entries: List<Entry>) -> Coverage {
 
   var covering = Map<(Size, Kind), Size>()
   for at, lemma in lemmas {
+    invariant every done in 0..at {
+      every entry in entries {
+        if is_alike(entry.lemma, lemmas[done]) { covering.has((done, entry.kind)) }
+      }
+    }
+
+    prove every number, entry in entries {
+      if is_alike(entry.lemma, lemma) {
+        is_listed(first_copies[number], lemma, firsts_by_key)
+          and stands_for(entries[first_copies[number]], lemma, entry.kind)
+      }
+    }
+
     firsts = firsts_by_key.get(key_of(lemma)) else continue
     for kind in Kind.all {
       if find_entry(lemma, kind, entries, firsts) is some(number) { covering[(at, kind)] = number }
@@ -61,12 +111,25 @@ pub fn find_coverage(lemmas: [Lemma], take entries: List<Entry>) -> Coverage {
 // An entry can only cover a lemma that has the same key.
 type Key = (Text, u64)
 
-fn key_of(lemma: Lemma) -> Key { (lemma.name, coloring.fingerprint(lemma.statement)) }
+fn key_of(lemma: Lemma) -> Key {
+  claim result == (lemma.name, coloring.fingerprint_of(lemma.statement))
+
+  (lemma.name, coloring.fingerprint(lemma.statement))
+}
+
+spec fn is_listed(number: Size, lemma: Lemma, firsts_by_key: Map<Key, List<Size>>) -> Bool {
+  firsts_by_key.get((lemma.name, coloring.fingerprint_of(lemma.statement))) is some(firsts)
+    and firsts.has(number)
+}
 
 // Returns the first of `numbers` whose entry covers the lemma.
 fn find_entry(lemma: Lemma, kind: Kind, entries: [Entry], numbers: [Size]) -> Size? {
   claim if result is some(number) {
-    number < entries.size and covers(entries[number], lemma, kind)
+    numbers.has(number) and number < entries.size and covers(entries[number], lemma, kind)
+  }
+
+  claim every number in numbers {
+    if number < entries.size and stands_for(entries[number], lemma, kind) { result is not none }
   }
 
   for number in numbers {

@@ -68,10 +68,59 @@ pub fn find_repeats(lemmas: [Lemma], coverage: Coverage) -> List<Repeat?> {
 
   var repeats: List<Repeat?> = List.filled(lemmas.size, none)
   var originals_by_fingerprint = Map<u64, List<Size>>()
-  for at in aliases_last(lemmas.size, coverage) {
+  order = aliases_last(lemmas.size, coverage)
+  for turn, at in order {
+    invariant repeats.size == lemmas.size
+    invariant every other, entry in repeats {
+      if entry is some(repeat) {
+        order[..turn].has(other)
+          and is_true_repeat(repeat, lemmas, other)
+          and goes_before(repeat.original, other, coverage)
+          and repeats[repeat.original] is none
+          and is_found(lemmas, other, repeat.original)
+      }
+    }
+
+    invariant every _, originals in originals_by_fingerprint {
+      every original in originals { order[..turn].has(original) and repeats[original] is none }
+    }
+
+    invariant every done in order[..turn] {
+      if repeats[done] is none {
+        originals_by_fingerprint.get(coloring.fingerprint_of(lemmas[done].statement))
+            is some(originals)
+          and originals.has(done)
+      }
+    }
+
+    invariant every done in order[..turn] {
+      every other in 0..lemmas.size {
+        if goes_before(other, done, coverage)
+            and (repeats[other] is none and is_found(lemmas, done, other)
+              or lemmas[other].statement == lemmas[done].statement) {
+          repeats[done] is not none
+        }
+      }
+    }
+
+    prove every other in 0..lemmas.size {
+      order[..turn].has(other) == goes_before(other, at, coverage)
+    }
+
+    lemma = lemmas[at]
     edit originals =
-      originals_by_fingerprint.get_or_insert(coloring.fingerprint(lemmas[at].statement), [])
+      originals_by_fingerprint.get_or_insert(coloring.fingerprint(lemma.statement), [])
     repeat = find_repeat(lemmas, at, originals)
+    prove every other in 0..lemmas.size {
+      if is_found(lemmas, at, other) {
+        coloring.fingerprint_of(lemma.statement) == coloring.fingerprint_of(lemmas[other].statement)
+      }
+    } by {
+      if search.find_match(lemma.statement, lemmas[other].statement) is some(found) {
+        coloring.same_fingerprint(found, lemma.statement, lemmas[other].statement)
+      }
+    }
+
     if repeat is none { originals.push(at) }
     repeats[at] = repeat
   }
@@ -81,6 +130,11 @@ pub fn find_repeats(lemmas: [Lemma], coverage: Coverage) -> List<Repeat?> {
 
 // Returns the lemmas' positions, with the better originals first.
 fn aliases_last(count: Size, coverage: Coverage) -> List<Size> {
+  claim every at: Size { result.has(at) == (at < count) }
+  claim every turn, at in result {
+    every earlier in 0..turn { goes_before(result[earlier], at, coverage) }
+  }
+
   var others = List<Size>(), aliases = List<Size>()
   for at in 0..count {
     if coverage.has(at, :duplicate) { aliases.push(at) } else { others.push(at) }

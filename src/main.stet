@@ -92,6 +92,11 @@ fn run(options: Options) -> Outcome {
   text = io.read_text(options.vocabulary.path())
   var mistakes = vocabulary.read_vocabulary(shown_name(options.vocabulary), text, edit convention)
   for file in options.libraries {
+    invariant if mistakes.is_empty() {
+      (every library.read_lemmas(_, _, _, _) returned found { found.is_empty() })
+        and (every vocabulary.read_vocabulary(_, _, _) returned found { found.is_empty() })
+    }
+
     exported = io.read_text(file.path())
     mistakes += library.read_lemmas(shown_name(file), exported, convention.predicates, edit lemmas)
   }

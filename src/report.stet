@@ -25,10 +25,18 @@ pub spec fn is_faulty(at: Size, reviews: [Review], repeats: [Repeat?], coverage:
 }
 
 // There is a review and a repeat for each lemma, and they keep the promises of their makers.
-pub spec fn are_checked(lemmas: [Lemma], reviews: [Review], repeats: [Repeat?]) -> Bool {
+pub spec fn are_checked(
+  lemmas: [Lemma],
+  reviews: [Review],
+  repeats: [Repeat?],
+  coverage: Coverage,
+) -> Bool {
   reviews.size == lemmas.size
     and repeats.size == lemmas.size
     and (every review in reviews { review.suggestion is none or is_name_faulty(review) })
+    and (every at, review in reviews {
+      review.is_accepted == (review.verdict.kind() is some(kind) and coverage.has(at, kind))
+    })
     and every at, entry in repeats {
       if entry is some(repeat) { duplicates.is_true_repeat(repeat, lemmas, at) }
     }
@@ -42,7 +50,7 @@ pub fn write_report(
   coverage: Coverage,
   is_record: Bool,
 ) -> Report {
-  proved require are_checked(lemmas, reviews, repeats)
+  proved require are_checked(lemmas, reviews, repeats, coverage)
   claim result.has_findings
     == ((any at in 0..lemmas.size { is_faulty(at, reviews, repeats, coverage) })
       or any first in coverage.first_copies { not is_used(first, reviews, repeats, coverage) })
@@ -133,6 +141,19 @@ fn unused_entries(lemmas: [Lemma], coverage: Coverage, accepting: [Size]) -> Lis
   findings
 }
 
+spec fn is_shown(
+  kind: Kind,
+  at: Size,
+  reviews: [Review],
+  repeats: [Repeat?],
+  coverage: Coverage,
+) -> Bool {
+  at < reviews.size
+    and at < repeats.size
+    and has_finding(reviews[at], repeats[at], kind)
+    and (kind is :reused_name or not coverage.has(at, kind))
+}
+
 spec fn suggests(finding: Finding, lemma: Lemma, name: Text) -> Bool {
   finding.lemma == lemma and finding.details.last() == "suggested name: {name}"
 }
@@ -143,20 +164,26 @@ fn list_findings(
   repeats: [Repeat?],
   coverage: Coverage,
 ) -> List<Finding> {
-  proved require are_checked(lemmas, reviews, repeats)
+  proved require are_checked(lemmas, reviews, repeats, coverage)
   claim (not result.is_empty())
     == any at in 0..lemmas.size { is_faulty(at, reviews, repeats, coverage) }
 
-  // Each wrong name that isn't accepted is reported, and each suggestion is given letter for
-  // letter, under its own lemma.
-  claim every at, review in reviews {
-    if is_name_faulty(review) {
-      any finding in result {
-        finding.lemma == lemmas[at] and finding.kind is not :duplicate
+  // A finding is hidden exactly if an entry of its kind covers its lemma. A reused name never is.
+  claim every at, lemma in lemmas {
+    every kind: Kind {
+      if is_shown(kind, at, reviews, repeats, coverage) {
+        any finding in result { finding.lemma == lemma and finding.kind == kind }
       }
     }
   }
 
+  claim every finding in result {
+    any at, lemma in lemmas {
+      finding.lemma == lemma and is_shown(finding.kind, at, reviews, repeats, coverage)
+    }
+  }
+
+  // Each suggestion is given letter for letter, under its own lemma.
   claim every at, review in reviews {
     if review.suggestion is some(name) {
       any finding in result { suggests(finding, lemmas[at], name) }
@@ -200,6 +227,12 @@ fn name_findings(
   claim (not result.is_empty()) == is_name_faulty(reviews[at])
   claim every finding in result {
     finding.lemma == lemmas[at] and finding.kind is not :duplicate
+  }
+
+  claim every kind: Kind {
+    (any finding in result { finding.kind == kind })
+      == (kind is :reused_name and reviews[at].namesake is not none
+        or reviews[at].verdict.kind() == kind and not reviews[at].is_accepted)
   }
 
   claim if reviews[at].suggestion is some(name) and result.last() is some(finding) {
