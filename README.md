@@ -21,6 +21,39 @@ if the report can't be written. A pipe that's closed early, as by `head`, ends i
 If the library files have no lemma between them, and nothing else is wrong, it prints no report, says
 `no lemmas` on standard error and exits with 2. An empty file beside one that has lemmas is fine.
 
+## Adopting it on an existing library
+
+A library usually has traditional names and deliberate aliases. Record today's findings once, and
+from then on only new ones are reported:
+
+    tmp/main --record examples/mathlib.vocabulary examples/algebra.lemmas > accepted
+    tmp/main --accepted accepted examples/mathlib.vocabulary examples/algebra.lemmas
+
+The second command prints `Checked 10 lemmas: nothing to report (4 accepted).` Keep the file with the
+library. Delete the entries that you mean to mend, and say in a comment why the others stay:
+
+    misleading le_total (a b) : a <= b \/ b <= a  # traditional
+    duplicate pow_two_nonneg (a) : 0 <= a ^ 2
+
+To accept later findings, append the missing entries. The file has to end with a line break first.
+
+    tmp/main --record --accepted accepted examples/mathlib.vocabulary examples/algebra.lemmas >> accepted
+
+`--record` prints a line for each finding that can be accepted, in place of the report, and writes no
+file. Its exit code and its errors are the report's, so it exits with 1 whenever it prints anything.
+
+The file is laid out like a library, with `misleading`, `swapped`, `unjudged` or `duplicate` in place of
+`lemma`. It may be empty, and may repeat an entry. A reused name can't be accepted, so rename one of
+its lemmas.
+
+- An entry covers each lemma that has exactly its name, with namespace and tag, and its statement,
+  perhaps with variables renamed or assumptions reordered. It accepts only the finding of its own kind.
+- A lemma whose name's finding is accepted is offered no other name, unless its name is also reused.
+- A lemma that a `duplicate` entry covers is an alias. Among lemmas that repeat one another, the original
+  is the earliest that isn't an alias, or the earliest if all are. So if the wrong one was recorded as
+  the alias, change the entry's name.
+- An entry that accepts nothing is reported last, as an `unused entry`, with the reason. Delete it.
+
 ## Statements
 
     lemma mul_pos (a b : Int) : 0 < a -> 0 < b -> 0 < a * b
@@ -109,24 +142,39 @@ The proofs cover runs that finish. They don't show that the program never stops 
   swapped variant from a misleading name, and finding the part that disagrees.
 
 **Suggestions**
-- Proved: a lemma is offered a name exactly if its own was judged, and is wrong or is an earlier
-  lemma's. That name is never the name of a lemma that was read, and is never offered twice.
+- Proved: a lemma is offered a name exactly if its own was judged, and is wrong and not accepted, or
+  is an earlier lemma's. That name is never the name of a lemma that was read, and is never offered
+  twice.
 - Checked on every run: each suggestion passes the same judgment as any other name.
 - Only tested: which of the free names is chosen.
 
 **Duplicates**
 - Proved: the check of a duplicate accepts exactly the one-to-one renamings and reorderings that make
   two statements equal. A lemma is a duplicate whenever its statement, with numbers for variables,
-  equals an earlier one. The fingerprints that save comparing every pair never hide a match.
+  equals that of a lemma that goes before it, in the library's order with the aliases moved last. Its
+  original goes before it too, and is no duplicate. The fingerprints that save comparing every pair
+  never hide a match.
 - Checked on every run: each duplicate passes that check.
 - Only tested: that the search finds the match when assumptions or declarations are reordered.
+
+**Accepted findings**
+- Proved: a finding is left out only if an entry has its kind, its lemma's name, and a statement that
+  passed the check of a duplicate. A reused name is never left out. An entry always covers a lemma
+  that differs from it only in its variables' names, and then its finding of that kind isn't listed.
+  An unused entry keeps a run from ending as clean. With `--record`, a line is printed for each lemma's
+  finding that can be accepted, and whether the run ends as clean is decided in the same way.
+- Only tested: that an entry is found when assumptions or declarations are reordered, the unused
+  entries that are printed and their reasons, and the count in the summary. So are the two rules about
+  whole runs: that adding the record leaves only reused names and unused entries, and that renaming
+  variables or reordering lemmas never changes the exit code.
 
 **The report**
 - Proved: the reader runs as many times as there are library files, and there is no report if a
   reader found a mistake. Files that could be opened are refused only for that, or for having no
-  lemma. A report has a finding for each name that doesn't pass or is reused, and for just the
-  duplicates that were checked, each naming its original. Each suggestion is printed letter for letter
-  in its lemma's finding. A run ends as clean only if it checked some lemma and has no findings.
+  lemma. Apart from what's accepted, a report has a finding for each name that doesn't pass or is
+  reused, and for just the duplicates that were checked, each naming its original. Each suggestion is
+  printed letter for letter in its lemma's finding. A run ends as clean only if it checked some lemma
+  and has no findings left.
   Given a checked match and the two lemmas' variables, the renaming that's worked out is that match's,
   and is one to one. The order that's worked out pairs each assumption with its renamed copy.
 - Only tested: that every entry of every file reaches the checks, that a renaming is shown the right
@@ -136,13 +184,13 @@ The proofs cover runs that finish. They don't show that the program never stops 
 The checks on every run are proved never to be skipped. If one failed, the program would stop.
 
 The tests draw libraries with quantifiers, types, named functions, called variables, shadowed names
-and assumptions written either way. They compare verdicts, suggestions, duplicates and the printed
-report with a plain model, which lists every name that the example vocabulary allows, for statements
-of about nine symbols at most. Which term is shown beside an expected word, or as swapped, is tested
-only on examples.
+and assumptions written either way, and accepted files for them. They compare verdicts, suggestions,
+duplicates, the printed report and the record with a plain model, which lists every name that the
+example vocabulary allows, for statements of about nine symbols at most. Which term is shown beside an
+expected word, or as swapped, is tested only on examples.
 
-200,000 lemmas that all need new names take up to about 20 seconds and 1.2 GB. Some contrived input is
-much slower:
+200,000 lemmas that all need new names take up to about 20 seconds and 1.2 GB. An entry for each of
+them adds about a second and 300 MB. Some contrived input is much slower:
 - Finding duplicates is as hard as matching graphs, so two lemmas with many hundreds of nearly
   symmetric assumptions can take minutes or more. Lemmas that differ only in how such assumptions are
   linked are compared pair by pair.
