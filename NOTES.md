@@ -1,9 +1,10 @@
 # Notes
 
 ## Open questions about the spec
-- Two lemmas have each other's names, and only one's finding is accepted. Should the other's finding
-  still say that they have each other's names? Here it does, since that's still true.
-- May `--accepted` be given twice? Here that's refused with exit code 2, so that no file is ignored.
+- What should a lemma be offered if its name with the type in front, such as `Nat.mul_one`, is taken
+  too, by a lemma or an earlier suggestion? The ticket would still suggest it, which breaks rule 5. Here
+  it gets a name with no namespace, such as `mul_one_eq`, chosen like any other suggestion. The group
+  might prefer `Nat.mul_one_eq`.
 
 ## Rules that must always hold
 1. Renaming a statement's variables, those that name assumptions included, never changes its verdict.
@@ -22,6 +23,9 @@
 11. Once what `--record` prints is added to the accepted file, only reused names and unused entries are
     left to report.
 12. Renaming variables, in a lemma or an entry, or reordering the lemmas, never changes the exit code.
+13. Suggesting a type as a namespace changes only suggested names. The findings, their other lines, the
+    summary, what `--record` prints and the exit code don't depend on it.
+14. A lemma whose name has a namespace is offered a name in that namespace.
 
 ## Other rules
 - A line may end in LF, CR LF or CR.
@@ -39,12 +43,16 @@
   other, with some operands read the other way round, or with two neighboring assumptions exchanged.
   There, an `of` in a symbol's words, as in `of_nat`, doesn't begin an assumption.
 - A name that an earlier lemma already has is reported, and gets a suggestion if it was judged.
-- Two lemmas that have each other's names are each offered a free name.
+- Two lemmas that have each other's names are each offered a free name. They're still said to have
+  each other's names when one's finding is accepted.
 - A lemma whose name's finding is accepted is offered no name, unless its name is also reused. Its own
   name is still taken.
-- A suggestion keeps the namespace. If the best name is taken, another that's at least as long is
-  tried, and then the best one with a tag. Earlier lemmas choose first. A name with assumptions is
-  preferred if the old one has the word `of`.
+- If the best name is taken, it's tried with the lemma's type as its namespace, where that rule applies.
+  Then another name that's at least as long is tried, and then the best one with a tag. Earlier lemmas
+  choose first. A name with assumptions is preferred if the old one has the word `of`.
+- The type is tried as a namespace if the name has none, the lemma is about a type, and the earliest
+  lemma that has the best name isn't about the same type. That lemma may come later, or be misnamed.
+- `Prop` is a named constant like any other, so a lemma can be about it. A type variable isn't one.
 - Duplicates have to agree in their variables' types, in their unused variables, and in how often an
   assumption is repeated. Their namespaces don't matter. Each is reported against the earliest that
   isn't an alias.
@@ -59,6 +67,7 @@
 - Parentheses around a function's name change nothing, so `(abs)(x)` is `abs(x)`.
 - The report numbers a variable that shares its name with a constant or an earlier variable, as in
   `x#2`. It does so in every duplicate, and elsewhere if the statement could be misread.
+- `--accepted` given twice is refused with exit code 2, so that no file is ignored.
 - The accepted file's statements are read as a library's are, with the vocabulary's predicates.
 - The summary counts accepted findings, and not entries. The copies of a repeated entry are all used, or
   are each reported as unused.
