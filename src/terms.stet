@@ -102,6 +102,30 @@ pub fn Statement.assumptions(self) -> List<Term> {
   @premises.filter(premise => not premise.is_declaration())
 }
 
+// The statement has variables of its own, and the type of each is just this named constant.
+pub spec fn Statement.is_about(self, kind: Str) -> Bool {
+  (any premise in @premises { premise.is_declaration() }) and every premise in @premises {
+    if premise.is_declaration() {
+      premise is :apply(_, [_, :apply(:constant(name), [])]) and name == kind
+    }
+  }
+}
+
+// Returns the type that the statement is about, if there is one.
+pub fn Statement.subject_type(self) -> Str? {
+  claim every kind: Text { (result == kind) == @is_about(kind) }
+
+  var subject: Str? = none
+  for premise in @premises {
+    :apply(:declaration, operands) = premise else continue
+    [_, :apply(:constant(name), [])] = operands else return none
+    if subject is some(other) and other != name { return none }
+    subject = name
+  }
+
+  subject
+}
+
 // Adds a variable's number for each place where it occurs.
 pub fn Term.add_variables(self, edit numbers: List<Size>) {
   match self {
