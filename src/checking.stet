@@ -68,6 +68,8 @@ pub fn review_names(lemmas: [Lemma], vocabulary: Vocabulary, coverage: Coverage)
 
   var taken = Set.of(lemmas.map(lemma => lemma.name)), next_tags = Map<Text, Int>()
   var first_with_name = Map<Text, Size>(), reviews = List<Review>()
+  for at, lemma in reverse lemmas { first_with_name[lemma.name] = at }
+  subjects = lemmas.map(lemma => lemma.statement.subject_type())
   for at, lemma in lemmas {
     invariant reviews.size == at
     invariant every other in lemmas { taken.has(other.name) }
@@ -75,18 +77,21 @@ pub fn review_names(lemmas: [Lemma], vocabulary: Vocabulary, coverage: Coverage)
       if review.suggestion is some(name) { taken.has(name) }
     }
 
-    invariant every name, first in first_with_name { first < at and lemmas[first].name == name }
-    invariant every earlier in 0..at { first_with_name.has(lemmas[earlier].name) }
-
     verdict = verdicts.judge(lemma.name, lemma.statement, vocabulary)
     is_accepted = verdict.kind() is some(kind) and coverage.has(at, kind)
-    namesake = first_with_name.get(lemma.name)
-    if namesake is none { first_with_name[lemma.name] = at }
+    first = first_with_name.get(lemma.name) else panic("each lemma's name is listed")
+    namesake: Size? = if first < at { first } else { none }
     candidates = candidate_names(lemma, verdict, namesake is not none, vocabulary)
     var suggestion: Text? = none
     keeps_name = is_accepted and namesake is none
     if not candidates.is_empty() and not keeps_name {
-      name = free_name(candidates, taken, edit next_tags)
+      typed = typed_name(at, candidates[0], lemmas, subjects, first_with_name)
+      name = if typed is some(wanted) and not taken.has(wanted) {
+        wanted
+      } else {
+        free_name(candidates, taken, edit next_tags)
+      }
+
       if verdicts.judge(name, lemma.statement, vocabulary) is not :passes {
         panic("a derived name doesn't pass the convention")
       }
@@ -133,6 +138,21 @@ fn candidate_names(
   candidates
     .filter(words => words.size >= candidates[0].size)
     .map(words => Name { ..name, words }.text())
+}
+
+// Returns the best name with the lemma's type as its namespace, if that tells it from the lemma
+// that has the best name. `subjects` has the type that each lemma is about.
+fn typed_name(
+  at: Size,
+  best: Text,
+  lemmas: [Lemma],
+  subjects: [Str?],
+  first_with_name: Map<Text, Size>,
+) -> Text? {
+  subject = try subjects[at]
+  owner = try first_with_name.get(best)
+  if subjects[owner] == subject or lemmas[at].name.has('.') { return none }
+  "{subject}.{best}"
 }
 
 // If every candidate is taken, this tags the best one: `'`, then `'2`, `'3` and so on. `next_tags`

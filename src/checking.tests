@@ -36,3 +36,41 @@ test "the second lemma with a name is given another" {
   expect reviews.map(review => review.namesake) == [none, 0]
   expect reviews.map(review => review.suggestion) == [none, "add_zero_le"]
 }
+
+fn mul_one(name: Str, kind: Str) -> Text { "{name} (a : {kind}) : a * 1 = a" }
+
+test "a type isn't suggested if that name is a lemma's too, wherever it comes" {
+  var lines: List<Text> = [mul_one("mul_one", "Int"), mul_one("mul_one", "Nat")]
+  lines.insert(each(0..=2), mul_one("Nat.mul_one", "Rat"))
+  expect suggestions(lines).filter_map(name => name) == ["mul_one_eq"]
+}
+
+test "a name with a type goes to the earliest lemma that wants it" {
+  first = mul_one("mul_one", "Int")
+  (bare, spaced) = (mul_one("mul_one", "Nat"), mul_one("Nat.x", "Nat"))
+  expect suggestions([first, bare, bare, bare]) == [none, "Nat.mul_one", "mul_one_eq", "mul_one'"]
+  expect suggestions([first, bare, spaced]) == [none, "Nat.mul_one", "Nat.mul_one_eq"]
+  expect suggestions([first, spaced, bare]) == [none, "Nat.mul_one", "mul_one_eq"]
+}
+
+test "a best name that was only suggested doesn't call for a type" {
+  expect suggestions([mul_one("x", "Int"), mul_one("y", "Nat")]) == ["mul_one", "mul_one_eq"]
+}
+
+test "only the earliest lemma with the best name is compared" {
+  lines: List<Text> = [mul_one("x", "Nat"), mul_one("mul_one", "Nat"), mul_one("mul_one", "Int")]
+  expect suggestions(lines) == ["mul_one_eq", none, "Int.mul_one"]
+}
+
+test "a lemma that's offered its type uses up no tag" {
+  lines = ["Int", "Int", "Nat", "Int"].map(kind => mul_one("mul_one", kind))
+  expect suggestions(lines) == [none, "mul_one_eq", "Nat.mul_one", "mul_one'"]
+}
+
+test "a type goes before a mended name, and before the names of two lemmas that have each other's" {
+  lines: List<Text> = [
+    "le_sup_left (a b : Nat) : b <= max(a, b)",
+    "le_sup_right (a b : Int) : a <= max(a, b)",
+  ]
+  expect suggestions(lines) == ["Nat.le_sup_right", "Int.le_sup_left"]
+}

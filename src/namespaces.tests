@@ -1,0 +1,207 @@
+// These tests run the real main on libraries that prove one fact for several types.
+import server/scenarios { CommandResult, run_command }
+import ./main
+
+const ticket_vocabulary: Text = """
+  symbol = eq
+  symbol < lt
+  symbol <= le
+  symbol + add
+  symbol - sub
+  symbol * mul
+  symbol ++ append
+  symbol exists exists
+  symbol nil nil
+  symbol 0 zero
+  symbol 1 one
+  implied =
+  """
+
+fn expect_findings(lemmas: Str, stdout: Str, accepted: Str = "") {
+  files: [(Str, [u8])] = [("v", ticket_vocabulary), ("l", lemmas), ("ok", accepted)]
+  command = if accepted.is_empty() { "v l" } else { "--accepted ok v l" }
+  scenarios.run(main.main, autostart: false, files: files, () => {
+    expect run_command(command) == CommandResult { exit_code: 1, stdout: "{stdout}\n" }
+  })
+}
+
+test "a reused name is offered its lemma's type as a namespace" with scenarios {
+  expect_findings(
+    """
+      lemma mul_one (a : Int) : a * 1 = a
+      lemma mul_one (a : Nat) : a * 1 = a
+      lemma mul_one (x : Real) : x * 1 = x
+      """,
+    """
+      l:2: reused name: mul_one
+          a * 1 = a
+          the name is already used at l:1
+          suggested name: Nat.mul_one
+
+      l:3: reused name: mul_one
+          x * 1 = x
+          the name is already used at l:1
+          suggested name: Real.mul_one
+
+      Checked 3 lemmas: 2 reused names.
+      """,
+  )
+}
+
+test "so is a misleading or swapped name, even if the best name's lemma comes later"
+    with scenarios {
+  expect_findings(
+    """
+      lemma mul_zero (a : Nat) : a * 1 = a
+      lemma zero_add (a : Rat) : a + 0 = a
+      lemma mul_one (a) : a * 1 = a
+      lemma add_zero (a : Int) : a + 0 = a
+      """,
+    """
+      l:1: misleading name: mul_zero
+          a * 1 = a
+          after `mul` the name says `zero`, but the statement has
+            `one` for: 1
+            `eq` for: a * 1 = a
+          `mul_one` is taken at l:3
+          suggested name: Nat.mul_one
+
+      l:2: swapped variant: zero_add
+          a + 0 = a
+          the name has the operands the other way round in: a + 0
+          `add_zero` is taken at l:4
+          suggested name: Rat.add_zero
+
+      Checked 4 lemmas: 1 misleading name, 1 swapped variant.
+      """,
+  )
+}
+
+test "a lemma that's about no type is offered no namespace" with scenarios {
+  expect_findings(
+    """
+      lemma add_sub (a b : Int) : a + (b - a) = b
+      lemma add_sub (a : Nat) (b : Int) : a + (b - a) = b
+      lemma add_sub (a : Nat) (b) : a + (b - a) = b
+      lemma append_nil (s : Str) : s ++ nil = s
+      lemma append_nil (s : List(Nat)) : s ++ nil = s
+      lemma add_zero (a : Int) : a + 0 = a
+      lemma add_zero : 1 + 0 = 1
+      """,
+    """
+      l:2: reused name: add_sub
+          a + (b - a) = b
+          the name is already used at l:1
+          suggested name: add_sub_eq
+
+      l:3: reused name: add_sub
+          a + (b - a) = b
+          the name is already used at l:1
+          suggested name: add_sub'
+
+      l:5: reused name: append_nil
+          s ++ nil = s
+          the name is already used at l:4
+          suggested name: append_nil_eq
+
+      l:7: reused name: add_zero
+          1 + 0 = 1
+          the name is already used at l:6
+          suggested name: one_add_zero
+
+      Checked 7 lemmas: 4 reused names.
+      """,
+  )
+}
+
+test "nor is one with the same type, a namespace of its own or a best name that's free"
+    with scenarios {
+  expect_findings(
+    """
+      lemma mul_add (a b c : Nat) : a * (b + c) = a * b + a * c
+      lemma mul_add (a b : Nat) : a * (b + b) = a * b + a * b
+      lemma Foo.mul_one (a : Int) : a * 1 = a
+      lemma Foo.mul_one (a : Nat) : a * 1 = a
+      lemma mul_sub (a : Real) : a * 1 = a
+      """,
+    """
+      l:2: reused name: mul_add
+          a * (b + b) = a * b + a * b
+          the name is already used at l:1
+          suggested name: mul_add_eq_mul_add_mul
+
+      l:4: reused name: Foo.mul_one
+          a * 1 = a
+          the name is already used at l:3
+          suggested name: Foo.mul_one_eq
+
+      l:5: misleading name: mul_sub
+          a * 1 = a
+          after `mul` the name says `sub`, but the statement has
+            `one` for: 1
+            `eq` for: a * 1 = a
+          suggested name: mul_one
+
+      Checked 5 lemmas: 1 misleading name, 2 reused names.
+      """,
+  )
+}
+
+test "a type may be declared by a `forall` or have a namespace, and a tag is dropped"
+    with scenarios {
+  expect_findings(
+    """
+      lemma exists_lt (a : Int) : exists b : Int, a < b
+      lemma exists_lt : forall n : Nat, exists x : Real, n < x
+      lemma mul_one (a : Int) : a * 1 = a
+      lemma mul_one' (a : Rat) : a * 1 = a
+      lemma mul_one' (w : Data.Word) : w * 1 = w
+      """,
+    """
+      l:2: reused name: exists_lt
+          exists x : Real, n < x
+          the name is already used at l:1
+          suggested name: Nat.exists_lt
+
+      l:5: reused name: mul_one'
+          w * 1 = w
+          the name is already used at l:4
+          `mul_one` is taken at l:3
+          suggested name: Data.Word.mul_one
+
+      Checked 5 lemmas: 2 reused names.
+      """,
+  )
+}
+
+test "a lemma that's offered its type leaves the other names for later lemmas" with scenarios {
+  expect_findings(
+    """
+      lemma mul_one (a : Int) : a * 1 = a
+      lemma mul_zero (a : Rat) : a * 1 = a
+      lemma mul_zero (a : Nat) : a * 1 = a
+      lemma mul_add (a) : a * 1 = a
+      """,
+    """
+      l:3: reused name: mul_zero
+          a * 1 = a
+          the name is already used at l:2
+          `mul_one` is taken at l:1
+          suggested name: Nat.mul_one
+
+      l:4: misleading name: mul_add
+          a * 1 = a
+          after `mul` the name says `add`, but the statement has
+            `one` for: 1
+            `eq` for: a * 1 = a
+          `mul_one` is taken at l:1
+          suggested name: mul_one_eq
+
+      Checked 4 lemmas: 1 misleading name, 1 reused name (2 accepted).
+      """,
+    accepted: """
+      misleading mul_zero (x : Rat) : x * 1 = x
+      misleading mul_zero (x : Nat) : x * 1 = x
+      """,
+  )
+}
