@@ -240,8 +240,20 @@ pub fn Convention.verdict(self, name: Str, fact: Fact, names: Names) -> Text {
   "misleading {agreement(name, acceptable)}"
 }
 
+// The name up to its last dot, if it has one.
+pub fn namespace_of(name: Str) -> Str {
+  if name.find_last('.') is some(dot) { name[..dot + 1] } else { "" }
+}
+
 // A namespace and a tag aren't judged.
-pub fn judged_part(name: Str) -> Str { name.trim_prefix("Nat.").cut('\'').0 }
+pub fn judged_part(name: Str) -> Str { name.trim_prefix(namespace_of(name)).cut('\'').0 }
+
+// The type that a lemma is about.
+pub fn subject_of(fact: Fact) -> Text? {
+  first = try fact.types.first()
+  some(:node(kind, [])) = first else return none
+  if kind[0].is_digit() or fact.types.any(other => other != first) { none } else { kind }
+}
 
 // Tries every renaming. The order of assumptions doesn't matter, but how often each occurs does.
 pub fn is_same_fact(a: Fact, b: Fact) -> Bool {

@@ -1,8 +1,9 @@
 // Draws lemmas for the model of the convention. Their statements are often instances of its laws
 // and patterns, and their names are right or nearly so.
 import random
+import ./checking
 import ./convention { Convention, Names, Shape }
-import ./helpers { words_of }
+import ./helpers { lemmas_of, no_coverage, vocabulary_of, words_of }
 import ./propositions { as_meant, is_proposition }
 import ./samples { Fact, Tree, Visible, pick }
 
@@ -134,6 +135,49 @@ pub fn random_library(edit rng: random.Rng, model: Convention) -> List<Named> {
   library
 }
 
+// Each lemma states one of two facts, mostly for a single type. Many have the name that's suggested
+// for one of the facts, so that the best name is often taken.
+pub fn random_typed_library(edit rng: random.Rng, model: Convention) -> List<Named> {
+  facts = List.filled_by(2, _ => random_statement(edit rng, model))
+  lemmas = lemmas_of(facts.map(fact => "x {fact.written(edit rng)}"))
+  best_names = checking.review_names(
+    lemmas,
+    vocabulary_of(convention.vocabulary_text),
+    no_coverage(),
+  ).map(review => review.natural_name else "add")
+  var library = List<Named>()
+  for _ in 0..6 {
+    var fact = pick(edit rng, facts)
+    kinds: List<Text> = ["Nat", "Nat", "Int", "Data.Word"]
+    (kind, is_mixed) = (pick(edit rng, kinds), rng.chance(0.25))
+    for edit declared in fact.types {
+      if is_mixed and rng.chance(0.5) { continue }
+      declared = Tree.node(if is_mixed { pick(edit rng, kinds) } else { kind }, [])
+    }
+
+    fact = as_meant(fact)
+    var name = if rng.chance(0.7) {
+      pick(edit rng, best_names)
+    } else {
+      random_name(edit rng, model, fact, model.names(fact))
+    }
+
+    if rng.chance(0.3) { name = "Nat.{name}" }
+    if rng.chance(0.1) { name.add("'") }
+    library.push(Named { name, fact })
+  }
+
+  library
+}
+
+// The plain model of the name that a lemma's type would give it. `best` is its best name.
+pub fn typed_name(lemma: Named, best: Str, library: [Named]) -> Text? {
+  if not convention.namespace_of(lemma.name).is_empty() { return none }
+  kind = try convention.subject_of(lemma.fact)
+  owner = try library.first_where(other => other.name == best)
+  if convention.subject_of(owner.fact) == kind { none } else { "{kind}.{best}" }
+}
+
 // Writes each lemma, with new names for its variables, but without the word `lemma`. Assumptions
 // are written either way, or else with `only_arrows`, which changes nothing else.
 pub fn lines_of(edit rng: random.Rng, library: [Named], only_arrows: Bool = false) -> List<Text> {
@@ -148,6 +192,12 @@ pub fn lines_of(edit rng: random.Rng, library: [Named], only_arrows: Bool = fals
   }
 
   lines
+}
+
+// Gives a lemma's line one more variable, which has no type.
+pub fn about_no_type(line: Str) -> Text {
+  (name, rest) = line.cut(' ')
+  "{name} (spare) {rest else panic("a lemma has a statement")}"
 }
 
 // An entry of the accepted file. `kind` is its first word.

@@ -1,7 +1,7 @@
 // Checks whole libraries against the plain model in convention.tests.
 import random
 import ./checking
-import ./convention { Convention, judged_part }
+import ./convention { Convention, judged_part, namespace_of }
 import ./covering
 import ./drawing { Named }
 import ./duplicates
@@ -20,14 +20,14 @@ test "a variable is an assumption just when the model says, whatever it's called
   }
 }
 
-test "names are judged and suggested as the model says" (seed: u32) {
-  var rng = random.new(seed)
-  model = Convention()
-  named = drawing.random_library(edit rng, model)
-  lemmas = lemmas_of(drawing.lines_of(edit rng, named))
+fn reviews_of(lines: [Text]) -> List<checking.Review> {
+  checking.review_names(lemmas_of(lines), vocabulary_of(convention.vocabulary_text), no_coverage())
+}
+
+// `lines` has the lemmas as they're written.
+fn expect_true_reviews(named: [Named], lines: [Text], model: Convention) {
   var used = named.map(lemma => lemma.name)
-  reviews = checking.review_names(lemmas, vocabulary_of(convention.vocabulary_text), no_coverage())
-  for at, review in reviews {
+  for at, review in reviews_of(lines) {
     Named { name, fact } = named[at]
     all_names = model.names(fact)
     verdict = model.verdict(judged_part(name), fact, all_names)
@@ -39,16 +39,56 @@ test "names are judged and suggested as the model says" (seed: u32) {
     suggestion = review.suggestion else continue
     expect model.verdict(judged_part(suggestion), fact, all_names) == "passes"
     expect not used.has(suggestion)
-    expect suggestion.starts_with("Nat.") == name.starts_with("Nat.")
+
+    // Alone, a lemma is offered its best name, unless its own will do.
+    best = reviews_of([lines[at]])[0].suggestion else "{namespace_of(name)}{judged_part(name)}"
+    if drawing.typed_name(named[at], best, named) is some(typed) and not used.has(typed) {
+      expect suggestion == typed
+    } else {
+      expect namespace_of(suggestion) == namespace_of(name)
+    }
 
     // A swap of sides or assumptions is just put right, if that name is free.
     if review.verdict is :wrong_side(_, words) | :swapped_assumptions(words, _) {
-      mended = "{if name.starts_with("Nat.") { "Nat." } else { "" }}{words.join("_")}"
+      mended = "{namespace_of(name)}{words.join("_")}"
       expect suggestion == mended or used.has(mended)
     }
 
     used.push(suggestion)
   }
+}
+
+test "names are judged and suggested as the model says" (seed: u32) {
+  var rng = random.new(seed)
+  model = Convention()
+  named = drawing.random_library(edit rng, model)
+  expect_true_reviews(named, drawing.lines_of(edit rng, named), model)
+}
+
+test "a type is suggested as a namespace just when the model says" (seed: u32) {
+  var rng = random.new(seed)
+  model = Convention()
+  named = drawing.random_typed_library(edit rng, model)
+  expect_true_reviews(named, drawing.lines_of(edit rng, named), model)
+}
+
+// In the second library no lemma is about a type. Each that was offered its type can't be judged
+// there, so it's offered nothing, and another lemma has the name that it was offered.
+test "the other suggestions are as if no lemma were about a type" (seed: u32) {
+  var rng = random.new(seed)
+  named = drawing.random_typed_library(edit rng, Convention())
+  lines = drawing.lines_of(edit rng, named)
+  var expected = reviews_of(lines).map(review => review.suggestion)
+  var untyped = lines.map(line => drawing.about_no_type(line))
+  for at, lemma in named {
+    suggestion = copy expected[at] else continue
+    if namespace_of(suggestion) == namespace_of(lemma.name) { continue }
+    untyped[at] = "{lemma.name} : unknown"
+    untyped.push("{suggestion} : unknown")
+    expected[at] = none
+  }
+
+  expect reviews_of(untyped)[..named.size].map(review => review.suggestion) == expected
 }
 
 // The variables are declared in another order too, so that they get other numbers.

@@ -1,6 +1,10 @@
 // These tests run the real main on libraries that prove one fact for several types.
-import server/scenarios { CommandResult, run_command }
+import random
+import server/scenarios { CommandResult, run_command, write_file }
+import ./convention { Convention }
+import ./drawing
 import ./main
+import ./printed
 
 const ticket_vocabulary: Text = """
   symbol = eq
@@ -204,4 +208,45 @@ test "a lemma that's offered its type leaves the other names for later lemmas" w
       misleading mul_zero (x : Nat) : x * 1 = x
       """,
   )
+}
+
+// Writes the first three lemmas to a and the rest to b, and the entries to ok.
+fn write_files(lemmas: [Text], entries: [Text]) {
+  write_file("a", lemmas[..3].map(line => "lemma {line}\n").join(""))
+  write_file("b", lemmas[3..].map(line => "lemma {line}\n").join(""))
+  write_file("ok", entries.join("\n"))
+}
+
+fn without_suggested_names(ended: CommandResult) -> CommandResult {
+  lines = ended.stdout.lines().map(line => "{line.cut_text("suggested name: ").0}")
+  CommandResult { ..ended, stdout: lines.join("\n") }
+}
+
+// The spare variable leaves each lemma about no type, and changes nothing else that's reported.
+test "types change nothing but the suggested names" (seed: u32) with scenarios {
+  var rng = random.new(seed)
+  model = Convention()
+  named = drawing.random_typed_library(edit rng, model)
+  entries = drawing.random_entries(edit rng, named)
+  lines = drawing.lines_of(edit rng, named)
+  entry_lines = drawing.lines_of(edit rng, entries.map(entry => entry.named))
+  scenarios.run(main.main, autostart: false, files: [("v", convention.vocabulary_text)], () => {
+    write_files(lines, List.filled_by(entries.size, at => "{entries[at].kind} {entry_lines[at]}"))
+    ended = run_command("--accepted ok v a b")
+    printed.expect_true_report(named, model, ended.stdout, entries)
+    expect run_command("--record --accepted ok v a b") == CommandResult {
+      exit_code: ended.exit_code,
+      stdout: printed.record_for(ended.stdout, lines),
+    }
+
+    write_files(
+      lines.map(line => drawing.about_no_type(line)),
+      List.filled_by(
+        entries.size,
+        at => "{entries[at].kind} {drawing.about_no_type(entry_lines[at])}",
+      ),
+    )
+    expect without_suggested_names(run_command("--accepted ok v a b"))
+      == without_suggested_names(ended)
+  })
 }
