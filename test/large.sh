@@ -25,6 +25,18 @@ expect_summary many 'Checked 100,000 lemmas: 100,000 misleading names, 50,000 du
 suggested=$(grep 'suggested name: ' out | sort -u | wc -l)
 [ "$suggested" -eq 100000 ] || { echo "only $suggested different names were suggested"; exit 1; }
 
+# One fact for 100,000 types. The first lemma has many variables, which mustn't be gone through again
+# for each of the others.
+awk 'BEGIN {
+  printf "lemma mul_one (a"
+  for (i = 0; i < 5000; i++) printf " v%d", i
+  print " : T0) : a * 1 = a"
+  for (i = 1; i < 100000; i++) print "lemma mul_one (a : T" i ") : a * 1 = a"
+}' > typed
+expect_summary typed 'Checked 100,000 lemmas: 99,999 reused names.'
+suggested=$(grep 'suggested name: T[0-9]*\.mul_one$' out | sort -u | wc -l)
+[ "$suggested" -eq 99999 ] || { echo "only $suggested types were suggested"; exit 1; }
+
 # A chain of 1,990 assumptions, forwards and then backwards.
 awk 'BEGIN {
   for (way = 0; way < 2; way++) {
