@@ -24,6 +24,32 @@ pub spec fn is_name_reused(lemmas: [Lemma], at: Size) -> Bool {
   at < lemmas.size and any earlier in 0..at { lemmas[earlier].name == lemmas[at].name }
 }
 
+// The lemma has no namespace and is about this type. Some lemma has the name `best`, and the
+// earliest that does isn't about this type.
+spec fn calls_for_type(lemma: Lemma, kind: Text, best: Text, lemmas: [Lemma]) -> Bool {
+  not lemma.name.has('.') and lemma.statement.is_about(kind) and any at, owner in lemmas {
+    owner.name == best and not is_name_reused(lemmas, at) and not owner.statement.is_about(kind)
+  }
+}
+
+// The name is a lemma's, or one of these reviews suggests it.
+spec fn is_taken(name: Text, lemmas: [Lemma], reviews: [Review]) -> Bool {
+  (any lemma in lemmas { lemma.name == name })
+    or any review in reviews { review.suggestion == name }
+}
+
+// If the review suggests a name, it passes over the best name, or the one that the lemma's type
+// calls for, only because that's taken. `earlier` has the reviews that chose before it.
+spec fn is_first_choice(review: Review, lemma: Lemma, lemmas: [Lemma], earlier: [Review]) -> Bool {
+  name = review.suggestion else return true
+  best = review.natural_name else return false
+  (name == best or is_taken(best, lemmas, earlier)) and every kind: Text {
+    if calls_for_type(lemma, kind, best, lemmas) {
+      name == "{kind}.{best}" or is_taken("{kind}.{best}", lemmas, earlier)
+    }
+  }
+}
+
 pub fn review_names(lemmas: [Lemma], vocabulary: Vocabulary, coverage: Coverage) -> List<Review> {
   claim result.size == lemmas.size
   claim every at, review in result {
@@ -66,15 +92,28 @@ pub fn review_names(lemmas: [Lemma], vocabulary: Vocabulary, coverage: Coverage)
     }
   }
 
+  // The best name is offered if it's free, and so is the type's name to a lemma that calls for it.
+  claim every at, review in result { is_first_choice(review, lemmas[at], lemmas, result[..at]) }
+
+  // A suggestion begins with its lemma's namespace.
+  claim every at, review in result {
+    if review.suggestion is some(name) { name.starts_with(names.split(lemmas[at].name).namespace) }
+  }
+
   var taken = Set.of(lemmas.map(lemma => lemma.name)), next_tags = Map<Text, Int>()
-  var first_with_name = Map<Text, Size>(), reviews = List<Review>()
-  for at, lemma in reverse lemmas { first_with_name[lemma.name] = at }
+  var reviews = List<Review>()
+  first_with_name = library.first_with_each_name(lemmas)
   subjects = lemmas.map(lemma => lemma.statement.subject_type())
   for at, lemma in lemmas {
     invariant reviews.size == at
     invariant every other in lemmas { taken.has(other.name) }
     invariant every review in reviews {
       if review.suggestion is some(name) { taken.has(name) }
+    }
+
+    invariant every name in taken { is_taken(name, lemmas, reviews) }
+    invariant every done, review in reviews {
+      is_first_choice(review, lemmas[done], lemmas, reviews[..done])
     }
 
     verdict = verdicts.judge(lemma.name, lemma.statement, vocabulary)
@@ -122,6 +161,7 @@ fn candidate_names(
 ) -> List<Text> {
   proved require verdict == verdicts.judge(lemma.name, lemma.statement, vocabulary)
   claim (not result.is_empty()) == needs_name(verdict, is_name_taken)
+  claim every name in result { name.starts_with(names.split(lemma.name).namespace) }
 
   name = names.split(lemma.name)
   var candidates: List<List<Text>> = match verdict {
@@ -149,8 +189,29 @@ fn typed_name(
   subjects: [Str?],
   first_with_name: Map<Text, Size>,
 ) -> Text? {
+  proved require at < lemmas.size and library.are_firsts(first_with_name, lemmas)
+  proved require subjects.size == lemmas.size and every other, lemma in lemmas {
+    every kind: Text { (subjects[other] == kind) == lemma.statement.is_about(kind) }
+  }
+
+  claim every kind: Text {
+    if calls_for_type(lemmas[at], kind, best, lemmas) { result == "{kind}.{best}" }
+  }
+
+  claim result is none or any kind: Text { calls_for_type(lemmas[at], kind, best, lemmas) }
+
   subject = try subjects[at]
   owner = try first_with_name.get(best)
+  prove not is_name_reused(lemmas, owner)
+  prove every other, lemma in lemmas {
+    if lemma.name == best and other != owner { is_name_reused(lemmas, other) }
+  }
+
+  spec kind: Text = subject
+  prove lemmas[at].statement.is_about(kind)
+  prove (subjects[owner] == subject) == lemmas[owner].statement.is_about(kind)
+  prove calls_for_type(lemmas[at], kind, best, lemmas)
+    == (subjects[owner] != subject and not lemmas[at].name.has('.'))
   if subjects[owner] == subject or lemmas[at].name.has('.') { return none }
   "{subject}.{best}"
 }
@@ -160,6 +221,8 @@ fn typed_name(
 fn free_name(candidates: [Text], taken: Set<Text>, edit next_tags: Map<Text, Int>) -> Text {
   require not candidates.is_empty()
   claim not taken.has(result)
+  claim result == candidates[0] or taken.has(candidates[0])
+  claim any candidate in candidates { result.starts_with(candidate) }
 
   if candidates.first_where(name => not taken.has(name)) is some(name) { return name }
   edit tag = next_tags.get_or_insert(candidates[0], 1)

@@ -17,6 +17,33 @@ pub type Lemma {
   // These are what make a match of variable numbers a renaming that captures nothing.
   claim @statement.has_own_numbers() and @statement.is_closed()
 
+// The map has just the lemmas' names, each with the earliest lemma that has it.
+pub spec fn are_firsts(firsts: Map<Text, Size>, lemmas: [Lemma]) -> Bool {
+  (every lemma in lemmas { firsts.has(lemma.name) }) and every name, first in firsts {
+    first < lemmas.size
+      and lemmas[first].name == name
+      and every earlier in 0..first { lemmas[earlier].name != name }
+  }
+}
+
+pub fn first_with_each_name(lemmas: [Lemma]) -> Map<Text, Size> {
+  claim are_firsts(result, lemmas)
+
+  var firsts = Map<Text, Size>()
+  for at, lemma in lemmas {
+    invariant every done in 0..at { firsts.has(lemmas[done].name) }
+    invariant every name, first in firsts {
+      first < at
+        and lemmas[first].name == name
+        and every earlier in 0..first { lemmas[earlier].name != name }
+    }
+
+    if not firsts.has(lemma.name) { firsts[lemma.name] = at }
+  }
+
+  firsts
+}
+
 // Adds the file's lemmas to `lemmas`, and returns a mistake for each entry that isn't one.
 // `predicates` are the vocabulary's.
 pub fn read_lemmas(

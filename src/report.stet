@@ -205,8 +205,8 @@ fn list_findings(
     }
   }
 
-  var owners = Map<Text, Size>(), findings = List<Finding>()
-  for at, lemma in reverse lemmas { owners[lemma.name] = at }
+  owners = library.first_with_each_name(lemmas)
+  var findings = List<Finding>()
   for at, lemma in lemmas {
     findings += name_findings(at, lemmas, reviews, owners)
     if repeats[at] is some(repeat) and not coverage.has(at, :duplicate) {

@@ -116,7 +116,14 @@ pub fn Statement.subject_type(self) -> Str? {
   claim every kind: Text { (result == kind) == @is_about(kind) }
 
   var subject: Str? = none
-  for premise in @premises {
+  for at, premise in @premises {
+    invariant (subject is none) == every done in 0..at { not @premises[done].is_declaration() }
+    invariant every done in 0..at {
+      if @premises[done].is_declaration() {
+        @premises[done] is :apply(_, [_, :apply(:constant(name), [])]) and name == subject
+      }
+    }
+
     :apply(:declaration, operands) = premise else continue
     [_, :apply(:constant(name), [])] = operands else return none
     if subject is some(other) and other != name { return none }
