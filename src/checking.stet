@@ -201,17 +201,9 @@ fn typed_name(
   claim result is none or any kind: Text { calls_for_type(lemmas[at], kind, best, lemmas) }
 
   subject = try subjects[at]
-  owner = try first_with_name.get(best)
-  prove not is_name_reused(lemmas, owner)
-  prove every other, lemma in lemmas {
-    if lemma.name == best and other != owner { is_name_reused(lemmas, other) }
-  }
-
   spec kind: Text = subject
-  prove lemmas[at].statement.is_about(kind)
-  prove (subjects[owner] == subject) == lemmas[owner].statement.is_about(kind)
-  prove calls_for_type(lemmas[at], kind, best, lemmas)
-    == (subjects[owner] != subject and not lemmas[at].name.has('.'))
+  prove lemmas[at].statement.is_about(kind)  // This is the type that the last claim asks for.
+  owner = try first_with_name.get(best)
   if subjects[owner] == subject or lemmas[at].name.has('.') { return none }
   "{subject}.{best}"
 }

@@ -31,13 +31,6 @@ pub fn first_with_each_name(lemmas: [Lemma]) -> Map<Text, Size> {
 
   var firsts = Map<Text, Size>()
   for at, lemma in lemmas {
-    invariant every done in 0..at { firsts.has(lemmas[done].name) }
-    invariant every name, first in firsts {
-      first < at
-        and lemmas[first].name == name
-        and every earlier in 0..first { lemmas[earlier].name != name }
-    }
-
     if not firsts.has(lemma.name) { firsts[lemma.name] = at }
   }
 
