@@ -115,6 +115,25 @@ each after `of`, as in `lt_of_le_of_lt`.
 - In a pattern's or a law's name, `{a}` is the description of what `a` matched.
 - A namespace, as in `Nat.add_zero`, and a tag, as in `add_zero'` or `add_zero'2`, aren't judged.
 
+### One fact for several types
+
+    lemma mul_one (a : Int) : a * 1 = a
+    lemma mul_one (a : Nat) : a * 1 = a
+    lemma mul_one (a : Real) : a * 1 = a
+
+The last two are offered `Nat.mul_one` and `Real.mul_one`. A misleading, swapped or reused name is
+offered the type, a dot and the best name if all of these are true:
+
+- The name has no namespace. One that has is always offered a name in that namespace.
+- The lemma is *about* a type: it has at least one variable of its own, they're all declared with that
+  type, and the type is just a named constant, such as `Nat` or `Data.Word`, but not `List(Nat)`. Named
+  assumptions and inner quantifiers' variables don't count.
+- Its best name, the one that it would be offered if every name were free, is already a lemma's name.
+- The earliest lemma with that name isn't about the same type.
+
+A suggestion never collides, though. If `Nat.mul_one` is a lemma's name too, or was offered to an earlier
+lemma, a name without the type is chosen as usual, such as `mul_one_eq`.
+
 ## What's proved, and what's tested
 
 The proofs cover runs that finish. They don't show that the program never stops with a panic.
@@ -144,9 +163,11 @@ The proofs cover runs that finish. They don't show that the program never stops 
 **Suggestions**
 - Proved: a lemma is offered a name exactly if its own was judged, and is wrong and not accepted, or
   is an earlier lemma's. That name is never the name of a lemma that was read, and is never offered
-  twice.
+  twice. It begins with the lemma's namespace, and is the best name if that's free. A lemma that meets
+  the four conditions above is offered its type and its best name, unless that's taken too.
 - Checked on every run: each suggestion passes the same judgment as any other name.
-- Only tested: which of the free names is chosen.
+- Only tested: which name is the best, and which is chosen in any other case, so also that no other
+  lemma gets a new or longer namespace. So is that suggesting a type changes nothing else in the output.
 
 **Duplicates**
 - Proved: the check of a duplicate accepts exactly the one-to-one renamings and reorderings that make
