@@ -136,73 +136,78 @@ lemma, a name without the type is chosen as usual, such as `mul_one_eq`.
 
 ## What's proved, and what's tested
 
-The proofs cover runs that finish. They don't show that the program never stops with a panic.
+The proofs cover runs that finish. They don't show that the program never stops with a panic. A rule
+that's *checked on every run* is one that the program tests on its own answer, stopping if it fails.
+It's proved that those checks are never skipped.
+
+Two jobs are only tested, and the rules below rely on them:
+- Reading: that every entry of every file reaches the checks as it was meant, whatever its variables
+  are called, and that a name is split rightly into its namespace, words and tag.
+- Printing: each finding's heading (its place, label and lemma), the wording of statements and other
+  lines, that a renaming is shown the right way round, the summary, that nothing extra is printed, and
+  the exit codes' numbers.
 
 **Renaming variables**
-- Proved: a verdict depends only on the lemma's name, the vocabulary, and the statement with numbers
-  in place of its variables. Reading gives each declaration a number of its own, which is used only
-  in its scope. Looking up a word gives the innermost variable of that name, or else a constant, and
-  gives the same after a one-to-one renaming that captures no constant.
-- Only tested: that a whole statement is read as it was meant, whatever its variables are called.
+- Proved: once a statement is read, its verdict can't depend on what its variables were called. Each
+  declaration makes a separate variable, which is used only in its scope.
+- Proved: a word means the innermost variable of that name, or else a constant. A one-to-one renaming
+  keeps that meaning, unless it gives a variable the constant's name.
 
 **Named assumptions**
-- Proved: when the variables that name assumptions are dropped, each one's type takes its place. No
-  premise is lost, added or moved, and the other variables keep their names and their order.
-- Checked on every run: a variable that's dropped is used nowhere.
+- Proved: turning `(h : a < b)` into the assumption `a < b` loses, adds and moves no other assumption.
+  The other variables keep their names and their order.
+- Checked on every run: the `h` that's dropped is used nowhere.
 - Only tested: which variables name assumptions, and that the report is the same as with `->`.
 
 **Verdicts**
 - Proved: a name is judged exactly if each symbol, other than numbers and types, has a word, and the
-  grammar derived from the statement has a name. Then it passes exactly if it fits that grammar.
-  When sides are called swapped, the mended name differs only in `left` and `right`. Each reused name
-  is noticed.
-- Checked on every run: when sides or assumptions are called swapped, the mended name fits.
-- Only tested: that deriving the grammar and fitting a name to it follow the convention, telling a
-  swapped variant from a misleading name, and finding the part that disagrees.
+  program finds something to name. It then passes exactly if the program's test of the convention
+  accepts it. Every reused name is noticed.
+- Proved: when a name is said to mix up the words `left` and `right`, its correction changes no other
+  word.
+- Checked on every run: that correction passes, and so does the one for assumptions out of order.
+- Only tested: that the program's test follows [the convention](#the-convention), telling a swapped
+  variant from a misleading name, and finding the part that disagrees.
 
 **Suggestions**
-- Proved: a lemma is offered a name exactly if its own was judged, and is wrong and not accepted, or
-  is an earlier lemma's. That name is never the name of a lemma that was read, and is never offered
-  twice. It begins with the lemma's namespace, and is the best name if that's free. A lemma that meets
-  the four conditions above is offered its type and its best name, unless that's taken too.
-- Checked on every run: each suggestion passes the same judgment as any other name.
-- Only tested: which name is the best, and which is chosen in any other case, so also that no other
-  lemma gets a new or longer namespace. So is that suggesting a type changes nothing else in the output.
+- Proved: a lemma is offered a name exactly if its own was judged, and is either reused, or wrong and
+  not accepted.
+- Proved: a suggestion is never a lemma's name, is never offered twice, and begins with its lemma's
+  namespace.
+- Proved: the name that the program ranks best is offered if it's free. A lemma that meets
+  [the four conditions](#one-fact-for-several-types) is offered that name with its type in front, unless
+  that's taken too.
+- Checked on every run: each suggestion passes, as any other name would have to.
+- Only tested: which name ranks best, what's offered in every other case, that no other lemma gets a
+  new or longer namespace, and that suggesting a type changes nothing else in the output.
 
 **Duplicates**
-- Proved: the check of a duplicate accepts exactly the one-to-one renamings and reorderings that make
-  two statements equal. A lemma is a duplicate whenever its statement, with numbers for variables,
-  equals that of a lemma that goes before it, in the library's order with the aliases moved last. Its
-  original goes before it too, and is no duplicate. The fingerprints that save comparing every pair
-  never hide a match.
-- Checked on every run: each duplicate passes that check.
-- Only tested: that the search finds the match when assumptions or declarations are reordered.
+- Checked on every run: each duplicate comes with a one-to-one renaming, and a reordering, that turn it
+  into its original. It's proved that this check accepts all such matches and no others, and that the
+  renaming and the order worked out for the report are the ones that were checked.
+- Proved: a lemma is always found to be a duplicate if it repeats an earlier one with only its
+  variables renamed. Its original is earlier too, and is no duplicate itself. Here, aliases count as
+  coming after all other lemmas.
+- Only tested: that a duplicate is found when its assumptions or declarations are reordered.
 
 **Accepted findings**
-- Proved: a finding is left out only if an entry has its kind, its lemma's name, and a statement that
-  passed the check of a duplicate. A reused name is never left out. An entry always covers a lemma
-  that differs from it only in its variables' names, and then its finding of that kind isn't listed.
-  An unused entry keeps a run from ending as clean. With `--record`, a line is printed for each lemma's
-  finding that can be accepted, and whether the run ends as clean is decided in the same way.
-- Only tested: that an entry is found when assumptions or declarations are reordered, the unused
-  entries that are printed and their reasons, and the count in the summary. So are the two rules about
-  whole runs: that adding the record leaves only reused names and unused entries, and that renaming
-  variables or reordering lemmas never changes the exit code.
+- Proved: a finding is hidden only by an entry with its kind, its lemma's name, and a statement that
+  passed the check for duplicates. A reused name is never hidden.
+- Proved: an entry that differs from a lemma only in its variables' names always hides the lemma's
+  finding of that kind.
+- Proved: `--record` prints a line for each finding that's left and can be accepted. It's only tested
+  that adding those lines leaves just reused names and unused entries.
+- Only tested: that an entry is found when assumptions or declarations are reordered, which entries are
+  listed as unused and why, and that renaming variables or reordering lemmas never changes the exit code.
 
 **The report**
-- Proved: the reader runs as many times as there are library files, and there is no report if a
-  reader found a mistake. Files that could be opened are refused only for that, or for having no
-  lemma. Apart from what's accepted, a report has a finding for each name that doesn't pass or is
-  reused, and for just the duplicates that were checked, each naming its original. Each suggestion is
-  printed letter for letter in its lemma's finding. A run ends as clean only if it checked some lemma
-  and has no findings left.
-  Given a checked match and the two lemmas' variables, the renaming that's worked out is that match's,
-  and is one to one. The order that's worked out pairs each assumption with its renamed copy.
-- Only tested: that every entry of every file reaches the checks, that a renaming is shown the right
-  way round, the label of a name's finding, the wording of statements, renamings, orders and all other
-  lines, and the exit codes' numbers.
-
-The checks on every run are proved never to be skipped. If one failed, the program would stop.
+- Proved: there is no report if a mistake was found in any file. Files that can be read as UTF-8 text
+  are refused only for that, or for having no lemma between them.
+- Proved: unless it's accepted, there is a finding for each name that doesn't pass or is reused, and for
+  each duplicate that was found. A duplicate's finding names its original, and a suggestion is printed
+  letter for letter.
+- Proved: with or without `--record`, a run ends as clean only if it checked some lemma, and no finding
+  or unused entry is left.
 
 The tests draw libraries with quantifiers, types, named functions, called variables, shadowed names
 and assumptions written either way, and accepted files for them. They compare verdicts, suggestions,
@@ -210,9 +215,10 @@ duplicates, the printed report and the record with a plain model, which lists ev
 example vocabulary allows, for statements of about nine symbols at most. Which term is shown beside an
 expected word, or as swapped, is tested only on examples.
 
-200,000 lemmas that all need new names take up to about 20 seconds and 1.2 GB. An entry for each of
-them adds about a second and 300 MB. Some contrived input is much slower:
-- Finding duplicates is as hard as matching graphs, so two lemmas with many hundreds of nearly
+With the example vocabulary, 200,000 lemmas that all need new names take up to about 20 seconds and
+1.2 GB. An entry for each of them adds about a second and 300 MB. With 600 more patterns and laws, they
+take about a minute. Some contrived input is much slower:
+- Finding duplicates is as hard as matching graphs, so two lemmas with 200 or more nearly
   symmetric assumptions can take minutes or more. Lemmas that differ only in how such assumptions are
   linked are compared pair by pair.
 - Matching a chain of thousands of variables, each the type of the next, takes quadratic time and
