@@ -11,12 +11,20 @@ fn with_tool(scene: fn()) {
   scenarios.run(main, autostart: false, files: [("v", mathlib_text)], scene)
 }
 
-fn expect_findings(lemmas: Str, stdout: Str, words: Str = mathlib_text) {
+fn expect_ending(lemmas: Str, words: Str, ending: CommandResult) {
   with_tool(() => {
     write_file("v", words)
     write_file("a", lemmas)
-    expect run_command("v a") == CommandResult { exit_code: 1, stdout: "{stdout}\n" }
+    expect run_command("v a") == ending
   })
+}
+
+fn expect_findings(lemmas: Str, stdout: Str, words: Str = mathlib_text) {
+  expect_ending(lemmas, words, CommandResult { exit_code: 1, stdout: "{stdout}\n" })
+}
+
+fn expect_clean(lemmas: Str, stdout: Str, words: Str) {
+  expect_ending(lemmas, words, CommandResult { stdout: "{stdout}\n" })
 }
 
 test "a duplicate in another file is shown with its renaming and its order" with scenarios {
@@ -431,6 +439,60 @@ test "a predicate that isn't a named constant gives exit code 2" with scenarios 
     expect run_command("v a")
       == CommandResult { exit_code: 2, stderr: "v:2:17: expected a named constant\n" }
   })
+}
+
+const calls_vocabulary: Text = """
+  symbol = eq
+  symbol <= le
+  symbol ~ not
+  symbol + add
+  symbol * mul
+  symbol unary- neg
+  symbol ∘ comp
+  symbol () apply map
+  symbol 0 zero
+  symbol 1 one
+  symbol max max
+  implied =
+  """
+
+test "a name says what's called, then the call, then the arguments" with scenarios {
+  expect_clean(
+    """
+      lemma comp_apply (f g x) : (f ∘ g)(x) = f(g(x))
+      lemma add_apply (f g x) : (f + g)(x) = f(x) + g(x)
+      lemma neg_apply (f x) : (-f)(x) = -f(x)
+      lemma max_apply_zero (f g) : max(f, g)(0) = max(f(0), g(0))
+      lemma apply_zero_apply_one (f) : f(0)(1) = 1
+      lemma map_add (f a b) : f(a + b) = f(a) + f(b)
+      """,
+    "Checked 6 lemmas: nothing to report.",
+    words: calls_vocabulary,
+  )
+}
+
+test "a name that says the call before what's called doesn't pass" with scenarios {
+  expect_findings(
+    """
+      lemma map_add (f g x) : (f + g)(x) = f(x) + g(x)
+      lemma map_comp (f g x) : (f ∘ g)(x) = f(g(x))
+      """,
+    """
+      a:1: swapped variant: map_add
+          (f + g)(x) = f(x) + g(x)
+          the name has the operands the other way round in: (f + g)(x) = f(x) + g(x)
+          suggested name: add_apply
+
+      a:2: misleading name: map_comp
+          (f ∘ g)(x) = f(g(x))
+          after `map` the name says `comp`, but the statement has
+            `eq` for: (f ∘ g)(x) = f(g(x))
+          suggested name: comp_apply
+
+      Checked 2 lemmas: 1 misleading name, 1 swapped variant.
+      """,
+    words: calls_vocabulary,
+  )
 }
 
 test "the printed findings, names, renamings and orders are true" (seed: u32) with scenarios {

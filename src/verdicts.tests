@@ -75,8 +75,9 @@ test "operands or assumptions in the wrong order are a swap" {
 }
 
 test "a function and its argument aren't operands that could be swapped" {
-  expect verdict("map_comp_add", "(f g a) : (f ∘ g)(a + a)") == :passes
-  expect verdict("map_add_comp", "(f g a) : (f ∘ g)(a + a)") is :misleading(_)
+  text = "(f g a) : (f ∘ g)(a + a)"
+  expect verdict("comp_map_add", text) == :passes
+  expect verdict(each("add_map_comp", "map_comp_add", "map_add_comp"), text) is :misleading(_)
 }
 
 test "a name isn't passed if it can't be judged" {
