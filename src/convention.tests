@@ -88,11 +88,11 @@ fn Convention.descriptions(self, tree: Tree) -> Names {
   parts = named.map(operand => or_nothing(@descriptions(operand)))
   if samples.is_infix(symbol) {
     choices += [joined([parts[0], word, parts[1]]), swapped(joined([parts[1], word, parts[0]]))]
+  } else if symbol == "()" {
+    choices.push(joined([parts[0], word] + parts[1..]))
   } else {
     choices.push(joined([word] + parts))
-    if parts.size == 2 and symbol != "()" {
-      choices.push(swapped(joined([word, parts[1], parts[0]])))
-    }
+    if parts.size == 2 { choices.push(swapped(joined([word, parts[1], parts[0]]))) }
   }
 
   either(choices)

@@ -1,5 +1,9 @@
-import ./helpers { accepts, mathlib, parsed, words_of }
+import random
+import ./helpers { accepts, mathlib, parsed, vocabulary_of, words_of }
 import ./printing
+import ./samples { pick }
+import ./spelling
+import ./terms { Binder, Operator }
 
 test "a name reads the conclusion from left to right, and may leave out any operand" {
   text = "(a b c) : a * (b + 1) <= abs(-c)"
@@ -36,4 +40,78 @@ test "the operands that a name reads backwards are found" {
   expect find_swaps(words_of("zero_add_mul"), names) == [parsed("(a) : a + 0").conclusion]
   expect find_swaps(words_of("mul_zero_add"), names)?.size == 2
   expect find_swaps(words_of("one_add_mul"), names) is none
+}
+
+// The rest of this file checks the order of a name's words against the text itself, and not against
+// a tree. There is a space between any two tokens, and each symbol's word is its name.
+
+// The fancy spelling tells a negation from a subtraction.
+fn token_of(operator: Operator) -> Str {
+  if operator.fixity is :prefix { operator.fancy } else { operator.plain }
+}
+
+fn random_text(edit rng: random.Rng, depth: Int) -> Text {
+  if depth == 0 { return pick(edit rng, ["a", "0", "1"]) }
+  (first, second) = (random_text(edit rng, depth - 1), random_text(edit rng, rng.below(depth)))
+  (operator, binder) = (pick(edit rng, Operator.all), pick(edit rng, Binder.all))
+  match rng.below(6) {
+    0 => "max ( {first} , {second} )"
+    1 => "{first} ( {second} )"
+    2 => "{second} ( {first} , 1 )"
+    3 => "( {binder.plain} a {binder.separator} {first} )"
+    _ if operator.fixity is :prefix => "( {token_of(operator)} {first} )"
+    else => "( {first} {token_of(operator)} {second} )"
+  }
+}
+
+// A parenthesis is a call if it comes straight after an operand.
+fn written_words(text: Str) -> List<Text> {
+  var words = List<Text>(), previous = ""
+  for token in text.words() {
+    if Operator.all.first_where(operator => token_of(operator) == token) is some(operator) {
+      words += words_of(operator.name)
+    } else if token == "(" and previous is "a" | "0" | "1" | ")" {
+      words.push("call")
+    } else if token is "0" | "1" | "max" | "forall" | "exists" | "fun" {
+      words.push(token)
+    }
+
+    previous = token
+  }
+
+  words
+}
+
+fn is_in_order(words: [Text], written: [Text]) -> Bool {
+  var found = 0
+  for word in written {
+    if words.get(found) == word { found += 1 }
+  }
+
+  found == words.size
+}
+
+test "with no patterns or laws, a name has its words in the order that they're written" (
+  seed: u32,
+) {
+  var rng = random.new(seed), entries = "symbol () call\nimplied =\n"
+  for word in ["0", "1", "max", "forall", "exists", "fun"] { entries.add("symbol {word} {word}\n") }
+  for operator in Operator.all {
+    entries.add("symbol {terms.Symbol.operator(operator).spelling()} {operator.name}\n")
+  }
+
+  vocabulary = vocabulary_of(entries)
+  for depth in 1..=4 {
+    text = "{random_text(edit rng, depth)} = {random_text(edit rng, 1)}"
+    (statement, written) = (parsed("(a) : {text}"), written_words(text))
+    acceptable = grammar.derive(statement, vocabulary)
+    expect (text, fits(written, acceptable)) == (text, true)
+    for words in spelling.natural_names(acceptable, false) { expect is_in_order(words, written) }
+    for _ in 0..10 {
+      var words = written.filter(_ => rng.chance(0.9))
+      if words.is_empty() { continue }
+      words.swap(rng.below(words.size), rng.below(words.size))
+      if fits(words, acceptable) { expect (text, is_in_order(words, written)) == (text, true) }
+    }
+  }
 }

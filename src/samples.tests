@@ -65,8 +65,13 @@ pub fn random_tree(edit rng: random.Rng, visible: Visible, depth: Int) -> Tree {
     6..=8 => (pick(edit rng, operations), 2)
     9 => (pick(edit rng, relations + ["->"]), 2)
     10 => {
-      callee = random_variable(edit rng, visible)
-      if callee is :node(_, _) { return callee }
+      callee = if rng.chance(0.5) {
+        random_variable(edit rng, visible)
+      } else {
+        random_tree(edit rng, visible, depth - 1)
+      }
+
+      if callee is :node(_, []) { return callee }
       operands.push(callee)
       ("()", 1 + rng.below(2))
     }
@@ -82,10 +87,11 @@ pub fn random_tree(edit rng: random.Rng, visible: Visible, depth: Int) -> Tree {
 }
 
 fn random_type(edit rng: random.Rng, visible: Visible, depth: Int) -> Tree? {
-  match rng.below(7) {
+  match rng.below(8) {
     0 => Tree.node("Nat", [])
     1 => random_tree(edit rng, visible, depth)
     2 => Tree.node("Prop", [])
+    3 => random_variable(edit rng, visible)
     else => none
   }
 }
@@ -322,10 +328,15 @@ test "the samples have every way that a name is looked up" {
     for part in fact.trees().flat_map(tree => tree.parts()) {
       :node(symbol, operands) = part else continue
       if names.has(symbol) { counts.increment("a constant with a variable's name") }
-      if symbol == "()" { counts.increment("a called variable") }
+      if symbol == "()" {
+        counts.increment(
+          if operands[0] is :node(_, _) { "a compound call" } else { "a called variable" }
+        )
+      }
+
       if quantifiers.has(symbol) and operands.size == 2 { counts.increment("a typed quantifier") }
     }
   }
 
-  expect counts.size == 5 and counts.all((_, count) => count >= 5)
+  expect counts.size == 6 and counts.all((_, count) => count >= 5)
 }
