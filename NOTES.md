@@ -26,6 +26,7 @@
 13. Suggesting a type as a namespace changes only suggested names. The findings, their other lines, the
     summary, what `--record` prints and the exit code don't depend on it.
 14. A lemma whose name has a namespace is offered a name in that namespace.
+15. Patterns and laws aside, a description reads symbols in the order that they're written.
 
 ## Other rules
 - A line may end in LF, CR LF or CR.

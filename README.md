@@ -98,7 +98,7 @@ show as an assumption. So these aren't assumptions:
 
 | Entry | Meaning |
 |-|-|
-| `symbol max max sup` | The words for a symbol. `unary-` is negation, and `()` is a call of a variable. |
+| `symbol max max sup` | The words for a symbol. `unary-` is negation, and `()` is a call of anything but a named constant. |
 | `implied = <->` | Relations whose left side is enough to name a conclusion. |
 | `predicate Prime Even False` | Named constants that make propositions. It gives them no words. |
 | `pattern {a}_pos (a) : 0 < a` | Another description for any part of a statement. |
@@ -110,6 +110,9 @@ A name describes the conclusion. Then it may describe some of the assumptions, i
 each after `of`, as in `lt_of_le_of_lt`.
 
 - A description reads the symbols in the order that they're written. Variables are silent.
+- A call reads as what's called, then the call's word, then the arguments. So `(f ∘ g)(x)` is
+  `comp_apply`, `f(a + b)` is `map_add`, and `f(0)(1)` is `apply_zero_apply_one`. A function and its
+  argument aren't operands that could be swapped.
 - It may leave out a whole operand, but can't skip a symbol and mention what's inside it. So
   `a * (b + 1) <= c` may be `mul_add_one_le` or `mul_le`, but not `mul_one_le`.
 - In a pattern's or a law's name, `{a}` is the description of what `a` matched.
@@ -209,10 +212,11 @@ Two jobs are only tested, and the rules below rely on them:
 - Proved: with or without `--record`, a run ends as clean only if it checked some lemma, and no finding
   or unused entry is left.
 
-The tests draw libraries with quantifiers, types, named functions, called variables, shadowed names
-and assumptions written either way, and accepted files for them. They compare verdicts, suggestions,
-duplicates, the printed report and the record with a plain model, which lists every name that the
-example vocabulary allows, for statements of about nine symbols at most. Which term is shown beside an
+The tests draw libraries with quantifiers, types, named functions, calls of variables and of compound
+functions, shadowed names and assumptions written either way, and accepted files for them. They compare
+verdicts, suggestions, duplicates, the printed report and the record with a plain model, which lists
+every name that the example vocabulary allows, for statements of about nine symbols at most. They also
+compare the order of a name's words with the text of drawn statements. Which term is shown beside an
 expected word, or as swapped, is tested only on examples.
 
 With the example vocabulary, 200,000 lemmas that all need new names take up to about 20 seconds and

@@ -9,7 +9,7 @@ symbol ~       not
 symbol forall  forall
 symbol exists  exists
 symbol fun     fun
-symbol ()      map apply  # a variable that's called, as in f(x)
+symbol ()      map apply  # a call, as in f(x) for a variable f, or (f ∘ g)(x)
 symbol =       eq
 symbol !=      ne
 symbol <       lt

@@ -160,8 +160,7 @@ fn word_pieces(phrase: Phrase) -> List<Piece> { phrase.map(word => Piece.word(wo
 fn reading(symbol: Symbol, phrase: Phrase, operands: [RuleId]) -> List<Piece> {
   words = word_pieces(phrase)
   parts = operands.map(operand => Piece.may(operand))
-  is_infix = symbol is :operator(operator) and operator.fixity is not :prefix
-  if is_infix { parts[..1] + words + parts[1..] } else { words + parts }
+  if symbol.follows_operand() { parts[..1] + words + parts[1..] } else { words + parts }
 }
 
 // If the conclusion's relation is implied, a name may describe just its left side.

@@ -83,6 +83,11 @@ pub fn Symbol.has_sides(self) -> Bool {
   self is :constant(_) or self is :operator(operator) and operator.fixity is not :prefix
 }
 
+// Whether the symbol is written after its first operand, as in `a + b` or `(f ∘ g)(x)`.
+pub fn Symbol.follows_operand(self) -> Bool {
+  self is :call or self is :operator(operator) and operator.fixity is not :prefix
+}
+
 // Every declaration in a statement, even a quantifier's, has a variable number of its own. So one
 // renaming covers both free and bound variables, and can't capture any.
 pub type Term = variable(Size) | apply(Symbol, List<Term>)
