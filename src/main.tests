@@ -495,6 +495,52 @@ test "a name that says the call before what's called doesn't pass" with scenario
   )
 }
 
+test "a constant that begins with a variable and a dot gives exit code 2" with scenarios {
+  stderr = """
+    a:1:33: `a.pred` begins with the variable `a`, so write a call, as in `f(a)`
+    a:2:32: `a.pred` begins with the variable `a`, so write a call, as in `f(a)`
+
+    """
+  expect_ending(
+    """
+      lemma pred_le_max_right (a b) : a.pred <= max(b, a)
+      lemma pred_le_max_left (a b) : a.pred <= max(a, b)
+      """,
+    calls_vocabulary,
+    CommandResult { exit_code: 2, stderr },
+  )
+}
+
+test "such a constant is refused in a pattern, a law, a type or an entry" with scenarios {
+  with_tool(() => {
+    write_file("v", "pattern fst (p) : p.1\nlaw fst (p) :\n  0 <= p.1")
+    write_file("a", "lemma le (p) (a : p.1) : a <= a")
+    write_file("ok", "unjudged le : exists p, p.1")
+    stderr = ["v:1:19", "v:3:8", "a:1:19", "ok:1:25"]
+      .map(place => "{place}: `p.1` begins with the variable `p`, so write a call, as in `f(p)`\n")
+      .join("")
+    expect run_command("--accepted ok v a") == CommandResult { exit_code: 2, stderr }
+  })
+}
+
+test "any other constant may have a dot, and so may a variable" with scenarios {
+  expect_clean(
+    """
+      lemma le_succ (N : Data.Word) : N <= Nat.succ(N)
+      lemma le_add (a a.b) : a <= a + a.b
+      lemma exists_and_le_top (a) : (exists x, a <= x) /\\ a <= x.top
+      """,
+    "Checked 3 lemmas: nothing to report.",
+    words: """
+      {calls_vocabulary}
+      symbol Nat.succ succ
+      symbol x.top top
+      symbol exists exists
+      symbol /\\ and
+      """,
+  )
+}
+
 test "the printed findings, names, renamings and orders are true" (seed: u32) with scenarios {
   var rng = random.new(seed)
   model = Convention()
