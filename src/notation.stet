@@ -222,6 +222,10 @@ fn Parser.atom(edit self) -> Term fails scan.ParseError | TooDeep {
   meaning_of(word, @scope, @variable_names)
 }
 
+// The word is this name, or begins with it and a dot, so a reader takes it to be about that
+// variable.
+spec fn refers_to(word: Str, name: Str) -> Bool { word == name or word.starts_with("{name}.") }
+
 // A word means the innermost variable that has it as its name, or else a constant.
 fn meaning_of(word: Str, scope: [Size], names: [Text]) -> Term {
   proved require every number in scope { number < names.size }
@@ -234,7 +238,7 @@ fn meaning_of(word: Str, scope: [Size], names: [Text]) -> Term {
     :apply(symbol, operands) => symbol is :constant(name)
       and name == word
       and operands.is_empty()
-      and every number in scope { names[number] != word }
+      and every number in scope { not refers_to(word, names[number]) }
   }
 
   if scope.last_where(number => names[number] == word) is some(number) { return :variable(number) }

@@ -182,6 +182,43 @@ test "a statement reads back the same, however its names hide one another" (seed
   }
 }
 
+const dotted_names: List<Text> = ["a", "ab", "a.b", "α", "Nat"]
+
+// Returns an expression that has the word in it once, and adds the names that are in scope there.
+fn around(edit rng: random.Rng, word: Str, depth: Int, edit visible: List<Text>) -> Text {
+  if depth == 0 { return samples.pick(edit rng, ["{word}", "{word}(1)"]) }
+  (x, y) = (samples.pick(edit rng, dotted_names), samples.pick(edit rng, dotted_names))
+  inner = around(edit rng, word, depth - 1, edit visible)
+  (text, declared): (Text, List<Text>) = match rng.below(5) {
+    0 => ("g(1, -{inner})", [])
+    1 => ("((exists {x}, 1) + {inner})", [])
+    2 => ("(exists {x} {y} : {inner}, 1)", [])
+    3 => ("(forall ({x}) ({y} : {inner}), 1)", [x])
+    else => ("(fun {x} {y} => {inner})", [x, y])
+  }
+
+  visible += declared
+  text
+}
+
+test "a word is refused just if it's no variable, but is one up to a dot" (seed: u32) {
+  var rng = random.new(seed)
+  for _ in 0..20 {
+    (own, start) = (samples.pick(edit rng, dotted_names), samples.pick(edit rng, dotted_names))
+    word = start + samples.pick(edit rng, ["", ".", ".b", ".1", ".b.pred", "'.b"])
+    var visible: List<Text> = [own]
+    inner = around(edit rng, word, rng.below(4), edit visible)
+    text = samples.pick(edit rng, ["({own}) : {inner}", "({own}) (Nat : {inner}) : 1"])
+    parts = word.split('.').list()
+    starts = List.filled_by(parts.size, last => parts[..last + 1].join("."))
+    if not visible.has(word) and starts.any(name => visible.has(name)) {
+      expect (text, refusal(text).contains("`{word}` begins with the variable")) == (text, true)
+    } else {
+      expect (text, refusal(text)) == (text, "accepted")
+    }
+  }
+}
+
 fn declared_numbers(term: Term) -> List<Size> {
   :apply(symbol, operands) = term else return []
   inside = operands.flat_map(operand => declared_numbers(operand))
