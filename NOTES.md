@@ -8,6 +8,7 @@
 
 ## Rules that must always hold
 1. Renaming a statement's variables, those that name assumptions included, never changes its verdict.
+   Giving one a constant's name, or a part of it before a dot, as `Nat` in `Nat.succ`, isn't a renaming.
 2. Two lemmas are called duplicates only if a one-to-one renaming makes them match.
 3. Of lemmas that repeat one another, with variables renamed or assumptions reordered, each but the
    original is a duplicate, and is reported unless that's accepted.
@@ -60,6 +61,8 @@
 - `a > b` isn't the same statement as `b < a`, and `a = b` isn't `b = a`.
 - `forall n, Fin(n) -> Prop` ends in `-> Prop`, and `forall n, Prop` doesn't. A variable that's called
   `Prop`, or has a predicate's name, is just a variable.
+- A group's variables aren't in scope in its own type, so `a.T` is a constant in `(a b : a.T)`. A variable
+  that names an assumption is in scope like any other, so `h.le` is refused after `(h : a < b)`.
 - In `(a b c : T)`, each variable after the first gets a copy of the type. A group whose copies have
   more than 10,000 symbols, variables and declarations in all can't be read.
 - Patterns and laws can't have types or inner quantifiers, and only laws can have assumptions, which

@@ -67,6 +67,10 @@ Assumptions are written before `->`, or are named as below. A call is `max(a, b)
 
 `∀ ∃ λ ↔ → ∨ ∧ ¬ ≠ ≤ ≥ ∣ −` work too. A statement may be nested 2,000 levels deep.
 
+A constant can't begin with the name of a variable in scope and a dot, as `a.pred` and `p.1` do. Write a
+call, such as `pred(a)`. That goes for types, accepted entries, patterns and laws too. `Nat.succ` is an
+ordinary constant unless a variable `Nat` is in scope, and a variable may have a dot in its own name.
+
 ### Named assumptions
 
     lemma le_of_lt (a b : Int) (h : a < b) : a <= b
@@ -153,8 +157,9 @@ Two jobs are only tested, and the rules below rely on them:
 **Renaming variables**
 - Proved: once a statement is read, its verdict can't depend on what its variables were called. Each
   declaration makes a separate variable, which is used only in its scope.
-- Proved: a word means the innermost variable of that name, or else a constant. A one-to-one renaming
-  keeps that meaning, unless it gives a variable the constant's name.
+- Proved: a word means the innermost variable of that name. Any other word is a constant, unless it
+  begins with the name of a variable in scope and a dot. A one-to-one renaming keeps that meaning, unless
+  it gives a variable the constant's name, or a part of it before a dot, such as `Nat` in `Nat.succ`.
 
 **Named assumptions**
 - Proved: turning `(h : a < b)` into the assumption `a < b` loses, adds and moves no other assumption.

@@ -219,34 +219,58 @@ fn Parser.atom(edit self) -> Term fails scan.ParseError | TooDeep {
   }
 
   if word.is_empty() { fail @input.error("expected an expression") }
-  meaning_of(word, @scope, @variable_names)
+  match meaning_of(word, @scope, @variable_names) {
+    :term(term) => term
+    :field_of(number) => {
+      name = @variable_names[number]
+      message = "`{word}` begins with the variable `{name}`, so write a call, as in `f({name})`"
+      fail @input.error_at(@input.offset() - word.size, message)
+    }
+  }
 }
+
+// A field, such as `a.pred`, can't be read as a constant, since renaming `a` wouldn't change it.
+type Meaning = term(Term) | field_of(Size)
 
 // The word is this name, or begins with it and a dot, so a reader takes it to be about that
 // variable.
 spec fn refers_to(word: Str, name: Str) -> Bool { word == name or word.starts_with("{name}.") }
 
-// A word means the innermost variable that has it as its name, or else a constant.
-fn meaning_of(word: Str, scope: [Size], names: [Text]) -> Term {
+// A word means the innermost variable that has it as its name. Failing that, it's a field if it
+// refers to a variable, or else a constant.
+fn meaning_of(word: Str, scope: [Size], names: [Text]) -> Meaning {
   proved require every number in scope { number < names.size }
   claim match result {
-    :variable(number) => any at in 0..scope.size {
+    :term(:variable(number)) => any at in 0..scope.size {
       scope[at] == number
         and names[number] == word
         and every later in at + 1..scope.size { names[scope[later]] != word }
     }
-    :apply(symbol, operands) => symbol is :constant(name)
+    :term(:apply(symbol, operands)) => symbol is :constant(name)
       and name == word
       and operands.is_empty()
       and every number in scope { not refers_to(word, names[number]) }
+    :field_of(number) => scope.has(number)
+      and refers_to(word, names[number])
+      and every other in scope { names[other] != word }
   }
 
-  if scope.last_where(number => names[number] == word) is some(number) { return :variable(number) }
-  :apply(:constant(word), [])
+  if scope.last_where(number => names[number] == word) is some(number) {
+    return :term(:variable(number))
+  }
+
+  if word.has('.') and scope.last_where(number => is_field(word, names[number])) is some(number) {
+    return :field_of(number)
+  }
+
+  :term(:apply(:constant(word), []))
 }
 
+fn is_field(word: Str, name: Str) -> Bool { word.get(name.size) == '.' and word.starts_with(name) }
+
 // A word keeps its meaning when the variables in scope are renamed one to one. If it's a variable's
-// name, it's renamed with that variable. If it's a constant, no variable may be renamed to it.
+// name, it's renamed with that variable. If it's a constant, no variable may be renamed to it, or
+// to a part of it that ends before a dot.
 pub proof fn renaming_keeps_meaning(
   scope: [Size],
   word: Str,
@@ -256,7 +280,11 @@ pub proof fn renaming_keeps_meaning(
 ) {
   require every number in scope { number < names.size and number < new_names.size }
   require every number in scope { (names[number] == word) == (new_names[number] == new_word) }
-  require new_word == word or any number in scope { names[number] == word }
+  require (any number in scope { names[number] == word })
+    or new_word == word and every number in scope {
+      refers_to(word, names[number]) == refers_to(word, new_names[number])
+    }
+
   claim meaning_of(word, scope, names) == meaning_of(new_word, scope, new_names)
 }
 
