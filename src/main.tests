@@ -541,6 +541,42 @@ test "any other constant may have a dot, and so may a variable" with scenarios {
   )
 }
 
+test "an indented vocabulary entry gives exit code 2" with scenarios {
+  expect_ending(
+    "lemma min_comm (a b) : max(a, b) = max(b, a)",
+    """
+      symbol = eq
+      symbol max max sup
+       symbol min min inf
+      law \{op}_comm (op a b) : op(a, b) = op(b, a)
+      """,
+    CommandResult {
+      exit_code: 2,
+      stderr: "v:3:2: `symbol` begins an entry, so it can't be indented\n",
+    },
+  )
+}
+
+test "any other indented line continues its entry, and a keyword may be a word" with scenarios {
+  expect_clean(
+    """
+      lemma sup_comm (a b) : max(a, b) = max(b, a)
+      lemma law_symbolic (a b) : Law(max(a, b)) = a
+      """,
+    "Checked 2 lemmas: nothing to report.",
+    words: """
+      symbol = eq
+      symbol max max
+          sup
+          symbolic
+      symbol Law law
+      law \{op}_comm (op) :
+          forall a b, op(a, b) = op(b, a)
+      implied =
+      """,
+  )
+}
+
 test "the printed findings, names, renamings and orders are true" (seed: u32) with scenarios {
   var rng = random.new(seed)
   model = Convention()
