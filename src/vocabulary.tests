@@ -78,6 +78,58 @@ test "a list of predicates can't be empty" {
   expect mistakes_in("predicate # none") == ["v:1:10: expected a named constant"]
 }
 
+// Each of these can be read, with or without a line from `Continuation` below it.
+table Opening | code: Str {
+  symbol      | "symbol max law"
+  implied     | "implied Coprime symbol"
+  predicate   | "predicate Prime"
+}
+
+table Continuation | code: Str {
+  longer_word      | "symbolic"
+  later_word       | "sup pattern"
+  comment          | "# law"
+}
+
+type Line = opening(Opening) | continuation(Continuation) | indented(Keyword, After)
+type Keyword = symbol | implied | predicate | pattern | law
+
+table After | code: Str {
+  nothing   | ""
+  words     | " min min"
+  tab       | "\tmin"
+  comment   | "# why"
+}
+
+table Indent | code: Str {
+  space      | " "
+  tab        | "\t"
+  wide       | "    "
+}
+
+test "just the indented lines that begin with a keyword are refused" (lines: List<(Line, Indent)>) {
+  var text = "symbol + add", expected = List<Text>()
+  for at, (line, indent) in lines {
+    text.add(match line {
+      :opening(opening) => "\n{opening.code}"
+      :continuation(continuation) => "\n{indent.code}{continuation.code}"
+      :indented(keyword, after) => "\n{indent.code}{keyword.name}{after.code}"
+    })
+
+    if line is :indented(keyword, _) {
+      place = "v:{at + 2}:{indent.code.size + 1}"
+      expected.push("{place}: `{keyword.name}` begins an entry, so it can't be indented")
+    }
+  }
+
+  expect mistakes_in(text) == expected
+}
+
+test "an indented keyword is fine if it continues nothing, or has no space after it" {
+  text = each("# Sums\n\n  symbol + add", "law x (law a) :\n  law(a) = a", "predicate\n  law.Valid")
+  expect mistakes_in(text).is_empty()
+}
+
 test "a mistake in a pattern or a law is reported" {
   lines = [
     `pattern {b}_pos (a b) : 0 < a`,
