@@ -33,6 +33,9 @@
 - A line may end in LF, CR LF or CR.
 - If any entry can't be read, all such entries are listed and there is no report. The accepted file's
   come last.
+- A vocabulary line that's refused for its indented keyword ends the entry above, which is read without
+  it. The indented lines below belong to the refused one. A comment ends a first word as a space does.
+- The first entry of a file may be indented, since it continues nothing.
 - A statement with a symbol that isn't in the vocabulary is reported as unjudged, and gets no
   suggestion. So is one with nothing to name, such as `p -> p`. Both can still be duplicates.
 - A pattern isn't enough to give a symbol a word. It needs a `symbol` entry too.

@@ -108,6 +108,9 @@ show as an assumption. So these aren't assumptions:
 | `pattern {a}_pos (a) : 0 < a` | Another description for any part of a statement. |
 | `law {r}_symm (r a b) : r(a, b) -> r(b, a)` | A name for a whole statement, with its assumptions in any order. |
 
+An entry may go on over indented lines. Such a line is refused if its first word, up to a space or the
+line's end, is `symbol`, `implied`, `predicate`, `pattern` or `law`. Those words are allowed elsewhere.
+
 ## The convention
 
 A name describes the conclusion. Then it may describe some of the assumptions, in their order and

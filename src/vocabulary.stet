@@ -28,19 +28,25 @@ pub data Vocabulary {
 
 pub fn Vocabulary.phrases_for(self, symbol: Symbol) -> [Phrase] { @phrases.get(symbol) else [] }
 
+// An entry begins with the name of its kind.
+type EntryKind = symbol | implied | predicate | pattern | law
+
 // Adds the file's entries to `vocabulary`, and returns a mistake for each that can't be read.
 pub fn read_vocabulary(file: Str, text: Str, edit vocabulary: Vocabulary) -> List<Mistake> {
-  entries.each_entry(file, text, (_, input) => vocabulary.add_entry(input))
+  // An entry that was indented by mistake would otherwise be read as words of the one above.
+  keywords = EntryKind.all.map(kind => kind.name)
+  entries.each_entry(file, text, (_, input) => vocabulary.add_entry(input), keywords)
 }
 
 fn Vocabulary.add_entry(edit self, take input: scan.Scanner) {
-  match entries.eat_name(edit input) {
-    "symbol" => @add_symbol(input)
-    "implied" => @add_implied(input)
-    "predicate" => @add_predicates(input)
-    "pattern" => @add_pattern(input)
-    "law" => @laws.push(read_pattern(input))
-    else => fail input.error_at(0, "expected `symbol`, `implied`, `predicate`, `pattern` or `law`")
+  kind = EntryKind.from_name(entries.eat_name(edit input))
+    else fail input.error_at(0, "expected `symbol`, `implied`, `predicate`, `pattern` or `law`")
+  match kind {
+    :symbol => @add_symbol(input)
+    :implied => @add_implied(input)
+    :predicate => @add_predicates(input)
+    :pattern => @add_pattern(input)
+    :law => @laws.push(read_pattern(input))
   }
 }
 

@@ -125,6 +125,11 @@ test "just the indented lines that begin with a keyword are refused" (lines: Lis
   expect mistakes_in(text) == expected
 }
 
+test "the entry above an indented one is read without it" {
+  expect mistakes_in("symbol ?? a\n  pattern x (a) :\n    0 < a")
+    == ["v:1:8: expected a symbol", "v:2:3: `pattern` begins an entry, so it can't be indented"]
+}
+
 test "an indented keyword is fine if it continues nothing, or has no space after it" {
   text = each("# Sums\n\n  symbol + add", "law x (law a) :\n  law(a) = a", "predicate\n  law.Valid")
   expect mistakes_in(text).is_empty()
