@@ -577,6 +577,22 @@ test "any other indented line continues its entry, and a keyword may be a word" 
   )
 }
 
+test "a pattern that begins with `forall` gives exit code 2" with scenarios {
+  stderr = "v:5:1: a pattern or a law can't have types or inner quantifiers, "
+    + "and only a law can begin with `forall`\n"
+  expect_ending(
+    "lemma all_abs_nonneg (a) : 0 <= abs(a)",
+    """
+      symbol <= le
+      symbol 0 zero
+      symbol abs abs
+      pattern \{a}_nonneg (a) : 0 <= a
+      pattern all_\{p} (p) : forall x, p(x)
+      """,
+    CommandResult { exit_code: 2, stderr },
+  )
+}
+
 test "the printed findings, names, renamings and orders are true" (seed: u32) with scenarios {
   var rng = random.new(seed)
   model = Convention()
