@@ -155,3 +155,32 @@ test "a mistake in a pattern or a law is reported" {
     "v:7:1: a pattern or a law can't have types or inner quantifiers",
   ]
 }
+
+// Each of these goes around an expression, in place of its `?`. A lemma declares its own variables
+// where `is_own` is true of all the layers down to and including the quantifier.
+table Layer   | code: Str        | is_own: Bool | is_quantifier: Bool {
+  parentheses | "(?)"            | true         | false
+  concluded   | "0 < a -> ?"     | true         | false
+  assumed     | "(?) -> 0 < a"   | false        | false
+  negated     | "~(?)"           | false        | false
+  argument    | "g(a, ?)"        | false        | false
+  called      | "(?)(a)"         | false        | false
+  universal   | "forall x, ?"    | true         | true
+  grouped     | "∀ (x y) (z), ?" | true         | true
+  existential | "exists x, ?"    | false        | true
+  function    | "fun x => ?"     | false        | true
+}
+
+test "a pattern has no quantifier, and a law only one that declares its own variables" {
+  layers = [each(Layer.all), each(Layer.all), each(Layer.all)]
+  var statement = ": ?"
+  for layer in layers { statement = statement.replace("?", layer.code) }
+  statement = each("(a) ", "") + statement.replace("?", "a < 1")
+  last = layers.find_last_where(layer => layer.is_quantifier)
+  is_law = last is not some(at) or layers[..at + 1].all(layer => layer.is_own)
+  expect (statement, mistakes_in("law x {statement}").is_empty()) == (statement, is_law)
+
+  outermost = layers.first_where(layer => layer is not :parentheses)
+  is_pattern = last is none and outermost is not some(:concluded | :assumed)
+  expect (statement, mistakes_in("pattern x {statement}").is_empty()) == (statement, is_pattern)
+}
