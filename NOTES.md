@@ -68,8 +68,8 @@
   that names an assumption is in scope like any other, so `h.le` is refused after `(h : a < b)`.
 - In `(a b c : T)`, each variable after the first gets a copy of the type. A group whose copies have
   more than 10,000 symbols, variables and declarations in all can't be read.
-- Patterns and laws can't have types or inner quantifiers, and only laws can have assumptions, which
-  are written before `->`.
+- Patterns and laws can't have types, and a law can't have inner quantifiers. Only laws can have
+  assumptions, which are written before `->`.
 - Only an infix operator or a named constant can be `implied`.
 - Parentheses around a function's name change nothing, so `(abs)(x)` is `abs(x)`.
 - The report numbers a variable that shares its name with a constant or an earlier variable, as in

@@ -108,6 +108,9 @@ show as an assumption. So these aren't assumptions:
 | `pattern {a}_pos (a) : 0 < a` | Another description for any part of a statement. |
 | `law {r}_symm (r a b) : r(a, b) -> r(b, a)` | A name for a whole statement, with its assumptions in any order. |
 
+A pattern can't have a quantifier anywhere. A law may have `forall` where a lemma declares its own
+variables, which is at its start or after an assumption.
+
 An entry may go on over indented lines. Such a line is refused if its first word, up to a space or the
 line's end, is `symbol`, `implied`, `predicate`, `pattern` or `law`. Those words are allowed elsewhere.
 

@@ -11,7 +11,16 @@ pub const max_height = 2_000
 const max_copied_parts = 10_000
 
 // A statement, and the name that each of its variables was given.
-pub data Written { statement: Statement, variable_names: List<Text> }
+pub data Written {
+  statement: Statement,
+  variable_names: List<Text>,
+  listed_count: Size,  // How many of the premises were written before the colon.
+}
+
+// Whether a `forall` declared any of the statement's own variables.
+pub fn Written.has_own_forall(self) -> Bool {
+  @statement.premises[@listed_count..].any(premise => premise.is_declaration())
+}
 
 pub spec fn Written.is_well_formed(self) -> Bool {
   @statement.has_own_numbers()
@@ -74,8 +83,9 @@ pub fn read_statement(input: scan.Scanner) -> Written fails scan.ParseError {
     fail too_deep(input)
   }
 
+  listed_count = declarations.size
   statement = split_premises(parser.variable_names.size, declarations, body)
-  Written { statement, variable_names: parser.variable_names }
+  Written { statement, variable_names: parser.variable_names, listed_count }
 }
 
 // The inverse of `Symbol.spelling`, which takes the fancy spellings too.

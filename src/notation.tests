@@ -136,7 +136,7 @@ test "a statement is shown so that it reads back the same" (seed: u32) {
   var rng = random.new(seed)
   for _ in 0..10 {
     fact = samples.random_fact(edit rng)
-    Written { statement, variable_names } = read_statement(scan.new(fact.written(edit rng)))
+    Written { statement, variable_names, .. } = read_statement(scan.new(fact.written(edit rng)))
     names = printing.unambiguous_names(statement, variable_names)
     own = statement.premises.filter(term => term.is_declaration()).map(term => {
       names[declared_numbers(term).min() else panic("it's a declaration")]
@@ -148,7 +148,7 @@ test "a statement is shown so that it reads back the same" (seed: u32) {
 }
 
 fn shown(text: Str) -> Text {
-  Written { statement, variable_names } = read_statement(scan.new(text))
+  Written { statement, variable_names, .. } = read_statement(scan.new(text))
   printing.statement_text(statement, printing.unambiguous_names(statement, variable_names))
 }
 

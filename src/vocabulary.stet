@@ -46,7 +46,7 @@ fn Vocabulary.add_entry(edit self, take input: scan.Scanner) {
     :implied => @add_implied(input)
     :predicate => @add_predicates(input)
     :pattern => @add_pattern(input)
-    :law => @laws.push(read_pattern(input))
+    :law => @laws.push(read_pattern(input, :law))
   }
 }
 
@@ -88,7 +88,7 @@ fn Vocabulary.add_predicates(edit self, take input: scan.Scanner) {
 }
 
 fn Vocabulary.add_pattern(edit self, input: scan.Scanner) {
-  pattern = read_pattern(input)
+  pattern = read_pattern(input, :pattern)
   if not pattern.assumptions.is_empty() {
     fail input.error_at(0, "only a law can have assumptions")
   }
@@ -97,12 +97,18 @@ fn Vocabulary.add_pattern(edit self, input: scan.Scanner) {
   @patterns.push(pattern)
 }
 
-fn read_pattern(take input: scan.Scanner) -> Pattern {
+fn read_pattern(take input: scan.Scanner, kind: EntryKind) -> Pattern {
   template = entries.eat_name(edit input)
   written = notation.read_statement(input)
   statement = written.statement
+  refusal = "a pattern or a law can't have types or inner quantifiers"
   if (statement.premises + [statement.conclusion]).any(term => has_type_or_binder(term)) {
-    fail input.error_at(0, "a pattern or a law can't have types or inner quantifiers")
+    fail input.error_at(0, refusal)
+  }
+
+  // A pattern names a part of a statement, where a `forall` would be a symbol to match.
+  if kind is :pattern and written.has_own_forall() {
+    fail input.error_at(0, "{refusal}, and only a law can begin with `forall`")
   }
 
   var used = List<Size>()
