@@ -62,6 +62,37 @@ test "a name is taken, and a statement repeated, whichever file has it" with sce
   })
 }
 
+test "a file that's given twice doesn't repeat itself" with scenarios {
+  with_tool(() => {
+    write_file("l", "lemma mul_one (a) : a * 1 = a")
+    expect run_command("v l l") == CommandResult { stdout: "Checked 1 lemma: nothing to report.\n" }
+  })
+}
+
+test "a file is read where it's first given, and under that spelling" with scenarios {
+  with_tool(() => {
+    write_file("v", calls_vocabulary)
+    write_file("lib/a", "lemma mul_one (a) : a * 1 = a\nlemma zero_add (a) : a + 0 = a")
+    write_file("lib/b", "lemma mul_one_eq (x) : x * 1 = x")
+    stdout = """
+      ./lib/a:2: swapped variant: zero_add
+          a + 0 = a
+          the name has the operands the other way round in: a + 0
+          suggested name: add_zero
+
+      lib/b:1: duplicate: mul_one_eq
+          x * 1 = x
+          repeats mul_one at ./lib/a:1
+          a * 1 = a
+          after renaming x to a
+
+      Checked 3 lemmas: 1 swapped variant, 1 duplicate.
+
+      """
+    expect run_command("v ./lib/a lib/b lib/a lib//b") == CommandResult { exit_code: 1, stdout }
+  })
+}
+
 test "input that can't be read gives exit code 2, and no report" with scenarios {
   with_tool(() => {
     write_file("a", "lemma a : 1 +\nlemma b : 1\nlemma c")
