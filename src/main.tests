@@ -5,6 +5,7 @@ import ./convention { Convention }
 import ./drawing
 import ./helpers { mathlib_text }
 import ./printed
+import ./samples { pick }
 
 // Runs a test's commands on a machine that has a vocabulary in the file v.
 fn with_tool(scene: fn()) {
@@ -90,6 +91,47 @@ test "a file is read where it's first given, and under that spelling" with scena
 
       """
     expect run_command("v ./lib/a lib/b lib/a lib//b") == CommandResult { exit_code: 1, stdout }
+  })
+}
+
+// No two of these count as the same path, though the last leads to the first file.
+const separate_paths: List<Text> = ["a", ".a", "a.", "lib/a", "liba", "/lib/a", "lib/../a"]
+
+// Adds `.` parts and slashes, anywhere before the file's own name.
+fn respelled(edit rng: random.Rng, path: Str) -> Text {
+  var spelling: Text = if path.starts_with("/") { "" } else { pick(edit rng, ["", "./", ".//./"]) }
+  parts = path.split('/').list()
+  for folder in parts[..parts.size - 1] {
+    spelling.add("{folder}{pick(edit rng, ["/", "//", "/./", "///.//"])}")
+  }
+
+  spelling + parts[parts.size - 1]
+}
+
+test "each path is read once, however often it's given again" (seed: u32) with scenarios {
+  var rng = random.new(seed), given = List<Text>(), firsts = Map<Text, Text>()
+  for _ in 0..1 + rng.below(12) {
+    path = pick(edit rng, separate_paths)
+    spelling = respelled(edit rng, path)
+    given.push(spelling)
+    if not firsts.has(path) { firsts[path] = spelling }
+  }
+
+  (content, option) = (pick(edit rng, ["lemma x : 1", "lemma"]), pick(edit rng, ["", "--record"]))
+  with_tool(() => {
+    for path in separate_paths[..6] { write_file(path, content) }
+    expect run_command("{option} v {given.join(" ")}")
+      == run_command("{option} v {firsts.values().join(" ")}")
+
+    // Every file has something to report, so each that was read is named, in its turn.
+    ended = run_command("v {given.join(" ")}")
+    var named = (ended.stdout + ended.stderr).lines().filter_map(line => {
+      (file, some(_)) = line.cut_text(":1:") else return none
+      "{file}"
+    })
+
+    named.dedup()
+    expect named == firsts.values()
   })
 }
 
