@@ -28,9 +28,11 @@
     summary, what `--record` prints and the exit code don't depend on it.
 14. A lemma whose name has a namespace is offered a name in that namespace.
 15. Patterns and laws aside, a description reads symbols in the order that they're written.
+16. Giving a library file again, later among the arguments, changes neither the output nor the exit code.
 
 ## Other rules
 - A line may end in LF, CR LF or CR.
+- A slash at a path's end isn't dropped, so `l/` is refused as no folder even after `l`.
 - If any entry can't be read, all such entries are listed and there is no report. The accepted file's
   come last.
 - A vocabulary line that's refused for its indented keyword ends the entry above, which is read without

@@ -21,6 +21,11 @@ if the report can't be written. A pipe that's closed early, as by `head`, ends i
 If the library files have no lemma between them, and nothing else is wrong, it prints no report, says
 `no lemmas` on standard error and exits with 2. An empty file beside one that has lemmas is fine.
 
+A library file that's given twice, as when two wildcards overlap, is read once, where it's first given
+and under that spelling. Two paths are the same if they're alike once `.` parts and repeated slashes are
+dropped. Links, copies and paths that differ by `..` are still separate files, and so are an absolute path
+and a relative one, so their lemmas are reported as repeats.
+
 ## Adopting it on an existing library
 
 A library usually has traditional names and deliberate aliases. Record today's findings once, and
@@ -213,6 +218,11 @@ Two jobs are only tested, and the rules below rely on them:
   that adding those lines leaves just reused names and unused entries.
 - Only tested: that an entry is found when assumptions or declarations are reordered, which entries are
   listed as unused and why, and that renaming variables or reordering lemmas never changes the exit code.
+
+**Files that are given twice**
+- Proved: the list of library files to read has each path that was given, exactly once, and nothing else.
+- Only tested: which paths count as the same, that the first place and spelling are kept, and that giving
+  a file again changes neither the output nor the exit code.
 
 **The report**
 - Proved: there is no report if a mistake was found in any file. Files that can be read as UTF-8 text

@@ -49,8 +49,11 @@ fn run(options: Options) -> Outcome {
       and (every accepted.read_entries(_, _, _, _) returned found { found.is_empty() })
   }
 
-  // No file is skipped.
-  claim if succeeds { library.read_lemmas.calls.size == options.libraries.size }
+  // No file is skipped, unless it was given before.
+  claim if succeeds {
+    library.read_lemmas.calls.size == without_repeats(options.libraries).size
+  }
+
   claim if succeeds {
     (accepted.read_entries.calls.size == 1) == (options.accepted is not none)
   }
@@ -91,7 +94,7 @@ fn run(options: Options) -> Outcome {
   var convention = Vocabulary {}, lemmas = List<Lemma>()
   text = io.read_text(options.vocabulary.path())
   var mistakes = vocabulary.read_vocabulary(shown_name(options.vocabulary), text, edit convention)
-  for file in options.libraries {
+  for file in without_repeats(options.libraries) {
     invariant if mistakes.is_empty() {
       (every library.read_lemmas(_, _, _, _) returned found { found.is_empty() })
         and (every vocabulary.read_vocabulary(_, _, _) returned found { found.is_empty() })
@@ -129,6 +132,46 @@ fn run(options: Options) -> Outcome {
   }
 
   if written.has_findings { :findings } else { :clean }
+}
+
+spec fn has_path_of(files: [cli.File], file: cli.File) -> Bool {
+  any other in files { plain_path(other) == plain_path(file) }
+}
+
+// Keeps each path where it's first given, and under that spelling.
+fn without_repeats(files: [cli.File]) -> List<cli.File> {
+  claim result.is_empty() == files.is_empty()
+  claim every file in files { has_path_of(result, file) }
+  claim every at, kept in result { files.has(kept) and not has_path_of(result[..at], kept) }
+
+  var firsts = List<cli.File>(), seen = Set<List<u8>>()
+  for file in files {
+    invariant every path: List<u8> {
+      seen.has(path) == any kept in firsts { plain_path(kept) == path }
+    }
+
+    path = plain_path(file)
+    if seen.has(path) { continue }
+    seen.add(path)
+    firsts.push(file)
+  }
+
+  firsts
+}
+
+// Drops `.` parts and repeated slashes. It goes by bytes, since names that aren't UTF-8 can have
+// the same text.
+fn plain_path(file: cli.File) -> List<u8> {
+  given = file.setting().exact_bytes()
+  parts = given.split('/').list()
+  var kept = List<List<u8>>()
+  for at, part in parts {
+    // An empty part at either end stands for a slash there, which makes a different path.
+    is_between_slashes = part.is_empty() and 0 < at < parts.size - 1
+    if part != "." and not is_between_slashes { kept.push(part) }
+  }
+
+  kept.join("/")
 }
 
 fn shown_name(file: cli.File) -> Text { printf.replace_control_chars(file.text()) }

@@ -94,6 +94,14 @@ test "a file is read where it's first given, and under that spelling" with scena
   })
 }
 
+test "a path that ends in a slash isn't the file's" with scenarios {
+  with_tool(() => {
+    write_file("l", "lemma mul_one (a) : a * 1 = a")
+    expect run_command("v l l/")
+      == CommandResult { exit_code: 2, stderr: "lemma-names: \"l/\": it isn't a folder\n" }
+  })
+}
+
 // No two of these count as the same path, though the last leads to the first file.
 const separate_paths: List<Text> = ["a", ".a", "a.", "lib/a", "liba", "/lib/a", "lib/../a"]
 

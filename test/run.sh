@@ -1,6 +1,6 @@
 #!/bin/sh
 # Runs the built program on the example library, and then again with its suggestions applied, and
-# with its findings accepted.
+# with its findings accepted. Then it tries what only a real disk has.
 set -eu
 examples=$(dirname "$0")/../examples
 
@@ -29,6 +29,17 @@ expect_report mended '0: Checked 9 lemmas: nothing to report.'
   >> accepted || [ $? = 1 ]
 expect_report "$examples/algebra.lemmas" '0: Checked 10 lemmas: nothing to report (4 accepted).' \
   '--accepted accepted'
+
+# A file that's given again is read once. A link is another file, and so is one whose name differs
+# only in a byte that isn't UTF-8.
+echo 'lemma mul_one (a) : a * 1 = a' > one
+ln -s one link
+first=$(printf 'one\376') second=$(printf 'one\377')
+cp one "$first" && cp one "$second"
+"$PROGRAM" "$examples/mathlib.vocabulary" one link "$first" "$second" ./one ".//$first" > out \
+  || [ $? = 1 ]
+[ "$(tail -n 1 out)" = 'Checked 4 lemmas: 3 reused names, 3 duplicates.' ] \
+  || { echo "expected four files to be read, but got '$(tail -n 1 out)'"; exit 1; }
 
 code=0
 "$PROGRAM" "$examples/mathlib.vocabulary" mended > /dev/full 2> err || code=$?
