@@ -1,10 +1,7 @@
 # Notes
 
 ## Open questions about the spec
-- What should a lemma be offered if its name with the type in front, such as `Nat.mul_one`, is taken
-  too, by a lemma or an earlier suggestion? The ticket would still suggest it, which breaks rule 5. Here
-  it gets a name with no namespace, such as `mul_one_eq`, chosen like any other suggestion. The group
-  might prefer `Nat.mul_one_eq`.
+None.
 
 ## Rules that must always hold
 1. Renaming a statement's variables, those that name assumptions included, never changes its verdict.
