@@ -171,6 +171,7 @@ pub proof fn same_fingerprint(found: Match, from: Statement, to: Statement) {
   prove every i, premise in from.premises {
     hashed(premise, colors) == hashed(to.premises[found.premises[i]], others)
   } by {
+    // The match renames the one to the other, and keeps the colors.
     same_hash(premise, to.premises[found.premises[i]], found.variables, colors, others)
   }
 
