@@ -128,7 +128,7 @@ each after `of`, as in `lt_of_le_of_lt`.
 - A call reads as what's called, then the call's word, then the arguments. So `(f ∘ g)(x)` is
   `comp_apply`, `f(a + b)` is `map_add`, and `f(0)(1)` is `apply_zero_apply_one`. A function and its
   argument aren't operands that could be swapped.
-- It may leave out a whole operand, but can't skip a symbol and mention what's inside it. So
+- A description may leave out a whole operand, but can't skip a symbol and mention what's inside it. So
   `a * (b + 1) <= c` may be `mul_add_one_le` or `mul_le`, but not `mul_one_le`.
 - In a pattern's or a law's name, `{a}` is the description of what `a` matched.
 - A namespace, as in `Nat.add_zero`, and a tag, as in `add_zero'` or `add_zero'2`, aren't judged.
