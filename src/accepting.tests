@@ -1,42 +1,16 @@
 // These tests run the real main with an accepted file.
 import random
 import server/scenarios { CommandResult, read_file, run_command, write_file }
+import ./command/harness {
+  clean, expect_run, refused, reported, small_vocabulary, with_files, write_drawn_library,
+}
 import ./convention { Convention }
 import ./drawing
-import ./main
 import ./printed
 import ./samples
 
-const ticket_vocabulary: Text = """
-  symbol = eq
-  symbol != ne
-  symbol < lt
-  symbol <= le
-  symbol \\/ or
-  symbol + add
-  symbol - sub
-  symbol * mul
-  symbol 0 zero
-  symbol 1 one
-  implied =
-  pattern \{a}_pos (a) : 0 < a
-  """
-
-// Runs a test's commands on a machine that has a vocabulary in the file v, a library in l, and
-// entries in ok.
-fn with_files(lemmas: Str, entries: Str, scene: fn()) {
-  files: [(Str, [u8])] = [("v", ticket_vocabulary), ("l", lemmas), ("ok", entries)]
-  scenarios.run(main.main, autostart: false, files: files, scene)
-}
-
-fn expect_accepted(lemmas: Str, entries: Str, stdout: Str, exit_code: u8 = 1) {
-  with_files(lemmas, entries, () => {
-    expect run_command("--accepted ok v l") == CommandResult { exit_code, stdout: "{stdout}\n" }
-  })
-}
-
 test "each kind of finding can be accepted, and the summary counts them" with scenarios {
-  expect_accepted(
+  expect_run(
     """
       lemma le_total (a b : Int) : a <= b \\/ b <= a
       lemma zero_add (a) : a + 0 = a
@@ -44,7 +18,8 @@ test "each kind of finding can be accepted, and the summary counts them" with sc
       lemma lt_of_le_of_lt (a b c) : a <= b -> b < c -> a < c
       lemma lt_of_lt_of_le (x y z) (h : y < z) (k : x <= y) : x < z
       """,
-    """
+    clean("Checked 5 lemmas: nothing to report (4 accepted)."),
+    accepted: """
       # Agreed by the group.
       misleading le_total (y x : Int) :  # traditional
           x ≤ y ∨ y ≤ x
@@ -53,15 +28,11 @@ test "each kind of finding can be accepted, and the summary counts them" with sc
       duplicate lt_of_lt_of_le (a b c) : a <= b -> b < c -> a < c
       unjudged dvd_refl (b) : b | b
       """,
-    """
-      Checked 5 lemmas: nothing to report (4 accepted).
-      """,
-    exit_code: 0,
   )
 }
 
 test "an accepted name is offered no other, unless it's reused" with scenarios {
-  expect_accepted(
+  expect_run(
     """
       lemma mul_zero (a : Nat) : a * 1 = a
       lemma mul_add (a : Int) : a * 1 = a
@@ -69,12 +40,7 @@ test "an accepted name is offered no other, unless it's reused" with scenarios {
       lemma sub_add_cancel (a b : Int) : a - b + b = a
       lemma sub_add_cancel (a b : Rat) : a - b + b = a
       """,
-    """
-      misleading mul_zero (a : Nat) : a * 1 = a
-      misleading sub_add_cancel (a b : Int) : a - b + b = a
-      misleading sub_add_cancel (a b : Rat) : a - b + b = a
-      """,
-    """
+    reported("""
       l:2: misleading name: mul_add
           a * 1 = a
           after `mul` the name says `add`, but the statement has
@@ -96,15 +62,19 @@ test "an accepted name is offered no other, unless it's reused" with scenarios {
           suggested name: sub_add
 
       Checked 5 lemmas: 2 misleading names, 1 reused name (3 accepted).
+      """),
+    accepted: """
+      misleading mul_zero (a : Nat) : a * 1 = a
+      misleading sub_add_cancel (a b : Int) : a - b + b = a
+      misleading sub_add_cancel (a b : Rat) : a - b + b = a
       """,
   )
 }
 
 test "an accepted name is still taken, and can still be called exchanged" with scenarios {
-  expect_accepted(
+  expect_run(
     "lemma zero_add (a) : a + 0 = a\nlemma add_zero (a) : 0 + a = a",
-    "swapped zero_add (a) : a + 0 = a",
-    """
+    reported("""
       l:2: swapped variant: add_zero
           0 + a = a
           the name has the operands the other way round in: 0 + a
@@ -112,19 +82,19 @@ test "an accepted name is still taken, and can still be called exchanged" with s
           suggested name: zero_add_eq
 
       Checked 2 lemmas: 1 swapped variant (1 accepted).
-      """,
+      """),
+    accepted: "swapped zero_add (a) : a + 0 = a",
   )
 }
 
 test "an alias that comes first isn't the original" with scenarios {
-  expect_accepted(
+  expect_run(
     """
       lemma add_zero_eq (x) : x + 0 = x
       lemma add_zero (a) : a + 0 = a
       lemma add_zero' (n) : n + 0 = n
       """,
-    "duplicate add_zero_eq (a) : a + 0 = a",
-    """
+    reported("""
       l:3: duplicate: add_zero'
           n + 0 = n
           repeats add_zero at l:2
@@ -132,25 +102,20 @@ test "an alias that comes first isn't the original" with scenarios {
           after renaming n to a
 
       Checked 3 lemmas: 1 duplicate (1 accepted).
-      """,
+      """),
+    accepted: "duplicate add_zero_eq (a) : a + 0 = a",
   )
 }
 
 test "an entry that accepts nothing is reported last, with the reason" with scenarios {
-  expect_accepted(
+  expect_run(
     """
       lemma le_total (a b : Nat) : a <= b \\/ b <= a
       lemma zero_add (a) : a + 0 = a
       lemma Int.dvd_refl (a) : a | a
       lemma mul_one (a) : a * 1 = a
       """,
-    """
-      misleading le_total (a b : Int) : a <= b \\/ b <= a
-      misleading zero_add (x) : x + 0 = x
-      unjudged dvd_refl (a) : a | a
-      duplicate mul_one (a) : a * 1 = a
-      """,
-    """
+    reported("""
       l:1: misleading name: le_total
           a <= b \\/ b <= a
           after `le` the name says `total`, but the statement has
@@ -183,12 +148,18 @@ test "an entry that accepts nothing is reported last, with the reason" with scen
           the lemma has no such finding
 
       Checked 4 lemmas: 1 misleading name, 1 swapped variant, 1 unjudged name, 4 unused entries.
+      """),
+    accepted: """
+      misleading le_total (a b : Int) : a <= b \\/ b <= a
+      misleading zero_add (x) : x + 0 = x
+      unjudged dvd_refl (a) : a | a
+      duplicate mul_one (a) : a * 1 = a
       """,
   )
 }
 
 test "if all are aliases, the earliest is the original and its entry is unused" with scenarios {
-  expect_accepted(
+  expect_run(
     """
       lemma add_zero_eq (x) : x + 0 = x
       lemma add_zero (a) : a + 0 = a
@@ -196,12 +167,7 @@ test "if all are aliases, the earliest is the original and its entry is unused" 
       lemma mul_one (a) : a * 1 = a
       lemma mul_one' (b) : b * 1 = b
       """,
-    """
-      duplicate add_zero_eq (a) : a + 0 = a
-      duplicate mul_one' (a) : a * 1 = a
-      duplicate mul_one (a) : a * 1 = a
-      """,
-    """
+    reported("""
       l:3: duplicate: add_zero'
           n + 0 = n
           repeats add_zero at l:2
@@ -213,15 +179,19 @@ test "if all are aliases, the earliest is the original and its entry is unused" 
           the lemma has no such finding
 
       Checked 5 lemmas: 1 duplicate, 1 unused entry (2 accepted).
+      """),
+    accepted: """
+      duplicate add_zero_eq (a) : a + 0 = a
+      duplicate mul_one' (a) : a * 1 = a
+      duplicate mul_one (a) : a * 1 = a
       """,
   )
 }
 
 test "each copy of an unused entry is reported, and its variables are told apart" with scenarios {
-  expect_accepted(
+  expect_run(
     "lemma add_zero (a) : a + 0 = a",
-    "swapped lt (a) : 0 < a -> forall a, a < 1\n\nswapped lt (x y) : 0 < x -> y < 1",
-    """
+    reported("""
       ok:1: unused entry: lt
           0 < a -> a#2 < 1
           no lemma has this name
@@ -231,7 +201,8 @@ test "each copy of an unused entry is reported, and its variables are told apart
           no lemma has this name
 
       Checked 1 lemma: 2 unused entries.
-      """,
+      """),
+    accepted: "swapped lt (a) : 0 < a -> forall a, a < 1\n\nswapped lt (x y) : 0 < x -> y < 1",
   )
 }
 
@@ -243,44 +214,42 @@ test "an entry takes no name" with scenarios {
 }
 
 test "an entry's assumptions are read with the vocabulary's predicates" with scenarios {
-  with_files("lemma x (p) : Prime(p) -> 1 < p", "unjudged x (n) (h : Prime(n)) : 1 < n", () => {
-    write_file("v", "{ticket_vocabulary}\npredicate Prime")
-    expect run_command("--accepted ok v l")
-      == CommandResult { stdout: "Checked 1 lemma: nothing to report (1 accepted).\n" }
-  })
+  expect_run(
+    "lemma x (p) : Even(p) -> 1 < p",
+    clean("Checked 1 lemma: nothing to report (1 accepted)."),
+    accepted: "unjudged x (n) (h : Even(n)) : 1 < n",
+    vocabulary: "{small_vocabulary}\npredicate Even",
+  )
 }
 
 test "a reused name can't be accepted" with scenarios {
-  with_files(
+  expect_run(
     "lemma add_zero (a) : a + 0 = a\nlemma add_zero (a : Int) : a + 0 = a\n",
-    "# A reused name is never accepted.\nreused add_zero (a : Int) : a + 0 = a\n",
-    () => {
-      stderr = "ok:2:1: expected `misleading`, `swapped`, `unjudged` or `duplicate`\n"
-      expect run_command("--accepted ok v l") == CommandResult { exit_code: 2, stderr }
-    },
+    refused("ok:2:1: expected `misleading`, `swapped`, `unjudged` or `duplicate`"),
+    accepted: "# A reused name is never accepted.\nreused add_zero (a : Int) : a + 0 = a\n",
   )
 }
 
 test "entries don't make up for an export that has no lemmas" with scenarios {
-  with_files("# exported 0 lemmas\n", "swapped zero_add (a) : a + 0 = a\n", () => {
-    expect run_command("--accepted ok v l")
-      == CommandResult { exit_code: 2, stderr: "lemma-names: no lemmas\n" }
-  })
+  expect_run(
+    "# exported 0 lemmas\n",
+    refused("lemma-names: no lemmas"),
+    accepted: "swapped zero_add (a) : a + 0 = a\n",
+  )
 }
 
 test "an accepted file that can't be read is refused as a library is" with scenarios {
   with_files("lemma a : 1 +", "swapped b", () => {
-    stderr = "l:1:14: expected an expression\nok:1:10: expected `:`\n"
-    expect run_command("--accepted ok v l") == CommandResult { exit_code: 2, stderr }
+    expect run_command("--accepted ok v l")
+      == refused("l:1:14: expected an expression\nok:1:10: expected `:`")
     expect run_command("--accepted x v l") == run_command("v l x")
     write_file("l", "")
-    expect run_command("--accepted ok v l")
-      == CommandResult { exit_code: 2, stderr: "ok:1:10: expected `:`\n" }
+    expect run_command("--accepted ok v l") == refused("ok:1:10: expected `:`")
   })
 }
 
 test "an empty accepted file changes nothing, and a second one is refused" with scenarios {
-  with_files(each("lemma add_zero (a) : a + 0 = a", "lemma zero_add (a) : a + 0 = a"), "", () => {
+  with_files(each("lemma add_zero (a) : a + 0 = a", "lemma zero_add (a) : a + 0 = a"), () => {
     expect run_command("--accepted ok v l") == run_command("v l")
     ended = run_command("--accepted ok --accepted ok v l")
     expect ended.exit_code == 2 and ended.stdout.is_empty()
@@ -288,7 +257,7 @@ test "an empty accepted file changes nothing, and a second one is refused" with 
 }
 
 test "asking for help isn't a check, and exits with 0" with scenarios {
-  with_files("", "", () => {
+  with_files(() => {
     ended = run_command("--help")
     expect ended.exit_code == 0 and ended.stdout.contains("--accepted FILE")
   })
@@ -307,7 +276,7 @@ const untidy_library: Text = """
 
 test "each finding that can be accepted is recorded as it was exported, on one line"
     with scenarios {
-  with_files(untidy_library, "", () => {
+  with_files(untidy_library, () => {
     stdout = """
       misleading le_total (a b : Int) : a ≤ b ∨ b ≤ a
       swapped zero_add(x): x+0 = x
@@ -338,7 +307,7 @@ test "only the entries that are missing are recorded" with scenarios {
 
 test "a recorded line has no indent, byte-order mark or line ending of the library's"
     with scenarios {
-  with_files("\u{feff} \tlemma\r\n zero_add (a) :\r\u{c}a + 0 = a\r\n", "", () => {
+  with_files("\u{feff} \tlemma\r\n zero_add (a) :\r\u{c}a + 0 = a\r\n", () => {
     expect run_command("--record v l").stdout == "swapped zero_add (a) : a + 0 = a\n"
   })
 }
@@ -357,21 +326,15 @@ test "with nothing to record, the exit code and the errors are the report's" wit
   })
 }
 
-// Writes the model's vocabulary to v, the first three lemmas to a and the rest to b.
-fn write_library(lines: [Text]) {
-  write_file("v", convention.vocabulary_text)
-  write_file("a", lines[..3].map(line => "lemma {line}\n").join(""))
-  write_file("b", lines[3..].map(line => "theorem {line}\n").join(""))
-}
-
 test "the report and the record are the model's, whatever is accepted" (seed: u32) with scenarios {
   var rng = random.new(seed)
   model = Convention()
   named = drawing.random_library(edit rng, model)
   entries = drawing.random_entries(edit rng, named)
   lines = drawing.lines_of(edit rng, named)
-  with_files("", drawing.entry_lines_of(edit rng, entries).join("\n"), () => {
-    write_library(lines)
+  accepted = drawing.entry_lines_of(edit rng, entries).join("\n")
+  with_files(accepted: accepted, vocabulary: convention.vocabulary_text, () => {
+    write_drawn_library(lines)
     ended = run_command("--accepted ok v a b")
     printed.expect_true_report(named, model, ended.stdout, entries)
     expect ended.exit_code == if printed.labels_in(ended.stdout).is_empty() { 0 } else { 1 }
@@ -387,8 +350,8 @@ test "adding the record leaves only reused names and unused entries" (seed: u32)
   named = drawing.random_library(edit rng, Convention())
   lines = drawing.lines_of(edit rng, named)
   entries = drawing.entry_lines_of(edit rng, drawing.random_entries(edit rng, named))
-  with_files("", "", () => {
-    write_library(lines)
+  with_files(vocabulary: convention.vocabulary_text, () => {
+    write_drawn_library(lines)
     for listed in ["", entries.map(line => "{line}\n").join("")] {
       write_file("ok", listed)
       write_file("ok", listed + run_command("--record --accepted ok v a b").stdout)
@@ -410,8 +373,8 @@ test "renaming variables or reordering lemmas never changes the exit code" (seed
     for at, edit lemma in named { lemma.name = "N{at}.{lemma.name}" }
   }
 
-  with_files("", "", () => {
-    write_library(drawing.lines_of(edit rng, named))
+  with_files(vocabulary: convention.vocabulary_text, () => {
+    write_drawn_library(drawing.lines_of(edit rng, named))
     var entries = List<drawing.Accepted>()
     for line in run_command("--record v a b").stdout.lines() {
       [kind, name, ..] = line.words().list() else panic("an entry has a kind and a name")
@@ -431,7 +394,7 @@ test "renaming variables or reordering lemmas never changes the exit code" (seed
 
     var exit_codes = List<Int>()
     for _ in 0..3 {
-      write_library(drawing.lines_of(edit rng, named))
+      write_drawn_library(drawing.lines_of(edit rng, named))
       write_file("ok", drawing.entry_lines_of(edit rng, entries).join("\n"))
       exit_codes.push(run_command("--accepted ok v a b").exit_code)
       rng.shuffle(edit named)

@@ -1,42 +1,19 @@
 // These tests run the real main on libraries that prove one fact for several types.
 import random
 import server/scenarios { CommandResult, run_command, write_file }
+import ./command/harness { expect_run, reported, with_files, write_drawn_library }
 import ./convention { Convention }
 import ./drawing
-import ./main
 import ./printed
 
-const ticket_vocabulary: Text = """
-  symbol = eq
-  symbol < lt
-  symbol <= le
-  symbol + add
-  symbol - sub
-  symbol * mul
-  symbol ++ append
-  symbol exists exists
-  symbol nil nil
-  symbol 0 zero
-  symbol 1 one
-  implied =
-  """
-
-fn expect_findings(lemmas: Str, stdout: Str, accepted: Str = "") {
-  files: [(Str, [u8])] = [("v", ticket_vocabulary), ("l", lemmas), ("ok", accepted)]
-  command = if accepted.is_empty() { "v l" } else { "--accepted ok v l" }
-  scenarios.run(main.main, autostart: false, files: files, () => {
-    expect run_command(command) == CommandResult { exit_code: 1, stdout: "{stdout}\n" }
-  })
-}
-
 test "a reused name is offered its lemma's type as a namespace" with scenarios {
-  expect_findings(
+  expect_run(
     """
       lemma mul_one (a : Int) : a * 1 = a
       lemma mul_one (a : Nat) : a * 1 = a
       lemma mul_one (x : Real) : x * 1 = x
       """,
-    """
+    reported("""
       l:2: reused name: mul_one
           a * 1 = a
           the name is already used at l:1
@@ -48,20 +25,20 @@ test "a reused name is offered its lemma's type as a namespace" with scenarios {
           suggested name: Real.mul_one
 
       Checked 3 lemmas: 2 reused names.
-      """,
+      """),
   )
 }
 
 test "so is a misleading or swapped name, even if the best name's lemma comes later"
     with scenarios {
-  expect_findings(
+  expect_run(
     """
       lemma mul_zero (a : Nat) : a * 1 = a
       lemma zero_add (a : Rat) : a + 0 = a
       lemma mul_one (a) : a * 1 = a
       lemma add_zero (a : Int) : a + 0 = a
       """,
-    """
+    reported("""
       l:1: misleading name: mul_zero
           a * 1 = a
           after `mul` the name says `zero`, but the statement has
@@ -77,12 +54,12 @@ test "so is a misleading or swapped name, even if the best name's lemma comes la
           suggested name: Rat.add_zero
 
       Checked 4 lemmas: 1 misleading name, 1 swapped variant.
-      """,
+      """),
   )
 }
 
 test "a lemma that's about no type is offered no namespace" with scenarios {
-  expect_findings(
+  expect_run(
     """
       lemma add_sub (a b : Int) : a + (b - a) = b
       lemma add_sub (a : Nat) (b : Int) : a + (b - a) = b
@@ -92,7 +69,7 @@ test "a lemma that's about no type is offered no namespace" with scenarios {
       lemma add_zero (a : Int) : a + 0 = a
       lemma add_zero : 1 + 0 = 1
       """,
-    """
+    reported("""
       l:2: reused name: add_sub
           a + (b - a) = b
           the name is already used at l:1
@@ -114,13 +91,13 @@ test "a lemma that's about no type is offered no namespace" with scenarios {
           suggested name: one_add_zero
 
       Checked 7 lemmas: 4 reused names.
-      """,
+      """),
   )
 }
 
 test "nor is one with the same type, a namespace of its own or a best name that's free"
     with scenarios {
-  expect_findings(
+  expect_run(
     """
       lemma mul_add (a b c : Nat) : a * (b + c) = a * b + a * c
       lemma mul_add (a b : Nat) : a * (b + b) = a * b + a * b
@@ -128,7 +105,7 @@ test "nor is one with the same type, a namespace of its own or a best name that'
       lemma Foo.mul_one (a : Nat) : a * 1 = a
       lemma mul_sub (a : Real) : a * 1 = a
       """,
-    """
+    reported("""
       l:2: reused name: mul_add
           a * (b + b) = a * b + a * b
           the name is already used at l:1
@@ -147,13 +124,13 @@ test "nor is one with the same type, a namespace of its own or a best name that'
           suggested name: mul_one
 
       Checked 5 lemmas: 1 misleading name, 2 reused names.
-      """,
+      """),
   )
 }
 
 test "a type may be declared by a `forall` or have a namespace, and a tag is dropped"
     with scenarios {
-  expect_findings(
+  expect_run(
     """
       lemma exists_lt (a : Int) : exists b : Int, a < b
       lemma exists_lt : forall n : Nat, exists x : Real, n < x
@@ -161,7 +138,7 @@ test "a type may be declared by a `forall` or have a namespace, and a tag is dro
       lemma mul_one' (a : Rat) : a * 1 = a
       lemma mul_one' (w : Data.Word) : w * 1 = w
       """,
-    """
+    reported("""
       l:2: reused name: exists_lt
           exists x : Real, n < x
           the name is already used at l:1
@@ -174,19 +151,19 @@ test "a type may be declared by a `forall` or have a namespace, and a tag is dro
           suggested name: Data.Word.mul_one
 
       Checked 5 lemmas: 2 reused names.
-      """,
+      """),
   )
 }
 
 test "a lemma that's offered its type leaves the other names for later lemmas" with scenarios {
-  expect_findings(
+  expect_run(
     """
       lemma mul_one (a : Int) : a * 1 = a
       lemma mul_zero (a : Rat) : a * 1 = a
       lemma mul_zero (a : Nat) : a * 1 = a
       lemma mul_add (a) : a * 1 = a
       """,
-    """
+    reported("""
       l:3: reused name: mul_zero
           a * 1 = a
           the name is already used at l:2
@@ -202,7 +179,7 @@ test "a lemma that's offered its type leaves the other names for later lemmas" w
           suggested name: mul_one_eq
 
       Checked 4 lemmas: 1 misleading name, 1 reused name (2 accepted).
-      """,
+      """),
     accepted: """
       misleading mul_zero (x : Rat) : x * 1 = x
       misleading mul_zero (x : Nat) : x * 1 = x
@@ -210,11 +187,9 @@ test "a lemma that's offered its type leaves the other names for later lemmas" w
   )
 }
 
-// Writes the first three lemmas to a and the rest to b, and the entries to ok.
-fn write_files(lemmas: [Text], entries: [Text]) {
-  write_file("a", lemmas[..3].map(line => "lemma {line}\n").join(""))
-  write_file("b", lemmas[3..].map(line => "lemma {line}\n").join(""))
-  write_file("ok", entries.join("\n"))
+fn entry_about_no_type(line: Str) -> Text {
+  (kind, lemma) = line.cut(' ')
+  "{kind} {drawing.about_no_type(lemma else panic("an entry has a lemma"))}"
 }
 
 fn without_suggested_names(ended: CommandResult) -> CommandResult {
@@ -229,9 +204,9 @@ test "types change nothing but the suggested names" (seed: u32) with scenarios {
   named = drawing.random_typed_library(edit rng, model)
   entries = drawing.random_entries(edit rng, named)
   lines = drawing.lines_of(edit rng, named)
-  entry_lines = drawing.lines_of(edit rng, entries.map(entry => entry.named))
-  scenarios.run(main.main, autostart: false, files: [("v", convention.vocabulary_text)], () => {
-    write_files(lines, List.filled_by(entries.size, at => "{entries[at].kind} {entry_lines[at]}"))
+  entry_lines = drawing.entry_lines_of(edit rng, entries)
+  with_files(accepted: entry_lines.join("\n"), vocabulary: convention.vocabulary_text, () => {
+    write_drawn_library(lines)
     ended = run_command("--accepted ok v a b")
     printed.expect_true_report(named, model, ended.stdout, entries)
     expect run_command("--record --accepted ok v a b") == CommandResult {
@@ -239,13 +214,8 @@ test "types change nothing but the suggested names" (seed: u32) with scenarios {
       stdout: printed.record_for(ended.stdout, lines),
     }
 
-    write_files(
-      lines.map(line => drawing.about_no_type(line)),
-      List.filled_by(
-        entries.size,
-        at => "{entries[at].kind} {drawing.about_no_type(entry_lines[at])}",
-      ),
-    )
+    write_drawn_library(lines.map(line => drawing.about_no_type(line)))
+    write_file("ok", entry_lines.map(line => entry_about_no_type(line)).join("\n"))
     expect without_suggested_names(run_command("--accepted ok v a b"))
       == without_suggested_names(ended)
   })

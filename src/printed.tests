@@ -1,4 +1,5 @@
 // Reads the report as its user would, and checks what it says against the model.
+import ./command/harness { place_of }
 import ./convention { Convention, judged_part }
 import ./drawing { Accepted, Named }
 
@@ -15,11 +16,6 @@ fn read_report(text: Str) -> List<Printed> {
     [place, label, name] = lines[0].split_text(": ").list() else return none
     Printed { place, label, name, details: lines[1..].map(line => "{line.trim()}") }
   })
-}
-
-// The first three lemmas are in the file a, and the rest in b.
-fn place_of(at: Int) -> Text {
-  if at < 3 { "a:{at + 1}" } else { "b:{at - 2}" }
 }
 
 table label_of(verdict: Str) -> Str? {
