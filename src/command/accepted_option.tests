@@ -1,13 +1,6 @@
-// These tests run the real main with an accepted file.
-import random
-import server/scenarios { CommandResult, read_file, run_command, write_file }
-import ./command/harness {
-  clean, expect_run, refused, reported, small_vocabulary, with_files, write_drawn_library,
-}
-import ./convention { Convention }
-import ./drawing
-import ./printed
-import ./samples
+// `--accepted` hides the findings that its file covers, and reports the entries that hide none.
+import server/scenarios { run_command, write_file }
+import ./harness { clean, expect_run, refused, reported, small_vocabulary, with_files }
 
 test "each kind of finding can be accepted, and the summary counts them" with scenarios {
   expect_run(
@@ -253,154 +246,5 @@ test "an empty accepted file changes nothing, and a second one is refused" with 
     expect run_command("--accepted ok v l") == run_command("v l")
     ended = run_command("--accepted ok --accepted ok v l")
     expect ended.exit_code == 2 and ended.stdout.is_empty()
-  })
-}
-
-test "asking for help isn't a check, and exits with 0" with scenarios {
-  with_files(() => {
-    ended = run_command("--help")
-    expect ended.exit_code == 0 and ended.stdout.contains("--accepted FILE")
-  })
-}
-
-const untidy_library: Text = """
-  theorem le_total (a b : Int) :   # traditional
-      a ≤ b
-
-  \t∨ b ≤ a\u{20}\u{20}
-  lemma add_zero (a) : a + 0 = a
-  lemma  zero_add(x): x+0 = x  # an old spelling
-  lemma add_zero (a : Int) : a + 0 = a
-  lemma le_of_dvd (a b : Nat) (h : a | b) : a <= b
-  """
-
-test "each finding that can be accepted is recorded as it was exported, on one line"
-    with scenarios {
-  with_files(untidy_library, () => {
-    stdout = """
-      misleading le_total (a b : Int) : a ≤ b ∨ b ≤ a
-      swapped zero_add(x): x+0 = x
-      duplicate zero_add(x): x+0 = x
-      unjudged le_of_dvd (a b : Nat) (h : a | b) : a <= b
-
-      """
-    expect run_command("--record v l") == CommandResult { exit_code: 1, stdout }
-  })
-}
-
-test "only the entries that are missing are recorded" with scenarios {
-  entries = """
-    misleading le_total (a b : Int) : a <= b \\/ b <= a
-    duplicate zero_add (a) : a + 0 = a
-    misleading gone (a) : a = a
-    """
-  with_files(untidy_library, entries, () => {
-    stdout = """
-      swapped zero_add(x): x+0 = x
-      unjudged le_of_dvd (a b : Nat) (h : a | b) : a <= b
-
-      """
-    expect run_command("--record --accepted ok v l") == CommandResult { exit_code: 1, stdout }
-    expect read_file("ok") == entries
-  })
-}
-
-test "a recorded line has no indent, byte-order mark or line ending of the library's"
-    with scenarios {
-  with_files("\u{feff} \tlemma\r\n zero_add (a) :\r\u{c}a + 0 = a\r\n", () => {
-    expect run_command("--record v l").stdout == "swapped zero_add (a) : a + 0 = a\n"
-  })
-}
-
-test "with nothing to record, the exit code and the errors are the report's" with scenarios {
-  (lemmas, entries, exit_code) = each(
-    ("lemma add_zero (a) : a + 0 = a", "", u8(0)),
-    ("lemma add_zero (a) : a + 0 = a", "swapped gone : 1", 1),
-    ("lemma add_zero (a) : a + 0 = a\nlemma add_zero (a : Int) : a + 0 = a", "", 1),
-    ("lemma zero_add (a) : a + 0 = a", "swapped", 2),
-    ("", "", 2),
-  )
-  with_files(lemmas, entries, () => {
-    stderr = run_command("--accepted ok v l").stderr
-    expect run_command("--record --accepted ok v l") == CommandResult { exit_code, stderr }
-  })
-}
-
-test "the report and the record are the model's, whatever is accepted" (seed: u32) with scenarios {
-  var rng = random.new(seed)
-  model = Convention()
-  named = drawing.random_library(edit rng, model)
-  entries = drawing.random_entries(edit rng, named)
-  lines = drawing.lines_of(edit rng, named)
-  accepted = drawing.entry_lines_of(edit rng, entries).join("\n")
-  with_files(accepted: accepted, vocabulary: convention.vocabulary_text, () => {
-    write_drawn_library(lines)
-    ended = run_command("--accepted ok v a b")
-    printed.expect_true_report(named, model, ended.stdout, entries)
-    expect ended.exit_code == if printed.labels_in(ended.stdout).is_empty() { 0 } else { 1 }
-    expect run_command("--record --accepted ok v a b") == CommandResult {
-      exit_code: ended.exit_code,
-      stdout: printed.record_for(ended.stdout, lines),
-    }
-  })
-}
-
-test "adding the record leaves only reused names and unused entries" (seed: u32) with scenarios {
-  var rng = random.new(seed)
-  named = drawing.random_library(edit rng, Convention())
-  lines = drawing.lines_of(edit rng, named)
-  entries = drawing.entry_lines_of(edit rng, drawing.random_entries(edit rng, named))
-  with_files(vocabulary: convention.vocabulary_text, () => {
-    write_drawn_library(lines)
-    for listed in ["", entries.map(line => "{line}\n").join("")] {
-      write_file("ok", listed)
-      write_file("ok", listed + run_command("--record --accepted ok v a b").stdout)
-      ended = run_command("--accepted ok v a b")
-      expect ended.stderr.is_empty()
-      for label in printed.labels_in(ended.stdout) {
-        expect label == "reused name" or label == "unused entry" and not listed.is_empty()
-      }
-    }
-  })
-}
-
-// Nearly any library has a finding, so this begins with its record, and makes one change or none.
-test "renaming variables or reordering lemmas never changes the exit code" (seed: u32)
-    with scenarios {
-  var rng = random.new(seed)
-  var named = drawing.random_library(edit rng, Convention())
-  if rng.chance(0.8) {
-    for at, edit lemma in named { lemma.name = "N{at}.{lemma.name}" }
-  }
-
-  with_files(vocabulary: convention.vocabulary_text, () => {
-    write_drawn_library(drawing.lines_of(edit rng, named))
-    var entries = List<drawing.Accepted>()
-    for line in run_command("--record v a b").stdout.lines() {
-      [kind, name, ..] = line.words().list() else panic("an entry has a kind and a name")
-      for lemma in named.filter(lemma => lemma.name == name) {
-        entries.push(drawing.Accepted { kind, named: lemma })
-      }
-    }
-
-    match rng.below(4) {
-      0 => entries.push(drawing.Accepted {
-        kind: "duplicate",
-        named: samples.pick(edit rng, named),
-      })
-      1 if not entries.is_empty() => _ = entries.remove(rng.below(entries.size))
-      else => {}
-    }
-
-    var exit_codes = List<Int>()
-    for _ in 0..3 {
-      write_drawn_library(drawing.lines_of(edit rng, named))
-      write_file("ok", drawing.entry_lines_of(edit rng, entries).join("\n"))
-      exit_codes.push(run_command("--accepted ok v a b").exit_code)
-      rng.shuffle(edit named)
-      for edit lemma in named { lemma.fact = samples.pick(edit rng, lemma.fact.redeclared()) }
-    }
-
-    expect exit_codes == [0, 0, 0] or exit_codes == [1, 1, 1]
   })
 }

@@ -1,7 +1,7 @@
 // Reads the report as its user would, and checks what it says against the model.
-import ./command/harness { place_of }
-import ./convention { Convention, judged_part }
-import ./drawing { Accepted, Named }
+import ../convention { Convention, judged_part }
+import ../drawing { Accepted, Named }
+import ./harness { place_of }
 
 // `details` has the indented lines, beginning with the statement.
 type Printed { place: Text, label: Text, name: Text, details: List<Text> }

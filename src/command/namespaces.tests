@@ -1,9 +1,9 @@
-// These tests run the real main on libraries that prove one fact for several types.
+// A lemma that proves one fact for another type is offered that type as a namespace.
 import random
 import server/scenarios { CommandResult, run_command, write_file }
-import ./command/harness { expect_run, reported, with_files, write_drawn_library }
-import ./convention { Convention }
-import ./drawing
+import ../convention { Convention }
+import ../drawing
+import ./harness { expect_run, reported, with_files, write_drawn_library }
 import ./printed
 
 test "a reused name is offered its lemma's type as a namespace" with scenarios {
