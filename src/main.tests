@@ -1,8 +1,8 @@
-// How a run ends when there's nothing to check, or its input can't be read. The other tests of the
-// whole command are in command/, with a file for each subject.
+// How a run ends when its files are empty, oddly laid out or damaged. The other tests of the whole
+// command are in command/, with a file for each subject.
 import server/scenarios { run_command, write_file }
 import ./helpers { mathlib_text }
-import ./command/harness { refused, with_files }
+import ./command/harness { expect_run, refused, reported, with_files }
 
 test "asking for help isn't a check, and exits with 0" with scenarios {
   with_files(() => {
@@ -57,6 +57,30 @@ test "a library passes only if some file has a lemma, and a mistake is said firs
       expect ended.stdout.contains("Checked {count} lemma") and ended.stderr.is_empty()
     }
   })
+}
+
+test "a byte-order mark, a first indent and mixed line endings are all read" with scenarios {
+  expect_run(
+    "\u{feff}  lemma of_not_not (p) :\r\n  ~~p -> p\rlemma id (p) : p -> p # why\r\n"
+      + "theorem id' (q) : q → q\r",
+    reported("""
+      l:3: unjudged name: id
+          p -> p
+          the vocabulary gives no name for this statement
+
+      l:4: unjudged name: id'
+          q -> q
+          the vocabulary gives no name for this statement
+
+      l:4: duplicate: id'
+          q -> q
+          repeats id at l:3
+          p -> p
+          after renaming q to p
+
+      Checked 3 lemmas: 2 unjudged names, 1 duplicate.
+      """),
+  )
 }
 
 const example_library: Str = embed "../examples/algebra.lemmas"

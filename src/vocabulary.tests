@@ -156,6 +156,22 @@ test "a mistake in a pattern or a law is reported" {
   ]
 }
 
+test "a pattern with several mistakes is refused for its quantifier, then its name, then its shape" {
+  lines = [
+    `pattern {b} (a) : 0 < a -> forall x : Nat, a`,
+    `pattern {b} (a) : 0 < a -> forall x, a`,
+    `pattern {b} (a) : 0 < a -> a`,
+    `pattern x (a) : 0 < a -> a`,
+  ]
+  expect mistakes_in(lines.join("\n")) == [
+    "v:1:1: a pattern or a law can't have types or inner quantifiers",
+    "v:2:1: a pattern or a law can't have types or inner quantifiers, "
+      + "and only a law can begin with `forall`",
+    "v:3:9: expected words, and the statement's variables in braces",
+    "v:4:1: only a law can have assumptions",
+  ]
+}
+
 // Each of these goes around an expression, in place of its `?`. A lemma declares its own variables
 // where `is_own` is true of all the layers down to and including the quantifier.
 table Layer   | code: Str        | is_own: Bool | is_quantifier: Bool {

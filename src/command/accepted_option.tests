@@ -80,6 +80,26 @@ test "an accepted name is still taken, and can still be called exchanged" with s
   )
 }
 
+test "an accepted name with the wrong side is called exchanged too" with scenarios {
+  expect_run(
+    """
+      lemma min_le_left (a b) : min(a, b) <= b
+      lemma min_le_right (a b) : min(a, b) <= a
+      """,
+    reported("""
+      l:2: swapped variant: min_le_right
+          min(a, b) <= a
+          after `min_le` the name says `right`, but the statement has
+            `left` for: min(a, b) <= a
+          `min_le_left` is taken at l:1, and the two lemmas have each other's names
+          suggested name: min_le_left'
+
+      Checked 2 lemmas: 1 swapped variant (1 accepted).
+      """),
+    accepted: "swapped min_le_left (x y) : min(x, y) <= y",
+  )
+}
+
 test "an alias that comes first isn't the original" with scenarios {
   expect_run(
     """

@@ -78,3 +78,22 @@ test "variables that share a name are told apart where it matters" with scenario
     vocabulary: mathlib_text,
   )
 }
+
+test "a renaming names the original's variables as they're shown" with scenarios {
+  expect_run(
+    """
+      lemma lt_of_lt_of_pos (a b) : a < b -> forall a, 0 < a -> a < b
+      lemma lt_of_pos_of_lt (x y z) : 0 < z -> x < y -> z < y
+      """,
+    reported("""
+      l:2: duplicate: lt_of_pos_of_lt
+          0 < z -> x < y -> z < y
+          repeats lt_of_lt_of_pos at l:1
+          a < b -> 0 < a#2 -> a#2 < b
+          after renaming x to a, y to b, z to a#2
+          with its assumptions in the order 2, 1
+
+      Checked 2 lemmas: 1 duplicate.
+      """),
+  )
+}

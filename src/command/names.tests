@@ -82,6 +82,22 @@ test "each kind of swap is shown, and exchanged names are pointed out" with scen
   )
 }
 
+test "assumptions that are out of order by more than one exchange are misleading" with scenarios {
+  expect_run(
+    """
+      lemma lt_of_le_of_pos_of_lt (a b c) : 0 < a -> a < b -> b <= c -> a < c
+      """,
+    reported("""
+      l:1: misleading name: lt_of_le_of_pos_of_lt
+          0 < a -> a < b -> b <= c -> a < c
+          after `lt_of_le` the name says `of`, but the statement has nothing more
+          suggested name: lt_of_pos_of_lt_of_le
+
+      Checked 1 lemma: 1 misleading name.
+      """),
+  )
+}
+
 test "an `of` in a symbol's words isn't taken for an assumption" with scenarios {
   with_files(vocabulary: "{mathlib_text}symbol ofNat of_nat\nsymbol ofInt of_int", () => {
     write_file(

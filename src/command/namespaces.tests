@@ -128,6 +128,63 @@ test "nor is one with the same type, a namespace of its own or a best name that'
   )
 }
 
+test "no type is offered if no lemma has the best name yet" with scenarios {
+  expect_run(
+    """
+      lemma mul_zero (a : Int) : a * 1 = a
+      lemma one_mul (a : Nat) : a * 1 = a
+      lemma mul_add (a : Real) : a * 1 = a
+      """,
+    reported("""
+      l:1: misleading name: mul_zero
+          a * 1 = a
+          after `mul` the name says `zero`, but the statement has
+            `one` for: 1
+            `eq` for: a * 1 = a
+          suggested name: mul_one
+
+      l:2: swapped variant: one_mul
+          a * 1 = a
+          the name has the operands the other way round in: a * 1
+          suggested name: mul_one_eq
+
+      l:3: misleading name: mul_add
+          a * 1 = a
+          after `mul` the name says `add`, but the statement has
+            `one` for: 1
+            `eq` for: a * 1 = a
+          suggested name: mul_one'
+
+      Checked 3 lemmas: 2 misleading names, 1 swapped variant.
+      """),
+  )
+}
+
+test "no type is offered if that name is taken too" with scenarios {
+  expect_run(
+    """
+      lemma mul_one (a : Int) : a * 1 = a
+      lemma mul_one (a : Nat) : a * 1 = a
+      lemma mul_one (a) : a * 1 = a
+      lemma Nat.mul_one (a : Rat) : a * 1 = a
+      lemma mul_one' (a : Real) : a * 1 = a
+      """,
+    reported("""
+      l:2: reused name: mul_one
+          a * 1 = a
+          the name is already used at l:1
+          suggested name: mul_one_eq
+
+      l:3: reused name: mul_one
+          a * 1 = a
+          the name is already used at l:1
+          suggested name: mul_one'2
+
+      Checked 5 lemmas: 2 reused names.
+      """),
+  )
+}
+
 test "a type may be declared by a `forall` or have a namespace, and a tag is dropped"
     with scenarios {
   expect_run(

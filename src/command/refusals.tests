@@ -95,3 +95,19 @@ test "a pattern that begins with `forall` gives exit code 2" with scenarios {
     pattern all_\{p} (p) : forall x, p(x)
     """)
 }
+
+test "a pattern with an assumption gives exit code 2" with scenarios {
+  expect_run(
+    "lemma add_zero (a) : a + 0 = a",
+    refused("v:1:1: only a law can have assumptions"),
+    vocabulary: "pattern weak (a) : 0 < a -> 0 <= a",
+  )
+}
+
+test "a variable with an underscore can't be used in a law's name" with scenarios {
+  expect_run(
+    "lemma add_zero (a) : a + 0 = a",
+    refused("v:1:5: expected words, and the statement's variables in braces"),
+    vocabulary: `law {my_op}_idem (my_op a) : my_op(a, a) = a`,
+  )
+}
