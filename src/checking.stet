@@ -9,15 +9,17 @@ import ./vocabulary { Vocabulary }
 
 pub data Review {
   verdict: Verdict,
-  is_accepted: Bool,    // The verdict is a finding, and an entry accepts it.
   namesake: Size?,      // An earlier lemma that has the very same name.
   natural_name: Text?,  // The name that it would be given, if every name were free.
   suggestion: Text?,
 }
 
-// A lemma needs another name if its own is wrong, or is an earlier lemma's.
-spec fn needs_name(verdict: Verdict, is_name_taken: Bool) -> Bool {
-  verdict.is_judged() and (verdict is not :passes or is_name_taken)
+// A name that was judged has to change if it's an earlier lemma's, or if it's wrong and no entry
+// accepts that.
+pub spec fn needs_name(review: Review, at: Size, coverage: Coverage) -> Bool {
+  review.verdict.is_judged()
+    and (review.namesake is not none
+      or review.verdict.kind() is some(kind) and not coverage.has(at, kind))
 }
 
 pub spec fn is_name_reused(lemmas: [Lemma], at: Size) -> Bool {
@@ -56,22 +58,15 @@ pub fn review_names(lemmas: [Lemma], vocabulary: Vocabulary, coverage: Coverage)
     review.verdict == verdicts.judge(lemmas[at].name, lemmas[at].statement, vocabulary)
   }
 
-  claim every at, review in result {
-    review.is_accepted == (review.verdict.kind() is some(kind) and coverage.has(at, kind))
-  }
-
   // Every reused name is noticed, and traced to a lemma that has it.
   claim every at, review in result { (review.namesake is not none) == is_name_reused(lemmas, at) }
   claim every at, review in result {
     if review.namesake is some(earlier) { earlier < at and lemmas[earlier].name == lemmas[at].name }
   }
 
-  // Each lemma that needs another name is offered one, and no other lemma is. A name that's
-  // accepted is kept, unless it's reused.
-  claim every review in result {
-    (review.suggestion is not none)
-      == (needs_name(review.verdict, review.namesake is not none)
-        and (not review.is_accepted or review.namesake is not none))
+  // Each lemma that needs another name is offered one, and no other lemma is.
+  claim every at, review in result {
+    (review.suggestion is not none) == needs_name(review, at, coverage)
   }
 
   // A suggested name passes the convention.
@@ -139,13 +134,7 @@ pub fn review_names(lemmas: [Lemma], vocabulary: Vocabulary, coverage: Coverage)
       suggestion = name
     }
 
-    reviews.push(Review {
-      verdict,
-      is_accepted,
-      namesake,
-      natural_name: candidates.first(),
-      suggestion,
-    })
+    reviews.push(Review { verdict, namesake, natural_name: candidates.first(), suggestion })
   }
 
   reviews
@@ -160,7 +149,8 @@ fn candidate_names(
   vocabulary: Vocabulary,
 ) -> List<Text> {
   proved require verdict == verdicts.judge(lemma.name, lemma.statement, vocabulary)
-  claim (not result.is_empty()) == needs_name(verdict, is_name_taken)
+  claim (not result.is_empty())
+    == (verdict.is_judged() and (verdict is not :passes or is_name_taken))
   claim every name in result { name.starts_with(names.split(lemma.name).namespace) }
 
   name = names.split(lemma.name)

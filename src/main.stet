@@ -4,10 +4,9 @@ import io
 import printf
 import system
 import ./accepted { Entry }
-import ./checking
-import ./covering
-import ./duplicates
+import ./findings
 import ./library { Lemma }
+import ./record
 import ./report
 import ./vocabulary { Vocabulary }
 
@@ -43,7 +42,7 @@ fn main() -> u8 {
 
 fn run(options: Options) -> Outcome {
   // There is no report unless every entry was read.
-  claim before report.write_report(_, _, _, _, _) {
+  claim before write_output(_, _) {
     (every library.read_lemmas(_, _, _, _) returned found { found.is_empty() })
       and (every vocabulary.read_vocabulary(_, _, _) returned found { found.is_empty() })
       and (every accepted.read_entries(_, _, _, _) returned found { found.is_empty() })
@@ -60,7 +59,7 @@ fn run(options: Options) -> Outcome {
 
   // A run that checked no lemma never exits with 0.
   claim if succeeds and result.exit_code == 0 {
-    any checking.review_names(checked, _, _) returned _ { not checked.is_empty() }
+    any findings.check(given, _, _) returned _ { not given.is_empty() }
   }
 
   // Files that could be opened are refused only for a mistake, or if they have no lemma between
@@ -73,21 +72,13 @@ fn run(options: Options) -> Outcome {
   }
 
   // The report is about the very lemmas that were checked, and it's all that is printed.
-  claim before report.write_report(reported, reviewed, repeated, covered, _) {
-    (any covering.find_coverage(checked, _) returned answer {
-      checked == reported and answer == covered
-    })
-      and (any checking.review_names(checked, _, given) returned answer {
-        checked == reported and given == covered and answer == reviewed
-      })
-      and (any duplicates.find_repeats(checked, given) returned answer {
-        checked == reported and given == covered and answer == repeated
-      })
+  claim before write_output(reported, _) {
+    any findings.check(_, _, _) returned answer { reported == answer.findings() }
   }
 
   claim if succeeds and result is :clean | :findings {
-    any report.write_report(_, _, _, _, _) returned answer {
-      io.printed() == answer.text.bytes and (result is :findings) == answer.has_findings
+    any write_output(reported, _) returned answer {
+      io.printed() == answer.bytes and (result is :clean) == reported.shown.is_empty()
     }
   }
 
@@ -122,16 +113,21 @@ fn run(options: Options) -> Outcome {
     return :bad_input
   }
 
-  coverage = covering.find_coverage(lemmas, entries)
-  reviews = checking.review_names(lemmas, convention, coverage)
-  repeats = duplicates.find_repeats(lemmas, coverage)
-  written = report.write_report(lemmas, reviews, repeats, coverage, options.record)
-  io.with_stdout(add => add(written.text)) catch e {
+  checked = findings.check(lemmas, convention, entries)
+  results = checked.findings()
+  output = write_output(results, options.record)
+  io.with_stdout(add => add(output)) catch e {
     Log.line("lemma-names: the report is incomplete: {e}")
     return :lost_output
   }
 
-  if written.has_findings { :findings } else { :clean }
+  if results.shown.is_empty() { :clean } else { :findings }
+}
+
+fn write_output(found: findings.Findings, is_record: Bool) -> Text {
+  claim result == if is_record { record.write_record(found) } else { report.write_report(found) }
+
+  if is_record { record.write_record(found) } else { report.write_report(found) }
 }
 
 spec fn has_path_of(files: [cli.File], file: cli.File) -> Bool {

@@ -19,6 +19,8 @@ pub spec fn Verdict.is_judged(self) -> Bool { self is not :unknown_symbols(_) | 
 
 // The kind of finding that the verdict is, unless the name passes.
 pub fn Verdict.kind(self) -> Kind? {
+  claim (result is none) == (self is :passes)
+
   match self {
     :passes => none
     :misleading(_) => :misleading
