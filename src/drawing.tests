@@ -1,9 +1,8 @@
 // Draws lemmas for the model of the convention. Their statements are often instances of its laws
 // and patterns, and their names are right or nearly so.
 import random
-import ./checking
 import ./convention { Convention, Names, Shape }
-import ./helpers { lemmas_of, no_coverage, vocabulary_of, words_of }
+import ./helpers { lemmas_of, proposals_for, vocabulary_of, words_of }
 import ./propositions { as_meant, is_proposition }
 import ./samples { Fact, Tree, Visible, pick }
 
@@ -140,11 +139,8 @@ pub fn random_library(edit rng: random.Rng, model: Convention) -> List<Named> {
 pub fn random_typed_library(edit rng: random.Rng, model: Convention) -> List<Named> {
   facts = List.filled_by(2, _ => random_statement(edit rng, model))
   lemmas = lemmas_of(facts.map(fact => "x {fact.written(edit rng)}"))
-  best_names = checking.review_names(
-    lemmas,
-    vocabulary_of(convention.vocabulary_text),
-    no_coverage(),
-  ).map(review => review.natural_name else "add")
+  best_names = proposals_for(lemmas, vocabulary_of(convention.vocabulary_text))
+    .map(proposal => proposal.best_name else "add")
   var library = List<Named>()
   for _ in 0..6 {
     var fact = pick(edit rng, facts)

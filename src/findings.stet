@@ -7,6 +7,7 @@ import ./duplicates { Repeat }
 import ./kinds { Kind }
 import ./library { Lemma }
 import ./matching { Match }
+import ./suggesting { Proposal }
 import ./verdicts { Verdict }
 import ./vocabulary { Vocabulary }
 
@@ -36,16 +37,19 @@ pub data Rival { lemma: read Lemma, are_names_exchanged: Bool }
 // `shown` is in the report's order, and leaves out the findings that are accepted.
 pub data Findings { shown: List<Finding>, lemma_count: Size, accepted_count: Size }
 
-// A library, and all that was found out about it. There is a review and a repeat for each lemma.
+// A library, and all that was found out about it. Each list has an item for each lemma.
 pub type Checked {
   pub readonly lemmas: [Lemma],
   pub readonly coverage: Coverage,
   pub readonly reviews: List<Review>,
+  pub readonly proposals: List<Proposal>,
   pub readonly repeats: List<Repeat?>,
 }
-  claim @reviews.size == @lemmas.size and @repeats.size == @lemmas.size
-  claim every at, review in @reviews {
-    review.suggestion is none or checking.needs_name(review, at, @coverage)
+  claim @reviews.size == @lemmas.size
+    and @proposals.size == @lemmas.size
+    and @repeats.size == @lemmas.size
+  claim every at, proposal in @proposals {
+    proposal.suggestion is none or suggesting.needs_name(@reviews[at], at, @coverage)
   }
 
   claim every at, entry in @repeats {
@@ -58,13 +62,16 @@ pub fn check(lemmas: [Lemma], vocabulary: Vocabulary, take entries: List<Entry>)
   // Each answer is about these very lemmas.
   claim result.lemmas == lemmas
   claim result.coverage == covering.find_coverage(lemmas, old entries)
-  claim result.reviews == checking.review_names(lemmas, vocabulary, result.coverage)
+  claim result.reviews == checking.review_names(lemmas, vocabulary)
+  claim result.proposals
+    == suggesting.suggest_names(lemmas, result.reviews, vocabulary, result.coverage)
   claim result.repeats == duplicates.find_repeats(lemmas, result.coverage)
 
   coverage = covering.find_coverage(lemmas, entries)
-  reviews = checking.review_names(lemmas, vocabulary, coverage)
+  reviews = checking.review_names(lemmas, vocabulary)
+  proposals = suggesting.suggest_names(lemmas, reviews, vocabulary, coverage)
   repeats = duplicates.find_repeats(lemmas, coverage)
-  Checked { lemmas, coverage, reviews, repeats }
+  Checked { lemmas, coverage, reviews, proposals, repeats }
 }
 
 // Whether a lemma has a finding of this kind, be it accepted or not.
@@ -118,8 +125,8 @@ fn Checked.lemma_findings(self) -> List<Finding> {
   }
 
   // Each suggestion is given letter for letter, under its own lemma.
-  claim every at, review in @reviews {
-    if review.suggestion is some(name) {
+  claim every at, proposal in @proposals {
+    if proposal.suggestion is some(name) {
       any finding in result {
         finding.lemma == @lemmas[at] and finding.advice?.suggestion == name
       }
@@ -162,7 +169,7 @@ fn Checked.name_findings(self, at: Size, owners: Map<Text, Size>) -> List<Findin
       == (kind is not :duplicate and @is_shown(at, kind))
   }
 
-  claim if @reviews[at].suggestion is some(name) {
+  claim if @proposals[at].suggestion is some(name) {
     result.last() is some(finding) and finding.advice?.suggestion == name
   }
 
@@ -177,7 +184,7 @@ fn Checked.name_findings(self, at: Size, owners: Map<Text, Size>) -> List<Findin
     findings.push(Finding { kind: :reused_name, lemma, cause: :name_used_by(@lemmas[earlier]) })
   }
 
-  if review.suggestion is some(suggestion) {
+  if @proposals[at].suggestion is some(suggestion) {
     findings[findings.size - 1].advice = Advice { suggestion, rival: @rival_of(at, owners) }
   }
 
@@ -189,11 +196,11 @@ fn Checked.rival_of(self, at: Size, owners: Map<Text, Size>) -> Rival? {
   from self
 
   name = @lemmas[at].name
-  best_name = try @reviews[at].natural_name
+  best_name = try @proposals[at].best_name
   if best_name == name { return none }
   owner = try owners.get(best_name)
   are_names_exchanged =
-    @reviews[owner].verdict is not :passes and @reviews[owner].natural_name == name
+    @reviews[owner].verdict is not :passes and @proposals[owner].best_name == name
   Rival { lemma: @lemmas[owner], are_names_exchanged }
 }
 

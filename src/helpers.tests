@@ -1,10 +1,12 @@
 import scan
 import ./accepted { Entry }
+import ./checking
 import ./covering { Coverage }
 import ./grammar
 import ./library { Lemma }
 import ./notation
 import ./reading { Mismatch }
+import ./suggesting { Proposal }
 import ./terms { Statement }
 import ./verdicts { Verdict }
 import ./vocabulary { Vocabulary }
@@ -42,6 +44,10 @@ pub fn entries_of(lines: [Text]) -> List<Entry> {
 }
 
 pub fn no_coverage() -> Coverage { covering.find_coverage([], []) }
+
+pub fn proposals_for(lemmas: [Lemma], words: Vocabulary) -> List<Proposal> {
+  suggesting.suggest_names(lemmas, checking.review_names(lemmas, words), words, no_coverage())
+}
 
 // All of a verdict but its terms, as the model of the convention words it.
 pub fn outline(verdict: Verdict) -> Text {

@@ -5,7 +5,7 @@ import ./convention { Convention, judged_part, namespace_of }
 import ./covering
 import ./drawing { Named }
 import ./duplicates
-import ./helpers { entries_of, lemmas_of, no_coverage, outline, vocabulary_of }
+import ./helpers { entries_of, lemmas_of, no_coverage, outline, proposals_for, vocabulary_of }
 import ./kinds { Kind }
 import ./propositions
 import ./samples
@@ -21,12 +21,18 @@ test "a variable is an assumption just when the model says, whatever it's called
 }
 
 fn reviews_of(lines: [Text]) -> List<checking.Review> {
-  checking.review_names(lemmas_of(lines), vocabulary_of(convention.vocabulary_text), no_coverage())
+  checking.review_names(lemmas_of(lines), vocabulary_of(convention.vocabulary_text))
+}
+
+fn suggestions_for(lines: [Text]) -> List<Text?> {
+  proposals_for(lemmas_of(lines), vocabulary_of(convention.vocabulary_text))
+    .map(proposal => proposal.suggestion)
 }
 
 // `lines` has the lemmas as they're written.
 fn expect_true_reviews(named: [Named], lines: [Text], model: Convention) {
   var used = named.map(lemma => lemma.name)
+  suggestions = suggestions_for(lines)
   for at, review in reviews_of(lines) {
     Named { name, fact } = named[at]
     all_names = model.names(fact)
@@ -35,13 +41,13 @@ fn expect_true_reviews(named: [Named], lines: [Text], model: Convention) {
     expect review.namesake == used[..at].find(name)
     is_unjudged = verdict.starts_with("unknown") or verdict == "nothing"
     can_keep_name = verdict == "passes" and not used[..at].has(name)
-    expect (review.suggestion is none) == (is_unjudged or can_keep_name)
-    suggestion = review.suggestion else continue
+    expect (suggestions[at] is none) == (is_unjudged or can_keep_name)
+    suggestion = suggestions[at] else continue
     expect model.verdict(judged_part(suggestion), fact, all_names) == "passes"
     expect not used.has(suggestion)
 
     // Alone, a lemma is offered its best name, unless its own will do.
-    best = reviews_of([lines[at]])[0].suggestion else "{namespace_of(name)}{judged_part(name)}"
+    best = suggestions_for([lines[at]])[0] else "{namespace_of(name)}{judged_part(name)}"
     if drawing.typed_name(named[at], best, named) is some(typed) and not used.has(typed) {
       expect suggestion == typed
     } else {
@@ -78,7 +84,7 @@ test "the other suggestions are as if no lemma were about a type" (seed: u32) {
   var rng = random.new(seed)
   named = drawing.random_typed_library(edit rng, Convention())
   lines = drawing.lines_of(edit rng, named)
-  var expected = reviews_of(lines).map(review => review.suggestion)
+  var expected = suggestions_for(lines)
   var untyped = lines.map(line => drawing.about_no_type(line))
   for at, lemma in named {
     suggestion = copy expected[at] else continue
@@ -88,23 +94,21 @@ test "the other suggestions are as if no lemma were about a type" (seed: u32) {
     expected[at] = none
   }
 
-  expect reviews_of(untyped)[..named.size].map(review => review.suggestion) == expected
+  expect suggestions_for(untyped)[..named.size] == expected
 }
 
 // The variables are declared in another order too, so that they get other numbers.
 test "renaming variables changes no verdict, suggestion or duplicate" (seed: u32) {
   var rng = random.new(seed)
   var named = drawing.random_library(edit rng, Convention())
-  plain = lemmas_of(drawing.lines_of(edit rng, named))
+  plain = drawing.lines_of(edit rng, named)
   for edit lemma in named { lemma.fact = samples.pick(edit rng, lemma.fact.redeclared()) }
-  renamed = lemmas_of(drawing.lines_of(edit rng, named))
-  words = vocabulary_of(convention.vocabulary_text)
-  expect checking.review_names(renamed, words, no_coverage())
-      .map(each => (outline(each.verdict), each.suggestion))
-    == checking.review_names(plain, words, no_coverage())
-      .map(each => (outline(each.verdict), each.suggestion))
-  expect duplicates.find_repeats(renamed, no_coverage()).map(repeat => repeat?.original)
-    == duplicates.find_repeats(plain, no_coverage()).map(repeat => repeat?.original)
+  renamed = drawing.lines_of(edit rng, named)
+  expect reviews_of(renamed).map(review => outline(review.verdict))
+    == reviews_of(plain).map(review => outline(review.verdict))
+  expect suggestions_for(renamed) == suggestions_for(plain)
+  expect duplicates.find_repeats(lemmas_of(renamed), no_coverage()).map(repeat => repeat?.original)
+    == duplicates.find_repeats(lemmas_of(plain), no_coverage()).map(repeat => repeat?.original)
 }
 
 test "each lemma is a duplicate of the first that the model finds the same" (seed: u32) {

@@ -1,7 +1,7 @@
-import ./helpers { lemmas_of, mathlib, no_coverage }
+import ./helpers { lemmas_of, mathlib, proposals_for }
 
 fn suggestions(lines: List<Text>) -> List<Text?> {
-  review_names(lemmas_of(lines), mathlib(), no_coverage()).map(review => review.suggestion)
+  proposals_for(lemmas_of(lines), mathlib()).map(proposal => proposal.suggestion)
 }
 
 test "only a name that needs it gets a suggestion, which keeps its namespace" {
@@ -28,13 +28,10 @@ test "once the natural names run out, tags that are free are used" {
 }
 
 test "the second lemma with a name is given another" {
-  reviews = review_names(
-    lemmas_of(["add_le (a b) : a + b <= b", "add_le (a b) : a + 0 <= b"]),
-    mathlib(),
-    no_coverage(),
-  )
+  lines: List<Text> = ["add_le (a b) : a + b <= b", "add_le (a b) : a + 0 <= b"]
+  reviews = checking.review_names(lemmas_of(lines), mathlib())
   expect reviews.map(review => review.namesake) == [none, 0]
-  expect reviews.map(review => review.suggestion) == [none, "add_zero_le"]
+  expect suggestions(lines) == [none, "add_zero_le"]
 }
 
 fn mul_one(name: Str, kind: Str) -> Text { "{name} (a : {kind}) : a * 1 = a" }
