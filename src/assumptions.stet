@@ -23,8 +23,10 @@ fn find_names(statement: Statement, predicates: Set<Text>) -> Set<Size> {
   survey.add(statement.conclusion)
   var names = Set<Size>()
   for premise in statement.premises {
-    :apply(:declaration, [:variable(number), kind]) = premise else continue
-    if not survey.variables[number].is_used and survey.is_proposition(kind) { names.add(number) }
+    :apply(:declaration, [:variable(number), type_term]) = premise else continue
+    if not survey.variables[number].is_used and survey.is_proposition(type_term) {
+      names.add(number)
+    }
   }
 
   names
@@ -38,20 +40,20 @@ type Survey { predicates: read Set<Text>, variables: List<Usage> }
 fn Survey.add(edit self, term: Term) {
   match term {
     :variable(number) => @variables[number].is_used = true
-    :apply(:declaration, [:variable(number), kind]) => {
-      @variables[number].is_predicate = is_prop(kind) or returns_prop(kind)
-      @add(kind)
+    :apply(:declaration, [:variable(number), type_term]) => {
+      @variables[number].is_predicate = is_prop(type_term) or returns_prop(type_term)
+      @add(type_term)
     }
     :apply(:declaration, _) => {}
     :apply(_, operands) => for operand in operands { @add(operand) }
   }
 }
 
-fn is_prop(kind: Term) -> Bool { kind is :apply(:constant("Prop"), []) }
+fn is_prop(type_term: Term) -> Bool { type_term is :apply(:constant("Prop"), []) }
 
 // Whether the type ends in `-> Prop`.
-fn returns_prop(kind: Term) -> Bool {
-  match kind {
+fn returns_prop(type_term: Term) -> Bool {
+  match type_term {
     :apply(:operator(:implies), [_, last]) => is_prop(last) or returns_prop(last)
     :apply(:binder(:universal), [_, last]) => returns_prop(last)
     else => false
@@ -102,8 +104,8 @@ fn Renumbering.without(dropped: Set<Size>, variable_count: Size) -> Renumbering 
 
 // The premise is what it was, or else it's the type of a variable that was dropped.
 spec fn stands_for(premise: Term, was: Term, kept: [Size]) -> Bool {
-  if was is :apply(:declaration, [:variable(number), kind]) and not kept.has(number) {
-    renames_to(premise, kind, kept)
+  if was is :apply(:declaration, [:variable(number), type_term]) and not kept.has(number) {
+    renames_to(premise, type_term, kept)
   } else {
     renames_to(premise, was, kept)
   }
@@ -138,8 +140,9 @@ fn Renumbering.rewrite(self, written: Written) -> Written {
 fn Renumbering.rewrite_premise(self, premise: Term) -> Term {
   claim stands_for(result, premise, @kept)
 
-  if premise is :apply(:declaration, [:variable(number), kind]) and not @new_numbers.has(number) {
-    return @rewrite_term(kind)
+  if premise is :apply(:declaration, [:variable(number), type_term])
+      and not @new_numbers.has(number) {
+    return @rewrite_term(type_term)
   }
 
   @rewrite_term(premise)

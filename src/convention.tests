@@ -251,8 +251,8 @@ pub fn judged_part(name: Str) -> Str { name.trim_prefix(namespace_of(name)).cut(
 // The type that a lemma is about.
 pub fn subject_of(fact: Fact) -> Text? {
   first = try fact.types.first()
-  some(:node(kind, [])) = first else return none
-  if kind[0].is_digit() or fact.types.any(other => other != first) { none } else { kind }
+  some(:node(type_name, [])) = first else return none
+  if type_name[0].is_digit() or fact.types.any(other => other != first) { none } else { type_name }
 }
 
 // Tries every renaming. The order of assumptions doesn't matter, but how often each occurs does.

@@ -144,11 +144,11 @@ pub fn random_typed_library(edit rng: random.Rng, model: Convention) -> List<Nam
   var library = List<Named>()
   for _ in 0..6 {
     var fact = pick(edit rng, facts)
-    kinds: List<Text> = ["Nat", "Nat", "Int", "Data.Word"]
-    (kind, is_mixed) = (pick(edit rng, kinds), rng.chance(0.25))
+    type_names: List<Text> = ["Nat", "Nat", "Int", "Data.Word"]
+    (type_name, is_mixed) = (pick(edit rng, type_names), rng.chance(0.25))
     for edit declared in fact.types {
       if is_mixed and rng.chance(0.5) { continue }
-      declared = Tree.node(if is_mixed { pick(edit rng, kinds) } else { kind }, [])
+      declared = Tree.node(if is_mixed { pick(edit rng, type_names) } else { type_name }, [])
     }
 
     fact = as_meant(fact)
@@ -166,12 +166,12 @@ pub fn random_typed_library(edit rng: random.Rng, model: Convention) -> List<Nam
   library
 }
 
-// The plain model of the name that a lemma's type would give it. `best` is its best name.
-pub fn typed_name(lemma: Named, best: Str, library: [Named]) -> Text? {
+// The plain model of the name that a lemma's type would give it.
+pub fn typed_name(lemma: Named, best_name: Str, library: [Named]) -> Text? {
   if not convention.namespace_of(lemma.name).is_empty() { return none }
-  kind = try convention.subject_of(lemma.fact)
-  owner = try library.first_where(other => other.name == best)
-  if convention.subject_of(owner.fact) == kind { none } else { "{kind}.{best}" }
+  type_name = try convention.subject_of(lemma.fact)
+  owner = try library.first_where(other => other.name == best_name)
+  if convention.subject_of(owner.fact) == type_name { none } else { "{type_name}.{best_name}" }
 }
 
 // Writes each lemma, with new names for its variables, but without the word `lemma`. Assumptions

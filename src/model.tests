@@ -47,8 +47,8 @@ fn expect_true_reviews(named: [Named], lines: [Text], model: Convention) {
     expect not used.has(suggestion)
 
     // Alone, a lemma is offered its best name, unless its own will do.
-    best = suggestions_for([lines[at]])[0] else "{namespace_of(name)}{judged_part(name)}"
-    if drawing.typed_name(named[at], best, named) is some(typed) and not used.has(typed) {
+    best_name = suggestions_for([lines[at]])[0] else "{namespace_of(name)}{judged_part(name)}"
+    if drawing.typed_name(named[at], best_name, named) is some(typed) and not used.has(typed) {
       expect suggestion == typed
     } else {
       expect namespace_of(suggestion) == namespace_of(name)

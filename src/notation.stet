@@ -117,10 +117,11 @@ fn is_within(term: Term, height: Int) -> Bool {
   height > 0 and operands.all(operand => is_within(operand, height - 1))
 }
 
-fn check_sharing(kind: Term, count: Size, start: scan.Scanner) fails scan.ParseError | TooDeep {
+fn check_sharing(type_term: Term, count: Size, start: scan.Scanner)
+    fails scan.ParseError | TooDeep {
   if count <= 1 { return }
-  if not is_within(kind, max_height) { fail TooDeep {} }  // Counting its parts recurses.
-  if count_parts(kind) > max_copied_parts / (count - 1) {
+  if not is_within(type_term, max_height) { fail TooDeep {} }  // Counting its parts recurses.
+  if count_parts(type_term) > max_copied_parts / (count - 1) {
     fail start.error("this type is too large for {count} variables to share")
   }
 }
@@ -364,9 +365,9 @@ fn Parser.declarations(edit self) -> List<Term> fails scan.ParseError | TooDeep 
     // The type is read again for each name, so that its quantifiers get variables of their own.
     if has_type {
       @input = type_start
-      kind = @expression(0)
-      check_sharing(kind, names.size, type_start)
-      operands.push(kind)
+      type_term = @expression(0)
+      check_sharing(type_term, names.size, type_start)
+      operands.push(type_term)
     }
 
     declarations.push(:apply(:declaration, operands))

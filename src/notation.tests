@@ -90,13 +90,13 @@ fn part_count(term: Term) -> Int {
 }
 
 test "nested groups are read until one's copies of its type pass 10,000 parts" (seed: u32) {
-  var rng = random.new(seed), kind = "1"
+  var rng = random.new(seed), type_text = "1"
   loop {
     count = 1 + rng.below(6)
-    copied = (count - 1) * part_count(parsed(": {kind}").conclusion)
-    group = "{"{"x".repeat(1 + rng.below(9))} ".repeat(count)}: {kind}"
-    kind = samples.pick(edit rng, ["exists ({group}), 1", "g(fun {group} => 1)"])
-    expect (refusal(": {kind}") == "accepted") == (copied <= 10_000)
+    copied = (count - 1) * part_count(parsed(": {type_text}").conclusion)
+    group = "{"{"x".repeat(1 + rng.below(9))} ".repeat(count)}: {type_text}"
+    type_text = samples.pick(edit rng, ["exists ({group}), 1", "g(fun {group} => 1)"])
+    expect (refusal(": {type_text}") == "accepted") == (copied <= 10_000)
     if copied > 10_000 { break }
   }
 }

@@ -69,7 +69,8 @@ fn hides_name(term: Term, bound: [Size], names: [Text]) -> Bool {
         if declaration is :apply(:declaration, [:variable(number), ..]) => {
       hides_name(declaration, bound, names) or hides_name(body, bound + [number], names)
     }
-    :apply(:declaration, operands) => operands[1..].any(kind => hides_name(kind, bound, names))
+    :apply(:declaration, operands) =>
+      operands[1..].any(type_term => hides_name(type_term, bound, names))
     :apply(_, operands) => operands.any(operand => hides_name(operand, bound, names))
   }
 }

@@ -12,7 +12,7 @@ pub fn is_proposition(tree: Tree, own: [Tree?], inner: [Tree?] = []) -> Bool {
   match tree {
     :node("->", [_, last]) => is_proposition(last, own, inner)
     :node("forall", [last]) => is_proposition(last, own, [none] + inner)
-    :node("forall", [kind, last]) => is_proposition(last, own, [some(kind)] + inner)
+    :node("forall", [type_tree, last]) => is_proposition(last, own, [some(type_tree)] + inner)
     :node(symbol, _) if logical_symbols.words().has(symbol) => true
     else => match callee(tree) {
       :own(number) => is_type_of_predicate(own[number])
@@ -26,8 +26,8 @@ fn callee(tree: Tree) -> Tree {
   if tree is :node("()", operands) { callee(operands[0]) } else { tree }
 }
 
-fn is_type_of_predicate(kind: Tree?) -> Bool {
-  var tree = kind else return false
+fn is_type_of_predicate(type_tree: Tree?) -> Bool {
+  var tree = type_tree else return false
   prop = Tree.node("Prop", [])
   if tree == prop { return true }
   while tree is :node("->" | "forall", operands) {
@@ -40,14 +40,15 @@ fn is_type_of_predicate(kind: Tree?) -> Bool {
 
 // Turns each unused variable whose type is a proposition into an assumption, ahead of the others.
 pub fn as_meant(fact: Fact) -> Fact {
-  used = (fact.types.filter_map(kind => kind) + fact.trees()).flat_map(tree => tree.parts())
+  used =
+    (fact.types.filter_map(type_tree => type_tree) + fact.trees()).flat_map(tree => tree.parts())
   var types = List<Tree?>(), named = List<Tree>(), values = List<Tree>()
-  for number, kind in fact.types {
+  for number, type_tree in fact.types {
     values.push(:own(types.size))
-    if kind is some(tree) and is_proposition(tree, fact.types) and not used.has(:own(number)) {
+    if type_tree is some(tree) and is_proposition(tree, fact.types) and not used.has(:own(number)) {
       named.push(tree.with_own(values))
     } else {
-      types.push(kind.map(tree => tree.with_own(values)))
+      types.push(type_tree.map(tree => tree.with_own(values)))
     }
   }
 

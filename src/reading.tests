@@ -106,7 +106,7 @@ test "with no patterns or laws, a name has its words in the order that they're w
     (statement, written) = (parsed("(a) : {text}"), written_words(text))
     acceptable = grammar.derive(statement, vocabulary)
     expect (text, fits(written, acceptable)) == (text, true)
-    for words in spelling.natural_names(acceptable, false) { expect is_in_order(words, written) }
+    for words in spelling.ranked_names(acceptable, false) { expect is_in_order(words, written) }
     for _ in 0..10 {
       var words = written.filter(_ => rng.chance(0.9))
       if words.is_empty() { continue }

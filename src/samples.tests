@@ -76,7 +76,7 @@ pub fn random_tree(edit rng: random.Rng, visible: Visible, depth: Int) -> Tree {
       ("()", 1 + rng.below(2))
     }
     else => {
-      if random_type(edit rng, visible, depth - 1) is some(kind) { operands.push(kind) }
+      if random_type(edit rng, visible, depth - 1) is some(type_tree) { operands.push(type_tree) }
       operands.push(random_tree(edit rng, Visible { ..visible, inner: visible.inner + 1 }, depth))
       (pick(edit rng, quantifiers), 0)
     }
@@ -138,8 +138,8 @@ pub fn Fact.redeclared(self) -> List<Fact> {
   permutations(@types.size).filter_map(places => {
     values = places.map(place => Tree.own(place))
     var types = copy @types
-    for number, kind in @types {
-      moved = kind.map(tree => tree.with_own(values))
+    for number, type_tree in @types {
+      moved = type_tree.map(tree => tree.with_own(values))
       if moved is some(tree) and tree.parts().any(part => part is :own(n) and n >= places[number]) {
         return none
       }
@@ -199,7 +199,7 @@ pub fn Fact.written(self, edit rng: random.Rng, named: [Int] = []) -> Text {
 
     text = writer.write(tree)
     if named.has(at) {
-      free = writer.free_names(trees[at + 1..] + @types[count..].filter_map(kind => kind))
+      free = writer.free_names(trees[at + 1..] + @types[count..].filter_map(type_tree => type_tree))
       declared = "{style.choice(free) else "h"} : {text}"
       if is_in_head { head.add("({declared})") } else { body.add("forall {declared}, ") }
     } else {
@@ -216,10 +216,11 @@ type Writer { rng: random.Rng, pool: List<Text>, own: List<Text> = [], inner: Li
 fn Writer.declare(edit self, types: [Tree?], count: Int, later: [Tree]) -> Text {
   var text = ""
   while @own.size < count {
-    kind = types[@own.size]
-    suffix = if kind is some(tree) { " : {@write(tree)}" } else { "" }
+    type_tree = types[@own.size]
+    suffix = if type_tree is some(tree) { " : {@write(tree)}" } else { "" }
     var group = List<Text>()
-    while group.is_empty() or @own.size < count and types[@own.size] == kind and @rng.chance(0.7) {
+    while group.is_empty()
+        or @own.size < count and types[@own.size] == type_tree and @rng.chance(0.7) {
       scope = later + types[@own.size + 1..].filter_map(other => other)
       name = @new_name(scope, 0)
       @own.push(name)
@@ -291,7 +292,7 @@ pub fn fact_of(statement: Statement) -> Fact {
   var own = List<Size>(), types = List<Tree?>(), assumptions = List<Tree>()
   for premise in statement.premises {
     if premise is :apply(:declaration, [:variable(number), ..]) and premise is :apply(_, operands) {
-      types.push(operands.get(1).map(kind => tree_of(kind, own, [])))
+      types.push(operands.get(1).map(type_tree => tree_of(type_tree, own, [])))
       own.push(number)
     } else {
       assumptions.push(tree_of(premise, own, []))
@@ -309,8 +310,8 @@ fn tree_of(term: Term, own: [Size], inner: [Size]) -> Tree {
     }
     :apply(:binder(binder), [:apply(:declaration, declared), body]) => {
       :variable(number) = declared[0] else panic("a declaration begins with its variable")
-      kinds = declared[1..].map(kind => tree_of(kind, own, inner))
-      :node(binder.plain, kinds + [tree_of(body, own, [number] + inner)])
+      type_trees = declared[1..].map(type_tree => tree_of(type_tree, own, inner))
+      :node(binder.plain, type_trees + [tree_of(body, own, [number] + inner)])
     }
     :apply(symbol, operands) =>
       :node(symbol.spelling(), operands.map(operand => tree_of(operand, own, inner)))
@@ -324,7 +325,10 @@ test "the samples have every way that a name is looked up" {
     written = notation.read_statement(scan.new(fact.written(edit rng)))
     names = written.variable_names
     if Set.of(names).size < names.size { counts.increment("a name that's used again") }
-    if fact.types.any(kind => kind is some(:own(_))) { counts.increment("a variable as a type") }
+    if fact.types.any(type_tree => type_tree is some(:own(_))) {
+      counts.increment("a variable as a type")
+    }
+
     for part in fact.trees().flat_map(tree => tree.parts()) {
       :node(symbol, operands) = part else continue
       if names.has(symbol) { counts.increment("a constant with a variable's name") }

@@ -1,5 +1,5 @@
-// Writes out the most natural of a statement's acceptable names. Nothing relies on these being
-// right, since each is judged before it's suggested.
+// Writes out the best few of a statement's acceptable names. Nothing relies on these being right,
+// since each is judged before it's suggested.
 import ./grammar { Form, Grammar, Piece, RuleId }
 
 // These only keep a suggestion short. A longer name is just as acceptable.
@@ -9,7 +9,7 @@ const most_assumption_words = 3
 const most_assumptions = 3
 
 // Returns the words of some names, with the best first. There are none if nothing can be named.
-pub fn natural_names(acceptable: Grammar, prefers_assumptions: Bool) -> List<List<Text>> {
+pub fn ranked_names(acceptable: Grammar, prefers_assumptions: Bool) -> List<List<Text>> {
   claim (not result.is_empty()) == acceptable.has_name()
 
   var assumed = List<Text>()

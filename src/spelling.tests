@@ -2,7 +2,7 @@ import ./helpers { mathlib, parsed }
 
 fn best(text: Str, prefers_assumptions: Bool = false) -> Text? {
   statement = parsed(text)
-  names = natural_names(grammar.derive(statement, mathlib()), prefers_assumptions)
+  names = ranked_names(grammar.derive(statement, mathlib()), prefers_assumptions)
   names.first().map(words => words.join("_"))
 }
 

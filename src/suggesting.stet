@@ -152,7 +152,7 @@ fn candidate_names(lemma: Lemma, verdict: Verdict, vocabulary: Vocabulary) -> Li
   }
 
   acceptable = grammar.derive(lemma.statement, vocabulary)
-  candidates += spelling.natural_names(acceptable, name.words.has(grammar.connective))
+  candidates += spelling.ranked_names(acceptable, name.words.has(grammar.connective))
 
   // A tag on the best name is better than a name that says less.
   candidates

@@ -22,7 +22,7 @@ test "a name isn't free even if its owner comes later, or is misnamed too" {
     == ["add_zero_eq", "zero_add_eq"]
 }
 
-test "once the natural names run out, tags that are free are used" {
+test "once the other names run out, tags that are free are used" {
   lines = List.filled_by(4, i => "x{i} (a) : a + 0 = a") + ["add_zero'2 (a) : a + 0 = a"]
   expect suggestions(lines) == ["add_zero", "add_zero_eq", "add_zero'", "add_zero'3", none]
 }
@@ -34,7 +34,7 @@ test "the second lemma with a name is given another" {
   expect suggestions(lines) == [none, "add_zero_le"]
 }
 
-fn mul_one(name: Str, kind: Str) -> Text { "{name} (a : {kind}) : a * 1 = a" }
+fn mul_one(name: Str, type_name: Str) -> Text { "{name} (a : {type_name}) : a * 1 = a" }
 
 test "a type isn't suggested if that name is a lemma's too, wherever it comes" {
   var lines: List<Text> = [mul_one("mul_one", "Int"), mul_one("mul_one", "Nat")]
@@ -60,7 +60,7 @@ test "only the earliest lemma with the best name is compared" {
 }
 
 test "a lemma that's offered its type uses up no tag" {
-  lines = ["Int", "Int", "Nat", "Int"].map(kind => mul_one("mul_one", kind))
+  lines = ["Int", "Int", "Nat", "Int"].map(type_name => mul_one("mul_one", type_name))
   expect suggestions(lines) == [none, "mul_one_eq", "Nat.mul_one", "mul_one'"]
 }
 

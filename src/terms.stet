@@ -108,17 +108,17 @@ pub fn Statement.assumptions(self) -> List<Term> {
 }
 
 // The statement has variables of its own, and the type of each is just this named constant.
-pub spec fn Statement.is_about(self, kind: Str) -> Bool {
+pub spec fn Statement.is_about(self, type_name: Str) -> Bool {
   (any premise in @premises { premise.is_declaration() }) and every premise in @premises {
     if premise.is_declaration() {
-      premise is :apply(_, [_, :apply(:constant(name), [])]) and name == kind
+      premise is :apply(_, [_, :apply(:constant(name), [])]) and name == type_name
     }
   }
 }
 
 // Returns the type that the statement is about, if there is one.
 pub fn Statement.subject_type(self) -> Str? {
-  claim every kind: Text { (result == kind) == @is_about(kind) }
+  claim every type_name: Text { (result == type_name) == @is_about(type_name) }
 
   var subject: Str? = none
   for at, premise in @premises {

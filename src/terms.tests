@@ -1,7 +1,7 @@
 import ./helpers { lemmas_of }
 
 fn subject_of(statement: Str) -> Text? {
-  lemmas_of(["x {statement}"])[0].statement.subject_type().map(kind => "{kind}")
+  lemmas_of(["x {statement}"])[0].statement.subject_type().map(type_name => "{type_name}")
 }
 
 test "a lemma is about the named constant that all its own variables have as their type" {

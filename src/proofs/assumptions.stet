@@ -39,7 +39,12 @@ proof fn term_agrees(new: Term, was: Term, kept: [Size], number: Size) {
   require is_rising(kept), renames_to(new, was, kept) or stands_for(new, was, kept)
   claim agrees(new, was, kept, number)
 
-  source = if not renames_to(new, was, kept) and was is :apply(_, [_, kind]) { kind } else { was }
+  source = if not renames_to(new, was, kept) and was is :apply(_, [_, type_term]) {
+    type_term
+  } else {
+    was
+  }
+
   same_declarations(new, source, kept, number)
 }
 
