@@ -1,10 +1,12 @@
 // Draws lemmas for the model of the convention. Their statements are often instances of its laws
 // and patterns, and their names are right or nearly so.
 import random
-import ./convention { Convention, Names, Shape }
 import ./helpers { lemmas_of, proposals_for, vocabulary_of, words_of }
-import ./propositions { as_meant, is_proposition }
-import ./samples { Fact, Tree, Visible, pick }
+import ./models/acceptance { Accepted, acceptable_kinds }
+import ./models/convention { Convention, Names, Shape }
+import ./models/facts { Fact, Named, Tree }
+import ./models/propositions { as_meant, is_proposition }
+import ./samples { Visible, pick }
 
 // Returns a shape's assumptions and conclusion, with random values for its variables.
 fn instance(edit rng: random.Rng, shape: Shape, visible: Visible) -> List<Tree> {
@@ -50,7 +52,7 @@ pub fn random_statement(edit rng: random.Rng, model: Convention) -> Fact {
         fact.conclusion = trees.pop() else panic("a law has a conclusion")
         fact.assumptions = trees + fact.assumptions.first_items(rng.below(3))
         rng.shuffle(edit fact.assumptions)
-        if rng.chance(0.3) { fact = fact.with_slip(edit rng) }
+        if rng.chance(0.3) { fact = samples.with_slip(edit rng, fact) }
       }
       2 => {
         left = pattern_instance(edit rng, model, visible)
@@ -110,8 +112,6 @@ fn misspelled(edit rng: random.Rng, name: Str) -> Text {
   words.join("_")
 }
 
-pub data Named { name: Text, fact: Fact }
-
 // Many of the lemmas repeat an earlier one's statement, or nearly do, and some its name.
 pub fn random_library(edit rng: random.Rng, model: Convention) -> List<Named> {
   var library = List<Named>()
@@ -121,7 +121,7 @@ pub fn random_library(edit rng: random.Rng, model: Convention) -> List<Named> {
     if earlier is some(original) and rng.chance(0.5) {
       fact = pick(edit rng, original.fact.redeclared())
       rng.shuffle(edit fact.assumptions)
-      if rng.chance(0.3) { fact = as_meant(fact.with_slip(edit rng)) }
+      if rng.chance(0.3) { fact = as_meant(samples.with_slip(edit rng, fact)) }
     }
 
     var name = random_name(edit rng, model, fact, model.names(fact))
@@ -138,7 +138,7 @@ pub fn random_library(edit rng: random.Rng, model: Convention) -> List<Named> {
 // for one of the facts, so that the best name is often taken.
 pub fn random_typed_library(edit rng: random.Rng, model: Convention) -> List<Named> {
   facts = List.filled_by(2, _ => random_statement(edit rng, model))
-  lemmas = lemmas_of(facts.map(fact => "x {fact.written(edit rng)}"))
+  lemmas = lemmas_of(facts.map(fact => "x {samples.written(edit rng, fact)}"))
   best_names = proposals_for(lemmas, vocabulary_of(convention.vocabulary_text))
     .map(proposal => proposal.best_name else "add")
   var library = List<Named>()
@@ -166,14 +166,6 @@ pub fn random_typed_library(edit rng: random.Rng, model: Convention) -> List<Nam
   library
 }
 
-// The plain model of the name that a lemma's type would give it.
-pub fn typed_name(lemma: Named, best_name: Str, library: [Named]) -> Text? {
-  if not convention.namespace_of(lemma.name).is_empty() { return none }
-  type_name = try convention.subject_of(lemma.fact)
-  owner = try library.first_where(other => other.name == best_name)
-  if convention.subject_of(owner.fact) == type_name { none } else { "{type_name}.{best_name}" }
-}
-
 // Writes each lemma, with new names for its variables, but without the word `lemma`. Assumptions
 // are written either way, or else with `only_arrows`, which changes nothing else.
 pub fn lines_of(edit rng: random.Rng, library: [Named], only_arrows: Bool = false) -> List<Text> {
@@ -184,7 +176,7 @@ pub fn lines_of(edit rng: random.Rng, library: [Named], only_arrows: Bool = fals
       if rng.chance(0.6) and is_proposition(tree, fact.types) and not only_arrows { named.push(at) }
     }
 
-    lines.push("{name} {fact.written(edit rng, named)}")
+    lines.push("{name} {samples.written(edit rng, fact, named)}")
   }
 
   lines
@@ -196,11 +188,6 @@ pub fn about_no_type(line: Str) -> Text {
   "{name} (spare) {rest else panic("a lemma has a statement")}"
 }
 
-// An entry of the accepted file. `kind` is its first word.
-pub data Accepted { kind: Text, named: Named }
-
-pub const acceptable_kinds: List<Text> = ["misleading", "swapped", "unjudged", "duplicate"]
-
 // Most of the entries are about one of the library's lemmas, and the rest nearly are.
 pub fn random_entries(edit rng: random.Rng, library: [Named]) -> List<Accepted> {
   var entries = List<Accepted>()
@@ -209,7 +196,7 @@ pub fn random_entries(edit rng: random.Rng, library: [Named]) -> List<Accepted> 
     named.fact = pick(edit rng, named.fact.redeclared())
     rng.shuffle(edit named.fact.assumptions)
     match rng.below(12) {
-      0 => named.fact = as_meant(named.fact.with_slip(edit rng))
+      0 => named.fact = as_meant(samples.with_slip(edit rng, named.fact))
       1 => named.name = pick(edit rng, library).name
       2 => named.name = if rng.chance(0.5) { "Nat.{named.name}" } else { "{named.name}'" }
       else => {}
@@ -224,22 +211,6 @@ pub fn random_entries(edit rng: random.Rng, library: [Named]) -> List<Accepted> 
 pub fn entry_lines_of(edit rng: random.Rng, entries: [Accepted]) -> List<Text> {
   lines = lines_of(edit rng, entries.map(entry => entry.named))
   List.filled_by(lines.size, at => "{entries[at].kind} {lines[at]}")
-}
-
-// The plain model of what an entry covers.
-pub fn Accepted.covers(self, lemma: Named) -> Bool {
-  @named.name == lemma.name and convention.is_same_fact(@named.fact, lemma.fact)
-}
-
-// The plain model of which lemma another is a duplicate of, if any.
-pub fn original_of(at: Size, library: [Named], entries: [Accepted]) -> Int? {
-  same = List
-    .filled_by(library.size, other => Int(other))
-    .filter(other => convention.is_same_fact(library[at].fact, library[other].fact))
-  original = same.first_where(
-    other => not entries.any(entry => entry.kind == "duplicate" and entry.covers(library[other]))
-  ) else same[0]
-  if original == at { none } else { original }
 }
 
 const infix_symbols: Str = `<-> -> \/ /\ = != < <= > >= | ∈ ⊆ + - ++ ∪ * / % ∩ ^ ∘`
@@ -264,7 +235,7 @@ fn random_type(edit rng: random.Rng, visible: Visible, depth: Int) -> Tree {
       if rng.chance(0.7) { operands.push(random_type(edit rng, visible, depth - 1)) }
       inside = Visible { ..visible, inner: visible.inner + 1 }
       operands.push(random_type(edit rng, inside, depth - 1))
-      (pick(edit rng, samples.quantifiers + ["forall", "forall"]), 0)
+      (pick(edit rng, facts.quantifiers + ["forall", "forall"]), 0)
     }
   }
 

@@ -1,21 +1,24 @@
 // Checks whole libraries against the plain model in convention.tests.
 import random
 import ./checking
-import ./convention { Convention, judged_part, namespace_of }
 import ./covering
-import ./drawing { Named }
+import ./drawing
 import ./duplicates
 import ./helpers { entries_of, lemmas_of, no_coverage, outline, proposals_for, vocabulary_of }
 import ./kinds { Kind }
-import ./propositions
-import ./samples
+import ./models/convention { Convention, judged_part, namespace_of }
+import ./models/facts { Named }
+import ./models/namespaces
+import ./models/propositions
+import ./models/repeats
+import ./samples { pick }
 
 test "a variable is an assumption just when the model says, whatever it's called" (seed: u32) {
   var rng = random.new(seed)
   for _ in 0..50 {
     fact = drawing.random_declarations(edit rng)
-    line = "x {fact.written(edit rng)}"
-    expect (line, samples.fact_of(lemmas_of([line])[0].statement))
+    line = "x {samples.written(edit rng, fact)}"
+    expect (line, facts.fact_of(lemmas_of([line])[0].statement))
       == (line, propositions.as_meant(fact))
   }
 }
@@ -48,7 +51,7 @@ fn expect_true_reviews(named: [Named], lines: [Text], model: Convention) {
 
     // Alone, a lemma is offered its best name, unless its own will do.
     best_name = suggestions_for([lines[at]])[0] else "{namespace_of(name)}{judged_part(name)}"
-    if drawing.typed_name(named[at], best_name, named) is some(typed) and not used.has(typed) {
+    if namespaces.typed_name(named[at], best_name, named) is some(typed) and not used.has(typed) {
       expect suggestion == typed
     } else {
       expect namespace_of(suggestion) == namespace_of(name)
@@ -102,7 +105,7 @@ test "renaming variables changes no verdict, suggestion or duplicate" (seed: u32
   var rng = random.new(seed)
   var named = drawing.random_library(edit rng, Convention())
   plain = drawing.lines_of(edit rng, named)
-  for edit lemma in named { lemma.fact = samples.pick(edit rng, lemma.fact.redeclared()) }
+  for edit lemma in named { lemma.fact = pick(edit rng, lemma.fact.redeclared()) }
   renamed = drawing.lines_of(edit rng, named)
   expect reviews_of(renamed).map(review => outline(review.verdict))
     == reviews_of(plain).map(review => outline(review.verdict))
@@ -117,7 +120,7 @@ test "each lemma is a duplicate of the first that the model finds the same" (see
   lemmas = lemmas_of(drawing.lines_of(edit rng, named))
   for at, repeat in duplicates.find_repeats(lemmas, no_coverage()) {
     expect repeat?.original
-      == named[..at].find_where(earlier => convention.is_same_fact(named[at].fact, earlier.fact))
+      == named[..at].find_where(earlier => repeats.is_same_fact(named[at].fact, earlier.fact))
   }
 }
 
@@ -144,6 +147,6 @@ test "the original is the earliest lemma that isn't an alias, or else the earlie
   lemmas = lemmas_of(drawing.lines_of(edit rng, named))
   coverage = covering.find_coverage(lemmas, entries_of(drawing.entry_lines_of(edit rng, entries)))
   for at, repeat in duplicates.find_repeats(lemmas, coverage) {
-    expect repeat?.original == drawing.original_of(at, named, entries)
+    expect repeat?.original == repeats.original_of(at, named, entries)
   }
 }

@@ -1,6 +1,7 @@
 import random
+import ./models/facts
 import ./printing
-import ./samples
+import ./samples { pick }
 
 fn parsed(text: Str) -> Statement { read_statement(scan.new(text)).statement }
 
@@ -95,7 +96,7 @@ test "nested groups are read until one's copies of its type pass 10,000 parts" (
     count = 1 + rng.below(6)
     copied = (count - 1) * part_count(parsed(": {type_text}").conclusion)
     group = "{"{"x".repeat(1 + rng.below(9))} ".repeat(count)}: {type_text}"
-    type_text = samples.pick(edit rng, ["exists ({group}), 1", "g(fun {group} => 1)"])
+    type_text = pick(edit rng, ["exists ({group}), 1", "g(fun {group} => 1)"])
     expect (refusal(": {type_text}") == "accepted") == (copied <= 10_000)
     if copied > 10_000 { break }
   }
@@ -136,14 +137,15 @@ test "a statement is shown so that it reads back the same" (seed: u32) {
   var rng = random.new(seed)
   for _ in 0..10 {
     fact = samples.random_fact(edit rng)
-    Written { statement, variable_names, .. } = read_statement(scan.new(fact.written(edit rng)))
+    Written { statement, variable_names, .. } =
+      read_statement(scan.new(samples.written(edit rng, fact)))
     names = printing.unambiguous_names(statement, variable_names)
     own = statement.premises.filter(term => term.is_declaration()).map(term => {
       names[declared_numbers(term).min() else panic("it's a declaration")]
     })
 
     text = "({own.join(" ")}) : {printing.statement_text(statement, names)}"
-    expect samples.fact_of(parsed(text.replace("#", "_"))).trees() == fact.trees()
+    expect facts.fact_of(parsed(text.replace("#", "_"))).trees() == fact.trees()
   }
 }
 
@@ -186,8 +188,8 @@ const dotted_names: List<Text> = ["a", "ab", "a.b", "α", "Nat"]
 
 // Returns an expression that has the word in it once, and adds the names that are in scope there.
 fn around(edit rng: random.Rng, word: Str, depth: Int, edit visible: List<Text>) -> Text {
-  if depth == 0 { return samples.pick(edit rng, ["{word}", "{word}(1)"]) }
-  (x, y) = (samples.pick(edit rng, dotted_names), samples.pick(edit rng, dotted_names))
+  if depth == 0 { return pick(edit rng, ["{word}", "{word}(1)"]) }
+  (x, y) = (pick(edit rng, dotted_names), pick(edit rng, dotted_names))
   inner = around(edit rng, word, depth - 1, edit visible)
   (text, declared): (Text, List<Text>) = match rng.below(5) {
     0 => ("g(1, -{inner})", [])
@@ -204,11 +206,11 @@ fn around(edit rng: random.Rng, word: Str, depth: Int, edit visible: List<Text>)
 test "a word is refused just if it's no variable, but is one up to a dot" (seed: u32) {
   var rng = random.new(seed)
   for _ in 0..20 {
-    (own, start) = (samples.pick(edit rng, dotted_names), samples.pick(edit rng, dotted_names))
-    word = start + samples.pick(edit rng, ["", ".", ".b", ".1", ".b.pred", "'.b"])
+    (own, start) = (pick(edit rng, dotted_names), pick(edit rng, dotted_names))
+    word = start + pick(edit rng, ["", ".", ".b", ".1", ".b.pred", "'.b"])
     var visible: List<Text> = [own]
     inner = around(edit rng, word, rng.below(4), edit visible)
-    text = samples.pick(edit rng, ["({own}) : {inner}", "({own}) (Nat : {inner}) : 1"])
+    text = pick(edit rng, ["({own}) : {inner}", "({own}) (Nat : {inner}) : 1"])
     parts = word.split('.').list()
     starts = List.filled_by(parts.size, last => parts[..last + 1].join("."))
     if not visible.has(word) and starts.any(name => visible.has(name)) {
@@ -233,8 +235,8 @@ test "a statement is read as it was meant, whatever its variables are called" (s
   var rng = random.new(seed)
   for _ in 0..10 {
     fact = samples.random_fact(edit rng)
-    statement = parsed(fact.written(edit rng))
-    expect samples.fact_of(statement) == fact
+    statement = parsed(samples.written(edit rng, fact))
+    expect facts.fact_of(statement) == fact
 
     // Each declaration has a number of its own.
     numbers = (statement.premises + [statement.conclusion]).flat_map(term => declared_numbers(term))

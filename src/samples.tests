@@ -1,41 +1,9 @@
 // Draws statements that use every part of the notation, and writes them with random names for their
-// variables. The trees are the tests' own, and have no names, so renaming doesn't change one.
+// variables.
 import random
 import scan
+import ./models/facts { Fact, Tree, is_infix, quantifiers }
 import ./notation
-import ./terms { Statement, Term }
-
-pub type Tree =
-  | own(Int)                // One of the lemma's own variables, in the order that they're declared.
-  | inner(Int)              // A quantifier's variable, where 0 is the nearest quantifier's.
-  | node(Text, List<Tree>)  // A symbol, as a vocabulary spells it, and its operands.
-
-// There is an item in `types` for each of the lemma's own variables.
-pub data Fact { types: List<Tree?>, assumptions: List<Tree>, conclusion: Tree }
-
-// The operands of one of these are its variable's type, if it has one, and then its body.
-pub const quantifiers: List<Text> = ["forall", "exists", "fun"]
-
-pub fn is_infix(symbol: Str) -> Bool { symbol != "()" and symbol != "~" and not is_named(symbol) }
-
-fn is_named(symbol: Str) -> Bool { symbol[0].is_letter() or symbol[0].is_digit() }
-
-// The tree itself, and all those inside it.
-pub fn Tree.parts(self) -> List<Tree> {
-  :node(_, operands) = self else return [self]
-  [self] + operands.flat_map(operand => operand.parts())
-}
-
-// Replaces each of the lemma's own variables. One that's called may be given a symbol.
-pub fn Tree.with_own(self, values: [Tree]) -> Tree {
-  if self is :own(number) { return values[number] }
-  :node(symbol, operands) = self else return self
-  replaced = operands.map(operand => operand.with_own(values))
-  if symbol == "()" and replaced[0] is :node(name, []) { return :node(name, replaced[1..]) }
-  :node(symbol, replaced)
-}
-
-pub fn Fact.trees(self) -> List<Tree> { @assumptions + [@conclusion] }
 
 pub fn pick<T: Copy>(edit rng: random.Rng, items: [T]) -> T {
   rng.choice(items) else panic("there is something to pick")
@@ -123,47 +91,18 @@ pub fn random_fact(edit rng: random.Rng) -> Fact {
 // An implication or a `forall` would be read as one more premise.
 pub fn can_conclude(tree: Tree) -> Bool { tree is not :node("->" | "forall", _) }
 
-pub fn permutations(count: Size) -> List<List<Int>> {
-  if count == 0 { return [[]] }
-  var all = List<List<Int>>()
-  for shorter in permutations(count - 1) {
-    for at in 0..count { all.push(shorter[..at] + [count - 1] + shorter[at..]) }
-  }
-
-  all
-}
-
-// The statement with its variables declared in each order that their types allow.
-pub fn Fact.redeclared(self) -> List<Fact> {
-  permutations(@types.size).filter_map(places => {
-    values = places.map(place => Tree.own(place))
-    var types = copy @types
-    for number, type_tree in @types {
-      moved = type_tree.map(tree => tree.with_own(values))
-      if moved is some(tree) and tree.parts().any(part => part is :own(n) and n >= places[number]) {
-        return none
-      }
-
-      types[places[number]] = moved
-    }
-
-    assumptions = @assumptions.map(tree => tree.with_own(values))
-    Fact { types, assumptions, conclusion: @conclusion.with_own(values) }
-  })
-}
-
 // Returns nearly the same statement, and now and then the very same.
-pub fn Fact.with_slip(self, edit rng: random.Rng) -> Fact {
-  if @types.is_empty() { return Fact { ..self, types: [none] } }
-  var fact = copy self, values = List.filled_by(@types.size, number => Tree.own(number))
+pub fn with_slip(edit rng: random.Rng, original: Fact) -> Fact {
+  if original.types.is_empty() { return Fact { ..original, types: [none] } }
+  var fact = copy original, values = List.filled_by(original.types.size, number => Tree.own(number))
   values[rng.below(values.size)] = :own(rng.below(values.size))
-  at = rng.below(max(@assumptions.size, 1))
-  match rng.below(if @assumptions.is_empty() { 3 } else { 6 }) {
-    0 => fact.conclusion = @conclusion.with_own(values)
-    1 => fact.types[rng.below(@types.size)] = Tree.node("Nat", [])
+  at = rng.below(max(original.assumptions.size, 1))
+  match rng.below(if original.assumptions.is_empty() { 3 } else { 6 }) {
+    0 => fact.conclusion = original.conclusion.with_own(values)
+    1 => fact.types[rng.below(original.types.size)] = Tree.node("Nat", [])
     2 => fact.types.push(none)
-    3 => fact.assumptions[at] = @assumptions[at].with_own(values)
-    4 => fact.assumptions[at] = pick(edit rng, @assumptions)
+    3 => fact.assumptions[at] = original.assumptions[at].with_own(values)
+    4 => fact.assumptions[at] = pick(edit rng, original.assumptions)
     else => _ = fact.assumptions.remove(at)
   }
 
@@ -178,18 +117,18 @@ const letters: List<Text> = [
 
 // Writes a statement. Names are used again wherever that hides nothing that's needed. The
 // assumptions whose positions are in `named` are written as variables, which changes no other name.
-pub fn Fact.written(self, edit rng: random.Rng, named: [Int] = []) -> Text {
+pub fn written(edit rng: random.Rng, fact: Fact, named: [Int] = []) -> Text {
   var writer = Writer { rng: random.new(rng.next()), pool: rng.sample(letters, 3) }
   var style = random.new(rng.next()), head = "", body = ""
-  trees = @trees()
+  trees = fact.trees()
   for at, tree in trees {
     var count = writer.own.size
-    while count < @types.size and (at == trees.size - 1 or rng.chance(0.5)) { count += 1 }
+    while count < fact.types.size and (at == trees.size - 1 or rng.chance(0.5)) { count += 1 }
     for part in tree.parts() {
       if part is :own(number) { count = max(count, number + 1) }
     }
 
-    groups = writer.declare(@types, count, trees[at..])
+    groups = writer.declare(fact.types, count, trees[at..])
     is_in_head = body.is_empty() and style.chance(0.8)
     if is_in_head {
       head.add(groups)
@@ -199,7 +138,8 @@ pub fn Fact.written(self, edit rng: random.Rng, named: [Int] = []) -> Text {
 
     text = writer.write(tree)
     if named.has(at) {
-      free = writer.free_names(trees[at + 1..] + @types[count..].filter_map(type_tree => type_tree))
+      free =
+        writer.free_names(trees[at + 1..] + fact.types[count..].filter_map(type_tree => type_tree))
       declared = "{style.choice(free) else "h"} : {text}"
       if is_in_head { head.add("({declared})") } else { body.add("forall {declared}, ") }
     } else {
@@ -287,43 +227,11 @@ fn Writer.write_quantifier(edit self, symbol: Str, operands: [Tree]) -> Text {
   text
 }
 
-// Turns a statement that was read back into trees. It panics at a variable that's out of scope.
-pub fn fact_of(statement: Statement) -> Fact {
-  var own = List<Size>(), types = List<Tree?>(), assumptions = List<Tree>()
-  for premise in statement.premises {
-    if premise is :apply(:declaration, [:variable(number), ..]) and premise is :apply(_, operands) {
-      types.push(operands.get(1).map(type_tree => tree_of(type_tree, own, [])))
-      own.push(number)
-    } else {
-      assumptions.push(tree_of(premise, own, []))
-    }
-  }
-
-  Fact { types, assumptions, conclusion: tree_of(statement.conclusion, own, []) }
-}
-
-fn tree_of(term: Term, own: [Size], inner: [Size]) -> Tree {
-  match term {
-    :variable(number) => {
-      if inner.find(number) is some(up) { return :inner(up) }
-      :own(own.find(number) else panic("variable {number} is out of scope"))
-    }
-    :apply(:binder(binder), [:apply(:declaration, declared), body]) => {
-      :variable(number) = declared[0] else panic("a declaration begins with its variable")
-      type_trees = declared[1..].map(type_tree => tree_of(type_tree, own, inner))
-      :node(binder.plain, type_trees + [tree_of(body, own, [number] + inner)])
-    }
-    :apply(symbol, operands) =>
-      :node(symbol.spelling(), operands.map(operand => tree_of(operand, own, inner)))
-  }
-}
-
 test "the samples have every way that a name is looked up" {
   var rng = random.new(1), counts = Map<Text, Int>()
   for _ in 0..200 {
     fact = random_fact(edit rng)
-    written = notation.read_statement(scan.new(fact.written(edit rng)))
-    names = written.variable_names
+    names = notation.read_statement(scan.new(written(edit rng, fact))).variable_names
     if Set.of(names).size < names.size { counts.increment("a name that's used again") }
     if fact.types.any(type_tree => type_tree is some(:own(_))) {
       counts.increment("a variable as a type")

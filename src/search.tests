@@ -1,7 +1,8 @@
 import random
-import ./convention
 import ./helpers { parsed }
-import ./samples { permutations }
+import ./models/facts { permutations }
+import ./models/repeats
+import ./samples { pick }
 
 fn is_same(a: Str, b: Str) -> Bool { find_match(parsed(a), parsed(b)) is not none }
 
@@ -106,10 +107,10 @@ test "the search agrees with the model, on statements with types and quantifiers
   var rng = random.new(seed)
   for _ in 0..5 {
     fact = samples.random_fact(edit rng)
-    var other = samples.pick(edit rng, fact.redeclared())
+    var other = pick(edit rng, fact.redeclared())
     rng.shuffle(edit other.assumptions)
-    if rng.chance(0.5) { other = other.with_slip(edit rng) }
-    (a, b) = (fact.written(edit rng), other.written(edit rng))
-    expect (a, b, is_same(a, b)) == (a, b, convention.is_same_fact(fact, other))
+    if rng.chance(0.5) { other = samples.with_slip(edit rng, other) }
+    (a, b) = (samples.written(edit rng, fact), samples.written(edit rng, other))
+    expect (a, b, is_same(a, b)) == (a, b, repeats.is_same_fact(fact, other))
   }
 }

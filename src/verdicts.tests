@@ -1,7 +1,8 @@
 import random
-import ./convention { Convention }
 import ./drawing
 import ./helpers { mathlib, outline, parsed, vocabulary_of, words_of }
+import ./models/convention { Convention }
+import ./samples
 
 fn verdict(name: Str, text: Str) -> Verdict { judge(name, parsed(text), mathlib()) }
 
@@ -96,7 +97,7 @@ test "a name that passes still does when the vocabulary gains a law" (seed: u32)
   more_words = vocabulary_of(convention.vocabulary_text + rng.sample(laws, 2).join(""))
   for _ in 0..5 {
     fact = drawing.random_statement(edit rng, model)
-    text = fact.written(edit rng)
+    text = samples.written(edit rng, fact)
     name = drawing.random_name(edit rng, model, fact, model.names(fact))
     if judge(name, parsed(text), words) is :passes {
       expect (name, text, outline(judge(name, parsed(text), more_words))) == (name, text, "passes")
@@ -118,7 +119,7 @@ test "a verdict is the same when the symbols' words begin with `of`" (seed: u32)
   (words, other_words) = (vocabulary_of(convention.vocabulary_text), vocabulary_of(other_text))
   for _ in 0..10 {
     fact = drawing.random_statement(edit rng, model)
-    statement = parsed(fact.written(edit rng))
+    statement = parsed(samples.written(edit rng, fact))
     name = drawing.random_name(edit rng, model, fact, model.names(fact))
     plain = judge(name, statement, words)
     other = outline(judge(with_of(words_of(name)), statement, other_words))
@@ -135,7 +136,7 @@ fn compare_with_model(seed: u32, statement_count: Int) -> List<Text> {
   (model, words) = (Convention(), vocabulary_of(convention.vocabulary_text))
   for _ in 0..statement_count {
     fact = drawing.random_statement(edit rng, model)
-    (text, all_names) = (fact.written(edit rng), model.names(fact))
+    (text, all_names) = (samples.written(edit rng, fact), model.names(fact))
     for _ in 0..4 {
       name = drawing.random_name(edit rng, model, fact, all_names)
       expected = model.verdict(name, fact, all_names)

@@ -1,9 +1,10 @@
 // Runs the command on drawn libraries, and compares all that it prints with the models.
 import random
 import server/scenarios { CommandResult, run_command, write_file }
-import ../convention { Convention }
 import ../drawing
-import ../samples
+import ../models/acceptance { Accepted }
+import ../models/convention { Convention }
+import ../samples { pick }
 import ./harness { with_files, write_drawn_library }
 import ./printed
 
@@ -50,19 +51,16 @@ test "renaming variables or reordering lemmas never changes the exit code" (seed
 
   with_files(vocabulary: convention.vocabulary_text, () => {
     write_drawn_library(drawing.lines_of(edit rng, named))
-    var entries = List<drawing.Accepted>()
+    var entries = List<Accepted>()
     for line in run_command("--record v a b").stdout.lines() {
       [kind, name, ..] = line.words().list() else panic("an entry has a kind and a name")
       for lemma in named.filter(lemma => lemma.name == name) {
-        entries.push(drawing.Accepted { kind, named: lemma })
+        entries.push(Accepted { kind, named: lemma })
       }
     }
 
     match rng.below(4) {
-      0 => entries.push(drawing.Accepted {
-        kind: "duplicate",
-        named: samples.pick(edit rng, named),
-      })
+      0 => entries.push(Accepted { kind: "duplicate", named: pick(edit rng, named) })
       1 if not entries.is_empty() => _ = entries.remove(rng.below(entries.size))
       else => {}
     }
@@ -73,7 +71,7 @@ test "renaming variables or reordering lemmas never changes the exit code" (seed
       write_file("ok", drawing.entry_lines_of(edit rng, entries).join("\n"))
       exit_codes.push(run_command("--accepted ok v a b").exit_code)
       rng.shuffle(edit named)
-      for edit lemma in named { lemma.fact = samples.pick(edit rng, lemma.fact.redeclared()) }
+      for edit lemma in named { lemma.fact = pick(edit rng, lemma.fact.redeclared()) }
     }
 
     expect exit_codes == [0, 0, 0] or exit_codes == [1, 1, 1]

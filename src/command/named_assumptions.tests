@@ -1,8 +1,8 @@
 // The command treats `(h : a < b)` as it does `a < b ->`.
 import random
 import server/scenarios { CommandResult, run_command, write_file }
-import ../convention { Convention }
 import ../drawing
+import ../models/convention { Convention }
 import ./harness { clean, expect_run, reported, small_vocabulary, with_files, write_drawn_library }
 
 test "a name may describe an assumption that's written as a variable" with scenarios {

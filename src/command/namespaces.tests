@@ -1,8 +1,8 @@
 // A lemma that proves one fact for another type is offered that type as a namespace.
 import random
 import server/scenarios { CommandResult, run_command, write_file }
-import ../convention { Convention }
 import ../drawing
+import ../models/convention { Convention }
 import ./harness { expect_run, reported, with_files, write_drawn_library }
 import ./printed
 

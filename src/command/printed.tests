@@ -1,6 +1,8 @@
 // Reads the report as its user would, and checks what it says against the model.
-import ../convention { Convention, judged_part }
-import ../drawing { Accepted, Named }
+import ../models/acceptance { Accepted }
+import ../models/convention { Convention, judged_part }
+import ../models/facts { Named }
+import ../models/repeats
 import ./harness { place_of }
 
 // `details` has the indented lines, beginning with the statement.
@@ -142,7 +144,7 @@ pub fn expect_true_report(
     var found = List<Text>(), labels = List<Text>()
     if label_of(verdict.cut(' ').0) is some(label) { found.push(label) }
     if used[..at].has(lemma.name) { found.push("reused name") }
-    original = drawing.original_of(at, named, entries)
+    original = repeats.original_of(at, named, entries)
     if original is not none { found.push("duplicate") }
     for label in found {
       is_accepted = entries.any(entry => accepts(entry, lemma, label))

@@ -1,8 +1,8 @@
 // `--record` prints the entries that would accept the findings.
 import random
 import server/scenarios { CommandResult, read_file, run_command, write_file }
-import ../convention { Convention }
 import ../drawing
+import ../models/convention { Convention }
 import ./harness { with_files, write_drawn_library }
 import ./printed
 

@@ -1,5 +1,6 @@
 // Statements and vocabulary entries that the command refuses, and the like ones that it reads.
 import server/scenarios
+import ../models/facts { quantifiers }
 import ./harness { clean, expect_run, refused, small_vocabulary }
 
 test "a constant that begins with a variable and a dot gives exit code 2" with scenarios {

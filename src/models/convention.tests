@@ -1,7 +1,7 @@
 // A plain model of the naming convention, which lists every name of a statement. It has its own
 // trees and its own matching. All that it shares with the checker is the reader of statements.
-import ./helpers { mathlib_text, parsed, words_of }
-import ./samples { Fact, Tree, quantifiers }
+import ../helpers { mathlib_text, parsed, words_of }
+import ./facts { Fact, Tree, quantifiers }
 
 // These add a phrase of two words, more sides, laws whose assumptions fill or share a slot, and
 // one whose conclusion has nothing to name.
@@ -44,7 +44,7 @@ pub fn Convention.new() -> Convention {
 
 fn shape_of(name: Str, statement: Str) -> Shape {
   variables = statement[1..].cut(')').0.words().map(variable => "\{{variable}}")
-  Shape { name: words_of(name), variables, fact: samples.fact_of(parsed(statement)) }
+  Shape { name: words_of(name), variables, fact: facts.fact_of(parsed(statement)) }
 }
 
 // Each description, with the fewest pairs of operands that it reads the wrong way round. Every
@@ -86,7 +86,7 @@ fn Convention.descriptions(self, tree: Tree) -> Names {
   word = @words_for(symbol)
   named = if quantifiers.has(symbol) { operands.last_items(1) } else { operands[..] }
   parts = named.map(operand => or_nothing(@descriptions(operand)))
-  if samples.is_infix(symbol) {
+  if facts.is_infix(symbol) {
     choices += [joined([parts[0], word, parts[1]]), swapped(joined([parts[1], word, parts[0]]))]
   } else if symbol == "()" {
     choices.push(joined([parts[0], word] + parts[1..]))
@@ -247,20 +247,3 @@ pub fn namespace_of(name: Str) -> Str {
 
 // A namespace and a tag aren't judged.
 pub fn judged_part(name: Str) -> Str { name.trim_prefix(namespace_of(name)).cut('\'').0 }
-
-// The type that a lemma is about.
-pub fn subject_of(fact: Fact) -> Text? {
-  first = try fact.types.first()
-  some(:node(type_name, [])) = first else return none
-  if type_name[0].is_digit() or fact.types.any(other => other != first) { none } else { type_name }
-}
-
-// Tries every renaming. The order of assumptions doesn't matter, but how often each occurs does.
-pub fn is_same_fact(a: Fact, b: Fact) -> Bool {
-  a.redeclared().any(renamed => {
-    (renamed.types, renamed.conclusion) == (b.types, b.conclusion)
-      and (renamed.assumptions + b.assumptions).all(tree => {
-        renamed.assumptions.count(each => each == tree) == b.assumptions.count(each => each == tree)
-      })
-  })
-}

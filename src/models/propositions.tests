@@ -1,5 +1,5 @@
 // A plain model of which variables are really assumptions, on the tests' own trees.
-import ./samples { Fact, Tree }
+import ./facts { Fact, Tree }
 
 const logical_symbols: Str = `= != < <= > >= | ∈ ⊆ ~ /\ \/ <-> exists`
 
