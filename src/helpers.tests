@@ -1,3 +1,4 @@
+import random
 import scan
 import ./accepted { Entry }
 import ./checking
@@ -12,6 +13,10 @@ import ./verdicts { Verdict }
 import ./vocabulary { Vocabulary }
 
 pub const mathlib_text: Str = embed "../examples/mathlib.vocabulary"
+
+pub fn pick<T: Copy>(edit rng: random.Rng, items: [T]) -> T {
+  rng.choice(items) else panic("there is something to pick")
+}
 
 pub fn parsed(text: Str) -> Statement { notation.read_statement(scan.new(text)).statement }
 

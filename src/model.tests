@@ -2,22 +2,23 @@
 import random
 import ./checking
 import ./covering
-import ./drawing
+import ./drawing/libraries
+import ./drawing/statements
+import ./drawing/writing
 import ./duplicates
-import ./helpers { entries_of, lemmas_of, no_coverage, outline, proposals_for, vocabulary_of }
+import ./helpers { entries_of, lemmas_of, no_coverage, outline, pick, proposals_for, vocabulary_of }
 import ./kinds { Kind }
 import ./models/convention { Convention, judged_part, namespace_of }
 import ./models/facts { Named }
 import ./models/namespaces
 import ./models/propositions
 import ./models/repeats
-import ./samples { pick }
 
 test "a variable is an assumption just when the model says, whatever it's called" (seed: u32) {
   var rng = random.new(seed)
   for _ in 0..50 {
-    fact = drawing.random_declarations(edit rng)
-    line = "x {samples.written(edit rng, fact)}"
+    fact = statements.random_declarations(edit rng)
+    line = "x {writing.written(edit rng, fact)}"
     expect (line, facts.fact_of(lemmas_of([line])[0].statement))
       == (line, propositions.as_meant(fact))
   }
@@ -70,25 +71,25 @@ fn expect_true_reviews(named: [Named], lines: [Text], model: Convention) {
 test "names are judged and suggested as the model says" (seed: u32) {
   var rng = random.new(seed)
   model = Convention()
-  named = drawing.random_library(edit rng, model)
-  expect_true_reviews(named, drawing.lines_of(edit rng, named), model)
+  named = libraries.random_library(edit rng, model)
+  expect_true_reviews(named, writing.lines_of(edit rng, named), model)
 }
 
 test "a type is suggested as a namespace just when the model says" (seed: u32) {
   var rng = random.new(seed)
   model = Convention()
-  named = drawing.random_typed_library(edit rng, model)
-  expect_true_reviews(named, drawing.lines_of(edit rng, named), model)
+  named = libraries.random_typed_library(edit rng, model)
+  expect_true_reviews(named, writing.lines_of(edit rng, named), model)
 }
 
 // In the second library no lemma is about a type. Each that was offered its type can't be judged
 // there, so it's offered nothing, and another lemma has the name that it was offered.
 test "the other suggestions are as if no lemma were about a type" (seed: u32) {
   var rng = random.new(seed)
-  named = drawing.random_typed_library(edit rng, Convention())
-  lines = drawing.lines_of(edit rng, named)
+  named = libraries.random_typed_library(edit rng, Convention())
+  lines = writing.lines_of(edit rng, named)
   var expected = suggestions_for(lines)
-  var untyped = lines.map(line => drawing.about_no_type(line))
+  var untyped = lines.map(line => writing.about_no_type(line))
   for at, lemma in named {
     suggestion = copy expected[at] else continue
     if namespace_of(suggestion) == namespace_of(lemma.name) { continue }
@@ -103,10 +104,10 @@ test "the other suggestions are as if no lemma were about a type" (seed: u32) {
 // The variables are declared in another order too, so that they get other numbers.
 test "renaming variables changes no verdict, suggestion or duplicate" (seed: u32) {
   var rng = random.new(seed)
-  var named = drawing.random_library(edit rng, Convention())
-  plain = drawing.lines_of(edit rng, named)
+  var named = libraries.random_library(edit rng, Convention())
+  plain = writing.lines_of(edit rng, named)
   for edit lemma in named { lemma.fact = pick(edit rng, lemma.fact.redeclared()) }
-  renamed = drawing.lines_of(edit rng, named)
+  renamed = writing.lines_of(edit rng, named)
   expect reviews_of(renamed).map(review => outline(review.verdict))
     == reviews_of(plain).map(review => outline(review.verdict))
   expect suggestions_for(renamed) == suggestions_for(plain)
@@ -116,8 +117,8 @@ test "renaming variables changes no verdict, suggestion or duplicate" (seed: u32
 
 test "each lemma is a duplicate of the first that the model finds the same" (seed: u32) {
   var rng = random.new(seed)
-  named = drawing.random_library(edit rng, Convention())
-  lemmas = lemmas_of(drawing.lines_of(edit rng, named))
+  named = libraries.random_library(edit rng, Convention())
+  lemmas = lemmas_of(writing.lines_of(edit rng, named))
   for at, repeat in duplicates.find_repeats(lemmas, no_coverage()) {
     expect repeat?.original
       == named[..at].find_where(earlier => repeats.is_same_fact(named[at].fact, earlier.fact))
@@ -126,11 +127,11 @@ test "each lemma is a duplicate of the first that the model finds the same" (see
 
 test "an entry covers just the lemmas that the model says" (seed: u32) {
   var rng = random.new(seed)
-  named = drawing.random_library(edit rng, Convention())
-  entries = drawing.random_entries(edit rng, named)
+  named = libraries.random_library(edit rng, Convention())
+  entries = libraries.random_entries(edit rng, named)
   coverage = covering.find_coverage(
-    lemmas_of(drawing.lines_of(edit rng, named)),
-    entries_of(drawing.entry_lines_of(edit rng, entries)),
+    lemmas_of(writing.lines_of(edit rng, named)),
+    entries_of(writing.entry_lines_of(edit rng, entries)),
   )
   for at, lemma in named {
     for kind in Kind.all {
@@ -142,10 +143,10 @@ test "an entry covers just the lemmas that the model says" (seed: u32) {
 
 test "the original is the earliest lemma that isn't an alias, or else the earliest" (seed: u32) {
   var rng = random.new(seed)
-  named = drawing.random_library(edit rng, Convention())
-  entries = drawing.random_entries(edit rng, named)
-  lemmas = lemmas_of(drawing.lines_of(edit rng, named))
-  coverage = covering.find_coverage(lemmas, entries_of(drawing.entry_lines_of(edit rng, entries)))
+  named = libraries.random_library(edit rng, Convention())
+  entries = libraries.random_entries(edit rng, named)
+  lemmas = lemmas_of(writing.lines_of(edit rng, named))
+  coverage = covering.find_coverage(lemmas, entries_of(writing.entry_lines_of(edit rng, entries)))
   for at, repeat in duplicates.find_repeats(lemmas, coverage) {
     expect repeat?.original == repeats.original_of(at, named, entries)
   }

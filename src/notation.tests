@@ -1,7 +1,9 @@
 import random
+import ./drawing/statements
+import ./drawing/writing
+import ./helpers { pick }
 import ./models/facts
 import ./printing
-import ./samples { pick }
 
 fn parsed(text: Str) -> Statement { read_statement(scan.new(text)).statement }
 
@@ -136,9 +138,9 @@ test "a printed term reads back the same" (steps: List<Step>) {
 test "a statement is shown so that it reads back the same" (seed: u32) {
   var rng = random.new(seed)
   for _ in 0..10 {
-    fact = samples.random_fact(edit rng)
+    fact = statements.random_fact(edit rng)
     Written { statement, variable_names, .. } =
-      read_statement(scan.new(samples.written(edit rng, fact)))
+      read_statement(scan.new(writing.written(edit rng, fact)))
     names = printing.unambiguous_names(statement, variable_names)
     own = statement.premises.filter(term => term.is_declaration()).map(term => {
       names[declared_numbers(term).min() else panic("it's a declaration")]
@@ -234,8 +236,8 @@ fn declared_numbers(term: Term) -> List<Size> {
 test "a statement is read as it was meant, whatever its variables are called" (seed: u32) {
   var rng = random.new(seed)
   for _ in 0..10 {
-    fact = samples.random_fact(edit rng)
-    statement = parsed(samples.written(edit rng, fact))
+    fact = statements.random_fact(edit rng)
+    statement = parsed(writing.written(edit rng, fact))
     expect facts.fact_of(statement) == fact
 
     // Each declaration has a number of its own.

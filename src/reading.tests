@@ -1,7 +1,6 @@
 import random
-import ./helpers { accepts, mathlib, parsed, vocabulary_of, words_of }
+import ./helpers { accepts, mathlib, parsed, pick, vocabulary_of, words_of }
 import ./printing
-import ./samples { pick }
 import ./spelling
 import ./terms { Binder, Operator }
 

@@ -1,8 +1,9 @@
 import random
-import ./helpers { parsed }
+import ./drawing/statements
+import ./drawing/writing
+import ./helpers { parsed, pick }
 import ./models/facts { permutations }
 import ./models/repeats
-import ./samples { pick }
 
 fn is_same(a: Str, b: Str) -> Bool { find_match(parsed(a), parsed(b)) is not none }
 
@@ -106,11 +107,11 @@ test "a renamed and reordered copy is always found" (seed: u32) {
 test "the search agrees with the model, on statements with types and quantifiers" (seed: u32) {
   var rng = random.new(seed)
   for _ in 0..5 {
-    fact = samples.random_fact(edit rng)
+    fact = statements.random_fact(edit rng)
     var other = pick(edit rng, fact.redeclared())
     rng.shuffle(edit other.assumptions)
-    if rng.chance(0.5) { other = samples.with_slip(edit rng, other) }
-    (a, b) = (samples.written(edit rng, fact), samples.written(edit rng, other))
+    if rng.chance(0.5) { other = statements.with_slip(edit rng, other) }
+    (a, b) = (writing.written(edit rng, fact), writing.written(edit rng, other))
     expect (a, b, is_same(a, b)) == (a, b, repeats.is_same_fact(fact, other))
   }
 }

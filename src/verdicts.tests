@@ -1,8 +1,9 @@
 import random
-import ./drawing
+import ./drawing/libraries
+import ./drawing/statements
+import ./drawing/writing
 import ./helpers { mathlib, outline, parsed, vocabulary_of, words_of }
 import ./models/convention { Convention }
-import ./samples
 
 fn verdict(name: Str, text: Str) -> Verdict { judge(name, parsed(text), mathlib()) }
 
@@ -96,9 +97,9 @@ test "a name that passes still does when the vocabulary gains a law" (seed: u32)
   words = vocabulary_of(convention.vocabulary_text)
   more_words = vocabulary_of(convention.vocabulary_text + rng.sample(laws, 2).join(""))
   for _ in 0..5 {
-    fact = drawing.random_statement(edit rng, model)
-    text = samples.written(edit rng, fact)
-    name = drawing.random_name(edit rng, model, fact, model.names(fact))
+    fact = statements.random_statement(edit rng, model)
+    text = writing.written(edit rng, fact)
+    name = libraries.random_name(edit rng, model, fact, model.names(fact))
     if judge(name, parsed(text), words) is :passes {
       expect (name, text, outline(judge(name, parsed(text), more_words))) == (name, text, "passes")
     }
@@ -118,9 +119,9 @@ test "a verdict is the same when the symbols' words begin with `of`" (seed: u32)
   model = Convention()
   (words, other_words) = (vocabulary_of(convention.vocabulary_text), vocabulary_of(other_text))
   for _ in 0..10 {
-    fact = drawing.random_statement(edit rng, model)
-    statement = parsed(samples.written(edit rng, fact))
-    name = drawing.random_name(edit rng, model, fact, model.names(fact))
+    fact = statements.random_statement(edit rng, model)
+    statement = parsed(writing.written(edit rng, fact))
+    name = libraries.random_name(edit rng, model, fact, model.names(fact))
     plain = judge(name, statement, words)
     other = outline(judge(with_of(words_of(name)), statement, other_words))
     expect (name, other.cut(' ').0) == (name, outline(plain).cut(' ').0)
@@ -135,10 +136,10 @@ fn compare_with_model(seed: u32, statement_count: Int) -> List<Text> {
   var rng = random.new(seed), kinds = List<Text>()
   (model, words) = (Convention(), vocabulary_of(convention.vocabulary_text))
   for _ in 0..statement_count {
-    fact = drawing.random_statement(edit rng, model)
-    (text, all_names) = (samples.written(edit rng, fact), model.names(fact))
+    fact = statements.random_statement(edit rng, model)
+    (text, all_names) = (writing.written(edit rng, fact), model.names(fact))
     for _ in 0..4 {
-      name = drawing.random_name(edit rng, model, fact, all_names)
+      name = libraries.random_name(edit rng, model, fact, all_names)
       expected = model.verdict(name, fact, all_names)
       expect (name, text, outline(judge(name, parsed(text), words))) == (name, text, expected)
       kinds.push(expected.cut(' ').0)

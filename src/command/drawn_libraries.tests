@@ -1,18 +1,19 @@
 // Runs the command on drawn libraries, and compares all that it prints with the models.
 import random
 import server/scenarios { CommandResult, run_command, write_file }
-import ../drawing
+import ../drawing/libraries
+import ../drawing/writing
+import ../helpers { pick }
 import ../models/acceptance { Accepted }
 import ../models/convention { Convention }
-import ../samples { pick }
 import ./harness { with_files, write_drawn_library }
 import ./printed
 
 test "the printed findings, names, renamings and orders are true" (seed: u32) with scenarios {
   var rng = random.new(seed)
   model = Convention()
-  named = drawing.random_library(edit rng, model)
-  lines = drawing.lines_of(edit rng, named)
+  named = libraries.random_library(edit rng, model)
+  lines = writing.lines_of(edit rng, named)
   with_files(vocabulary: convention.vocabulary_text, () => {
     write_drawn_library(lines)
     ended = run_command("v a b")
@@ -24,10 +25,10 @@ test "the printed findings, names, renamings and orders are true" (seed: u32) wi
 test "the report and the record are the model's, whatever is accepted" (seed: u32) with scenarios {
   var rng = random.new(seed)
   model = Convention()
-  named = drawing.random_library(edit rng, model)
-  entries = drawing.random_entries(edit rng, named)
-  lines = drawing.lines_of(edit rng, named)
-  accepted = drawing.entry_lines_of(edit rng, entries).join("\n")
+  named = libraries.random_library(edit rng, model)
+  entries = libraries.random_entries(edit rng, named)
+  lines = writing.lines_of(edit rng, named)
+  accepted = writing.entry_lines_of(edit rng, entries).join("\n")
   with_files(accepted: accepted, vocabulary: convention.vocabulary_text, () => {
     write_drawn_library(lines)
     ended = run_command("--accepted ok v a b")
@@ -44,13 +45,13 @@ test "the report and the record are the model's, whatever is accepted" (seed: u3
 test "renaming variables or reordering lemmas never changes the exit code" (seed: u32)
     with scenarios {
   var rng = random.new(seed)
-  var named = drawing.random_library(edit rng, Convention())
+  var named = libraries.random_library(edit rng, Convention())
   if rng.chance(0.8) {
     for at, edit lemma in named { lemma.name = "N{at}.{lemma.name}" }
   }
 
   with_files(vocabulary: convention.vocabulary_text, () => {
-    write_drawn_library(drawing.lines_of(edit rng, named))
+    write_drawn_library(writing.lines_of(edit rng, named))
     var entries = List<Accepted>()
     for line in run_command("--record v a b").stdout.lines() {
       [kind, name, ..] = line.words().list() else panic("an entry has a kind and a name")
@@ -67,8 +68,8 @@ test "renaming variables or reordering lemmas never changes the exit code" (seed
 
     var exit_codes = List<Int>()
     for _ in 0..3 {
-      write_drawn_library(drawing.lines_of(edit rng, named))
-      write_file("ok", drawing.entry_lines_of(edit rng, entries).join("\n"))
+      write_drawn_library(writing.lines_of(edit rng, named))
+      write_file("ok", writing.entry_lines_of(edit rng, entries).join("\n"))
       exit_codes.push(run_command("--accepted ok v a b").exit_code)
       rng.shuffle(edit named)
       for edit lemma in named { lemma.fact = pick(edit rng, lemma.fact.redeclared()) }

@@ -1,7 +1,8 @@
 // The command treats `(h : a < b)` as it does `a < b ->`.
 import random
 import server/scenarios { CommandResult, run_command, write_file }
-import ../drawing
+import ../drawing/libraries
+import ../drawing/writing
 import ../models/convention { Convention }
 import ./harness { clean, expect_run, reported, small_vocabulary, with_files, write_drawn_library }
 
@@ -117,12 +118,12 @@ test "a variable that's used, or whose type isn't a proposition, is no assumptio
 
 test "naming assumptions changes not a letter of the report" (seed: u32) with scenarios {
   var rng = random.new(seed)
-  library = drawing.random_library(edit rng, Convention())
+  library = libraries.random_library(edit rng, Convention())
   with_files(vocabulary: convention.vocabulary_text, () => {
     var endings = List<CommandResult>()
     for only_arrows in [false, true] {
       var same_rng = random.new(seed)
-      write_drawn_library(drawing.lines_of(edit same_rng, library, only_arrows))
+      write_drawn_library(writing.lines_of(edit same_rng, library, only_arrows))
       endings.push(run_command("v a b"))
     }
 

@@ -1,7 +1,8 @@
 // A lemma that proves one fact for another type is offered that type as a namespace.
 import random
 import server/scenarios { CommandResult, run_command, write_file }
-import ../drawing
+import ../drawing/libraries
+import ../drawing/writing
 import ../models/convention { Convention }
 import ./harness { expect_run, reported, with_files, write_drawn_library }
 import ./printed
@@ -244,11 +245,6 @@ test "a lemma that's offered its type leaves the other names for later lemmas" w
   )
 }
 
-fn entry_about_no_type(line: Str) -> Text {
-  (kind, lemma) = line.cut(' ')
-  "{kind} {drawing.about_no_type(lemma else panic("an entry has a lemma"))}"
-}
-
 fn without_suggested_names(ended: CommandResult) -> CommandResult {
   lines = ended.stdout.lines().map(line => "{line.cut_text("suggested name: ").0}")
   CommandResult { ..ended, stdout: lines.join("\n") }
@@ -258,10 +254,10 @@ fn without_suggested_names(ended: CommandResult) -> CommandResult {
 test "types change nothing but the suggested names" (seed: u32) with scenarios {
   var rng = random.new(seed)
   model = Convention()
-  named = drawing.random_typed_library(edit rng, model)
-  entries = drawing.random_entries(edit rng, named)
-  lines = drawing.lines_of(edit rng, named)
-  entry_lines = drawing.entry_lines_of(edit rng, entries)
+  named = libraries.random_typed_library(edit rng, model)
+  entries = libraries.random_entries(edit rng, named)
+  lines = writing.lines_of(edit rng, named)
+  entry_lines = writing.entry_lines_of(edit rng, entries)
   with_files(accepted: entry_lines.join("\n"), vocabulary: convention.vocabulary_text, () => {
     write_drawn_library(lines)
     ended = run_command("--accepted ok v a b")
@@ -271,8 +267,8 @@ test "types change nothing but the suggested names" (seed: u32) with scenarios {
       stdout: printed.record_for(ended.stdout, lines),
     }
 
-    write_drawn_library(lines.map(line => drawing.about_no_type(line)))
-    write_file("ok", entry_lines.map(line => entry_about_no_type(line)).join("\n"))
+    write_drawn_library(lines.map(line => writing.about_no_type(line)))
+    write_file("ok", entry_lines.map(line => writing.entry_about_no_type(line)).join("\n"))
     expect without_suggested_names(run_command("--accepted ok v a b"))
       == without_suggested_names(ended)
   })

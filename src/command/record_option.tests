@@ -1,7 +1,8 @@
 // `--record` prints the entries that would accept the findings.
 import random
 import server/scenarios { CommandResult, read_file, run_command, write_file }
-import ../drawing
+import ../drawing/libraries
+import ../drawing/writing
 import ../models/convention { Convention }
 import ./harness { with_files, write_drawn_library }
 import ./printed
@@ -71,9 +72,9 @@ test "with nothing to record, the exit code and the errors are the report's" wit
 
 test "adding the record leaves only reused names and unused entries" (seed: u32) with scenarios {
   var rng = random.new(seed)
-  named = drawing.random_library(edit rng, Convention())
-  lines = drawing.lines_of(edit rng, named)
-  entries = drawing.entry_lines_of(edit rng, drawing.random_entries(edit rng, named))
+  named = libraries.random_library(edit rng, Convention())
+  lines = writing.lines_of(edit rng, named)
+  entries = writing.entry_lines_of(edit rng, libraries.random_entries(edit rng, named))
   with_files(vocabulary: convention.vocabulary_text, () => {
     write_drawn_library(lines)
     for listed in ["", entries.map(line => "{line}\n").join("")] {

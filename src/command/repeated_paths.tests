@@ -1,7 +1,7 @@
 // The command reads a library file once, however often it's given.
 import random
 import server/scenarios { run_command, write_file }
-import ../samples { pick }
+import ../helpers { pick }
 import ./harness { clean, refused, reported, with_files }
 
 test "a file that's given twice doesn't repeat itself" with scenarios {

@@ -1,113 +1,11 @@
-// Draws statements that use every part of the notation, and writes them with random names for their
-// variables.
+// Writes drawn statements, lemmas and entries as text, with random names for their variables.
 import random
 import scan
-import ./models/facts { Fact, Tree, is_infix, quantifiers }
-import ./notation
-
-pub fn pick<T: Copy>(edit rng: random.Rng, items: [T]) -> T {
-  rng.choice(items) else panic("there is something to pick")
-}
-
-// How many variables of each kind can be used.
-pub data Visible { own: Int, inner: Int = 0 }
-
-const unary: List<Text> = ["unary-", "~", "abs", "succ"]
-pub const operations: List<Text> = ["+", "*", "max", "gcd"]
-pub const relations: List<Text> = ["<", "<=", "="]
-
-// The example vocabulary has no word for 7, or for c.
-const leaves: List<Text> = ["0", "0", "0", "1", "2", "7", "succ"]
-
-pub fn random_variable(edit rng: random.Rng, visible: Visible) -> Tree {
-  if visible.inner > 0 and rng.chance(0.6) { return :inner(rng.below(visible.inner)) }
-  if visible.own > 0 and rng.chance(0.99) { :own(rng.below(visible.own)) } else { :node("c", []) }
-}
-
-pub fn random_tree(edit rng: random.Rng, visible: Visible, depth: Int) -> Tree {
-  var operands = List<Tree>()
-  (symbol, count): (Text, Int) = match rng.below(if depth == 0 { 4 } else { 13 }) {
-    0..=2 => return random_variable(edit rng, visible)
-    3 => (pick(edit rng, leaves), 0)
-    4 | 5 => (pick(edit rng, unary), 1)
-    6..=8 => (pick(edit rng, operations), 2)
-    9 => (pick(edit rng, relations + ["->"]), 2)
-    10 => {
-      callee = if rng.chance(0.5) {
-        random_variable(edit rng, visible)
-      } else {
-        random_tree(edit rng, visible, depth - 1)
-      }
-
-      if callee is :node(_, []) { return callee }
-      operands.push(callee)
-      ("()", 1 + rng.below(2))
-    }
-    else => {
-      if random_type(edit rng, visible, depth - 1) is some(type_tree) { operands.push(type_tree) }
-      operands.push(random_tree(edit rng, Visible { ..visible, inner: visible.inner + 1 }, depth))
-      (pick(edit rng, quantifiers), 0)
-    }
-  }
-
-  for _ in 0..count { operands.push(random_tree(edit rng, visible, depth - 1)) }
-  :node(symbol, operands)
-}
-
-fn random_type(edit rng: random.Rng, visible: Visible, depth: Int) -> Tree? {
-  match rng.below(8) {
-    0 => Tree.node("Nat", [])
-    1 => random_tree(edit rng, visible, depth)
-    2 => Tree.node("Prop", [])
-    3 => random_variable(edit rng, visible)
-    else => none
-  }
-}
-
-pub fn random_claim(edit rng: random.Rng, visible: Visible, depth: Int) -> Tree {
-  if rng.chance(0.3) { return random_tree(edit rng, visible, depth + 1) }
-  left = random_tree(edit rng, visible, depth)
-  :node(pick(edit rng, relations), [left, random_tree(edit rng, visible, depth)])
-}
-
-pub fn random_fact(edit rng: random.Rng) -> Fact {
-  var types = List<Tree?>(), assumptions = List<Tree>()
-  for own in 0..1 + rng.below(4) {
-    is_repeated = own > 0 and rng.chance(0.3)
-    types.push(if is_repeated { types[own - 1] } else { random_type(edit rng, Visible { own }, 1) })
-  }
-
-  visible = Visible { own: types.size }
-  for _ in 0..rng.below(4) {
-    assumptions.push(random_claim(edit rng, visible, rng.below(2)))
-  }
-
-  loop {
-    conclusion = random_claim(edit rng, visible, rng.below(3))
-    if can_conclude(conclusion) { return Fact { types, assumptions, conclusion } }
-  }
-}
-
-// An implication or a `forall` would be read as one more premise.
-pub fn can_conclude(tree: Tree) -> Bool { tree is not :node("->" | "forall", _) }
-
-// Returns nearly the same statement, and now and then the very same.
-pub fn with_slip(edit rng: random.Rng, original: Fact) -> Fact {
-  if original.types.is_empty() { return Fact { ..original, types: [none] } }
-  var fact = copy original, values = List.filled_by(original.types.size, number => Tree.own(number))
-  values[rng.below(values.size)] = :own(rng.below(values.size))
-  at = rng.below(max(original.assumptions.size, 1))
-  match rng.below(if original.assumptions.is_empty() { 3 } else { 6 }) {
-    0 => fact.conclusion = original.conclusion.with_own(values)
-    1 => fact.types[rng.below(original.types.size)] = Tree.node("Nat", [])
-    2 => fact.types.push(none)
-    3 => fact.assumptions[at] = original.assumptions[at].with_own(values)
-    4 => fact.assumptions[at] = pick(edit rng, original.assumptions)
-    else => _ = fact.assumptions.remove(at)
-  }
-
-  fact
-}
+import ../models/acceptance { Accepted }
+import ../models/facts { Fact, Named, Tree, is_infix, quantifiers }
+import ../models/propositions { is_proposition }
+import ../notation
+import ./statements
 
 // These are also symbols, words of the vocabulary, or close to the notation's own words.
 const letters: List<Text> = [
@@ -227,10 +125,42 @@ fn Writer.write_quantifier(edit self, symbol: Str, operands: [Tree]) -> Text {
   text
 }
 
-test "the samples have every way that a name is looked up" {
+// Writes each lemma, with new names for its variables, but without the word `lemma`. Assumptions
+// are written either way, or else with `only_arrows`, which changes nothing else.
+pub fn lines_of(edit rng: random.Rng, library: [Named], only_arrows: Bool = false) -> List<Text> {
+  var lines = List<Text>()
+  for Named { name, fact } in library {
+    var named = List<Int>()
+    for at, tree in fact.assumptions {
+      if rng.chance(0.6) and is_proposition(tree, fact.types) and not only_arrows { named.push(at) }
+    }
+
+    lines.push("{name} {written(edit rng, fact, named)}")
+  }
+
+  lines
+}
+
+pub fn entry_lines_of(edit rng: random.Rng, entries: [Accepted]) -> List<Text> {
+  lines = lines_of(edit rng, entries.map(entry => entry.named))
+  List.filled_by(lines.size, at => "{entries[at].kind} {lines[at]}")
+}
+
+// Gives a lemma's line one more variable, which has no type.
+pub fn about_no_type(line: Str) -> Text {
+  (name, rest) = line.cut(' ')
+  "{name} (spare) {rest else panic("a lemma has a statement")}"
+}
+
+pub fn entry_about_no_type(line: Str) -> Text {
+  (kind, lemma) = line.cut(' ')
+  "{kind} {about_no_type(lemma else panic("an entry has a lemma"))}"
+}
+
+test "the written statements have every way that a name is looked up" {
   var rng = random.new(1), counts = Map<Text, Int>()
   for _ in 0..200 {
-    fact = random_fact(edit rng)
+    fact = statements.random_fact(edit rng)
     names = notation.read_statement(scan.new(written(edit rng, fact))).variable_names
     if Set.of(names).size < names.size { counts.increment("a name that's used again") }
     if fact.types.any(type_tree => type_tree is some(:own(_))) {
