@@ -1,4 +1,8 @@
+import random
+import ./drawing/libraries
+import ./drawing/writing
 import ./helpers { entries_of, lemmas_of }
+import ./models/convention { Convention }
 
 fn covered_kinds(lemma: Text, lines: List<Text>) -> List<Kind> {
   coverage = find_coverage(lemmas_of([lemma]), entries_of(lines))
@@ -40,4 +44,20 @@ test "an entry isn't taken for another that only has its fingerprint" {
   expect key_of(lemmas_of([hexagon])[0]) == key_of(lemmas_of([triangles])[0])
   expect covered_kinds(hexagon, ["unjudged {triangles}"]).is_empty()
   expect covered_kinds(hexagon, ["unjudged {triangles}", "unjudged {hexagon}"]) == [:unjudged]
+}
+
+test "an entry covers just the lemmas that the model says" (seed: u32) {
+  var rng = random.new(seed)
+  named = libraries.random_library(edit rng, Convention())
+  entries = libraries.random_entries(edit rng, named)
+  coverage = find_coverage(
+    lemmas_of(writing.lines_of(edit rng, named)),
+    entries_of(writing.entry_lines_of(edit rng, entries)),
+  )
+  for at, lemma in named {
+    for kind in Kind.all {
+      expect coverage.has(at, kind)
+        == entries.any(entry => entry.kind == kind.name and entry.covers(lemma))
+    }
+  }
 }

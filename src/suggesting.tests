@@ -1,4 +1,10 @@
-import ./helpers { lemmas_of, mathlib, proposals_for }
+import random
+import ./drawing/libraries
+import ./drawing/writing
+import ./helpers { lemmas_of, mathlib, outline, proposals_for, vocabulary_of }
+import ./models/convention { Convention, judged_part, namespace_of }
+import ./models/facts { Named }
+import ./models/namespaces
 
 fn suggestions(lines: List<Text>) -> List<Text?> {
   proposals_for(lemmas_of(lines), mathlib()).map(proposal => proposal.suggestion)
@@ -70,4 +76,83 @@ test "a type goes before a mended name, and before the names of two lemmas that 
     "le_sup_right (a b : Int) : a <= max(a, b)",
   ]
   expect suggestions(lines) == ["Nat.le_sup_right", "Int.le_sup_left"]
+}
+
+// The rest of this file compares drawn libraries with the models, and so uses their vocabulary.
+
+fn drawn_reviews(lines: [Text]) -> List<Review> {
+  checking.review_names(lemmas_of(lines), vocabulary_of(convention.vocabulary_text))
+}
+
+fn drawn_suggestions(lines: [Text]) -> List<Text?> {
+  proposals_for(lemmas_of(lines), vocabulary_of(convention.vocabulary_text))
+    .map(proposal => proposal.suggestion)
+}
+
+// `lines` has the lemmas as they're written.
+fn expect_true_reviews(named: [Named], lines: [Text], model: Convention) {
+  var used = named.map(lemma => lemma.name)
+  suggestions = drawn_suggestions(lines)
+  for at, review in drawn_reviews(lines) {
+    Named { name, fact } = named[at]
+    all_names = model.names(fact)
+    verdict = model.verdict(judged_part(name), fact, all_names)
+    expect outline(review.verdict) == verdict
+    expect review.namesake == used[..at].find(name)
+    is_unjudged = verdict.starts_with("unknown") or verdict == "nothing"
+    can_keep_name = verdict == "passes" and not used[..at].has(name)
+    expect (suggestions[at] is none) == (is_unjudged or can_keep_name)
+    suggestion = suggestions[at] else continue
+    expect model.verdict(judged_part(suggestion), fact, all_names) == "passes"
+    expect not used.has(suggestion)
+
+    // Alone, a lemma is offered its best name, unless its own will do.
+    best_name = drawn_suggestions([lines[at]])[0] else "{namespace_of(name)}{judged_part(name)}"
+    if namespaces.typed_name(named[at], best_name, named) is some(typed) and not used.has(typed) {
+      expect suggestion == typed
+    } else {
+      expect namespace_of(suggestion) == namespace_of(name)
+    }
+
+    // A swap of sides or assumptions is just put right, if that name is free.
+    if review.verdict is :wrong_side(_, words) | :swapped_assumptions(words, _) {
+      mended = "{namespace_of(name)}{words.join("_")}"
+      expect suggestion == mended or used.has(mended)
+    }
+
+    used.push(suggestion)
+  }
+}
+
+test "names are judged and suggested as the model says" (seed: u32) {
+  var rng = random.new(seed)
+  model = Convention()
+  named = libraries.random_library(edit rng, model)
+  expect_true_reviews(named, writing.lines_of(edit rng, named), model)
+}
+
+test "a type is suggested as a namespace just when the model says" (seed: u32) {
+  var rng = random.new(seed)
+  model = Convention()
+  named = libraries.random_typed_library(edit rng, model)
+  expect_true_reviews(named, writing.lines_of(edit rng, named), model)
+}
+
+// In the second library no lemma is about a type. Each that was offered its type can't be judged
+// there, so it's offered nothing, and another lemma has the name that it was offered.
+test "the other suggestions are as if no lemma were about a type" (seed: u32) {
+  var rng = random.new(seed)
+  named = libraries.random_typed_library(edit rng, Convention())
+  lines = writing.lines_of(edit rng, named)
+  var expected = drawn_suggestions(lines)
+  var untyped = lines.map(line => writing.about_no_type(line))
+  for at, lemma in named {
+    suggestion = copy expected[at] else continue
+    if namespace_of(suggestion) == namespace_of(lemma.name) { continue }
+    untyped[at] = "{lemma.name} : unknown"
+    untyped.push("{suggestion} : unknown")
+    expected[at] = none
+  }
+
+  expect drawn_suggestions(untyped)[..named.size] == expected
 }
