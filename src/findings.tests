@@ -1,8 +1,9 @@
 import random
 import ./drawing/libraries
 import ./drawing/writing
-import ./helpers { lemmas_of, outline, pick, vocabulary_of }
+import ./helpers { lemmas_of, pick, vocabulary_of }
 import ./models/convention { Convention }
+import ./models/outlines { outline }
 
 // The variables are declared in another order too, so that they get other numbers.
 test "renaming variables changes no verdict, suggestion or duplicate" (seed: u32) {

@@ -6,10 +6,9 @@ import ./covering { Coverage }
 import ./grammar
 import ./library { Lemma }
 import ./notation
-import ./reading { Mismatch }
+import ./reading
 import ./suggesting { Proposal }
 import ./terms { Statement }
-import ./verdicts { Verdict }
 import ./vocabulary { Vocabulary }
 
 pub const mathlib_text: Str = embed "../examples/mathlib.vocabulary"
@@ -52,21 +51,4 @@ pub fn no_coverage() -> Coverage { covering.find_coverage([], []) }
 
 pub fn proposals_for(lemmas: [Lemma], words: Vocabulary) -> List<Proposal> {
   suggesting.suggest_names(lemmas, checking.review_names(lemmas, words), words, no_coverage())
-}
-
-// All of a verdict but its terms, as the model of the convention words it.
-pub fn outline(verdict: Verdict) -> Text {
-  match verdict {
-    :misleading(mismatch) => "misleading {agreement(mismatch)}"
-    :wrong_side(mismatch, mended) => "side {agreement(mismatch)} {mended.join("_")}"
-    :swapped_operands(swapped) => "operands {swapped.size}"
-    :swapped_assumptions(mended, _) => "assumptions {mended.join("_")}"
-    :unknown_symbols(symbols) => "unknown {symbols.map(symbol => symbol.spelling()).sorted()}"
-    :nothing_to_name => "nothing"
-    :passes => "passes"
-  }
-}
-
-fn agreement(mismatch: Mismatch) -> Text {
-  "{mismatch.agreed} {mismatch.expected.map(each => each.word).sorted()}"
 }

@@ -1,10 +1,11 @@
 import random
 import ./drawing/libraries
 import ./drawing/writing
-import ./helpers { lemmas_of, mathlib, outline, proposals_for, vocabulary_of }
+import ./helpers { lemmas_of, mathlib, proposals_for, vocabulary_of }
 import ./models/convention { Convention, judged_part, namespace_of }
 import ./models/facts { Named }
 import ./models/namespaces
+import ./models/outlines { outline }
 
 fn suggestions(lines: List<Text>) -> List<Text?> {
   proposals_for(lemmas_of(lines), mathlib()).map(proposal => proposal.suggestion)
@@ -99,11 +100,11 @@ fn expect_true_reviews(named: [Named], lines: [Text], model: Convention) {
     verdict = model.verdict(judged_part(name), fact, all_names)
     expect outline(review.verdict) == verdict
     expect review.namesake == used[..at].find(name)
-    is_unjudged = verdict.starts_with("unknown") or verdict == "nothing"
-    can_keep_name = verdict == "passes" and not used[..at].has(name)
+    is_unjudged = verdict is :unknown_symbols(_) | :nothing_to_name
+    can_keep_name = verdict is :passes and not used[..at].has(name)
     expect (suggestions[at] is none) == (is_unjudged or can_keep_name)
     suggestion = suggestions[at] else continue
-    expect model.verdict(judged_part(suggestion), fact, all_names) == "passes"
+    expect model.verdict(judged_part(suggestion), fact, all_names) is :passes
     expect not used.has(suggestion)
 
     // Alone, a lemma is offered its best name, unless its own will do.

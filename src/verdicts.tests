@@ -2,8 +2,9 @@ import random
 import ./drawing/libraries
 import ./drawing/statements
 import ./drawing/writing
-import ./helpers { mathlib, outline, parsed, vocabulary_of, words_of }
+import ./helpers { mathlib, parsed, vocabulary_of, words_of }
 import ./models/convention { Convention }
+import ./models/outlines { Sort, outline }
 
 fn verdict(name: Str, text: Str) -> Verdict { judge(name, parsed(text), mathlib()) }
 
@@ -101,7 +102,7 @@ test "a name that passes still does when the vocabulary gains a law" (seed: u32)
     text = writing.written(edit rng, fact)
     name = libraries.random_name(edit rng, model, fact, model.names(fact))
     if judge(name, parsed(text), words) is :passes {
-      expect (name, text, outline(judge(name, parsed(text), more_words))) == (name, text, "passes")
+      expect (name, text, outline(judge(name, parsed(text), more_words))) == (name, text, :passes)
     }
   }
 }
@@ -122,18 +123,18 @@ test "a verdict is the same when the symbols' words begin with `of`" (seed: u32)
     fact = statements.random_statement(edit rng, model)
     statement = parsed(writing.written(edit rng, fact))
     name = libraries.random_name(edit rng, model, fact, model.names(fact))
-    plain = judge(name, statement, words)
+    plain = outline(judge(name, statement, words))
     other = outline(judge(with_of(words_of(name)), statement, other_words))
-    expect (name, other.cut(' ').0) == (name, outline(plain).cut(' ').0)
-    if outline(plain).strip_prefix("assumptions ") is some(mended) {
-      expect other == "assumptions {with_of(words_of(mended))}"
+    expect (name, other.sort()) == (name, plain.sort())
+    if plain is :swapped_assumptions(mended) {
+      expect other == :swapped_assumptions(with_of(words_of(mended)))
     }
   }
 }
 
-// Returns the kind of each verdict.
-fn compare_with_model(seed: u32, statement_count: Int) -> List<Text> {
-  var rng = random.new(seed), kinds = List<Text>()
+// Returns the sort of each verdict.
+fn compare_with_model(seed: u32, statement_count: Int) -> List<Sort> {
+  var rng = random.new(seed), sorts = List<Sort>()
   (model, words) = (Convention(), vocabulary_of(convention.vocabulary_text))
   for _ in 0..statement_count {
     fact = statements.random_statement(edit rng, model)
@@ -142,11 +143,11 @@ fn compare_with_model(seed: u32, statement_count: Int) -> List<Text> {
       name = libraries.random_name(edit rng, model, fact, all_names)
       expected = model.verdict(name, fact, all_names)
       expect (name, text, outline(judge(name, parsed(text), words))) == (name, text, expected)
-      kinds.push(expected.cut(' ').0)
+      sorts.push(expected.sort())
     }
   }
 
-  kinds
+  sorts
 }
 
 test "each verdict, and where the name disagrees, is the model's" (seed: u32) {
@@ -155,10 +156,9 @@ test "each verdict, and where the name disagrees, is the model's" (seed: u32) {
 
 test "the drawn names get every kind of verdict" {
   set_time_limit(120s)
-  kinds = compare_with_model(1, 400)
-  for kind in ["passes", "misleading", "side", "operands", "assumptions"] {
-    expect kinds.count(each => each == kind) >= 40
+  sorts = compare_with_model(1, 400)
+  for sort in Sort.all {
+    least = if sort is :unknown_symbols | :nothing_to_name { 1 } else { 40 }
+    expect sorts.count(each => each == sort) >= least
   }
-
-  expect kinds.has("unknown") and kinds.has("nothing")
 }

@@ -20,13 +20,6 @@ fn read_report(text: Str) -> List<Printed> {
   })
 }
 
-table label_of(verdict: Str) -> Str? {
-  "passes"               => none
-  "misleading"           => "misleading name"
-  "unknown" or "nothing" => "unjudged name"
-  else                   => "swapped variant"
-}
-
 // Splits a statement at the arrows that are outside all parentheses.
 fn top_parts(statement: Str) -> List<Text> {
   var parts = List<Text>()
@@ -142,7 +135,7 @@ pub fn expect_true_report(
     all_names = model.names(lemma.fact)
     verdict = model.verdict(judged_part(lemma.name), lemma.fact, all_names)
     var found = List<Text>(), labels = List<Text>()
-    if label_of(verdict.cut(' ').0) is some(label) { found.push(label) }
+    if verdict.sort().label is some(label) { found.push(label) }
     if used[..at].has(lemma.name) { found.push("reused name") }
     original = repeats.original_of(at, named, entries)
     if original is not none { found.push("duplicate") }
@@ -166,7 +159,7 @@ pub fn expect_true_report(
     suggestions = own.filter_map(finding => finding.after("suggested name: "))
     expect suggestions.size == if needs_name { 1 } else { 0 }
     for suggestion in suggestions {
-      expect model.verdict(judged_part(suggestion), lemma.fact, all_names) == "passes"
+      expect model.verdict(judged_part(suggestion), lemma.fact, all_names) is :passes
       expect not used.has(suggestion)
       used.push(suggestion)
     }

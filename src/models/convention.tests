@@ -2,6 +2,7 @@
 // trees and its own matching. All that it shares with the checker is the reader of statements.
 import ../helpers { mathlib_text, parsed, words_of }
 import ./facts { Fact, Tree, quantifiers }
+import ./outlines { Agreement, Outline }
 
 // These add a phrase of two words, more sides, laws whose assumptions fill or share a slot, and
 // one whose conclusion has nothing to name.
@@ -207,37 +208,36 @@ pub fn other_orders(name: Str) -> List<Text> {
   })
 }
 
-// How many words could begin an acceptable name, and which could come next.
-fn agreement(name: Str, acceptable: [Text]) -> Text {
+fn agreement(name: Str, acceptable: [Text]) -> Agreement {
   words = words_of(name)
   for agreed in reverse 0..words.size + 1 {
     start = words[..agreed].map(word => "{word}_").join("")
     rests = acceptable.filter_map(other => "{try "{other}_".strip_prefix(start)}")
     if rests.is_empty() { continue }
     next = Set.of(rests.filter(rest => rest != "").map(rest => "{rest.cut('_').0}"))
-    return "{agreed} {next.keys().sorted()}"
+    return Agreement { agreed, next_words: next.keys().sorted() }
   }
 
   panic("the statement has a name")
 }
 
-// `names` are the fact's. The first word is the kind of verdict.
-pub fn Convention.verdict(self, name: Str, fact: Fact, names: Names) -> Text {
+// `names` are the fact's.
+pub fn Convention.verdict(self, name: Str, fact: Fact, names: Names) -> Outline {
   unknown = Set.of(fact.trees().flat_map(tree => @unknown_symbols(tree)))
-  if not unknown.is_empty() { return "unknown {unknown.keys().sorted()}" }
+  if not unknown.is_empty() { return :unknown_symbols(unknown.keys().sorted()) }
   acceptable: List<Text> = names.filter_map((other, swaps) => if swaps == 0 { other } else { none })
-  if acceptable.is_empty() { return "nothing" }
-  if acceptable.has(name) { return "passes" }
+  if acceptable.is_empty() { return :nothing_to_name }
+  if acceptable.has(name) { return :passes }
   if other_sides(name).first_where(other => acceptable.has(other)) is some(mended) {
-    return "side {agreement(name, acceptable)} {mended}"
+    return :wrong_side(agreement(name, acceptable), mended)
   }
 
   if other_orders(name).first_where(other => acceptable.has(other)) is some(mended) {
-    return "assumptions {mended}"
+    return :swapped_assumptions(mended)
   }
 
-  if names.get(name) is some(swaps) { return "operands {swaps}" }
-  "misleading {agreement(name, acceptable)}"
+  if names.get(name) is some(swaps) { return :swapped_operands(swaps) }
+  :misleading(agreement(name, acceptable))
 }
 
 // The name up to its last dot, if it has one.
