@@ -130,11 +130,7 @@ fn Renumbering.rewrite(self, written: Written) -> Written {
   conclusion = @rewrite_term(written.statement.conclusion)
   statement = Statement { variable_count: @kept.size, premises, conclusion }
   proof stays_well_formed(statement, written.statement, @kept)
-  Written {
-    ..written,
-    statement,
-    variable_names: @kept.map(number => written.variable_names[number]),
-  }
+  Written { statement, variable_names: @kept.map(number => written.variable_names[number]) }
 }
 
 fn Renumbering.rewrite_premise(self, premise: Term) -> Term {

@@ -11,22 +11,18 @@ pub const max_height = 2_000
 const max_copied_parts = 10_000
 
 // A statement, and the name that each of its variables was given.
-pub data Written {
-  statement: Statement,
-  variable_names: List<Text>,
-  listed_count: Size,  // How many of the premises were written before the colon.
-}
-
-// Whether a `forall` declared any of the statement's own variables.
-pub fn Written.has_own_forall(self) -> Bool {
-  @statement.premises[@listed_count..].any(premise => premise.is_declaration())
-}
+pub data Written { statement: Statement, variable_names: List<Text> }
 
 pub spec fn Written.is_well_formed(self) -> Bool {
   @statement.has_own_numbers()
     and @statement.is_closed()
     and @variable_names.size == @statement.variable_count
 }
+
+// A statement as its text has it, with what's declared before the colon apart from what follows.
+pub type Parsed { declarations: List<Term>, pub readonly body: Term, variable_names: List<Text> }
+  claim terms.declare_once(@declarations + [@body], 0, @variable_names.size)
+  claim terms.are_scoped(@declarations + [@body], [])
 
 type Parser {
   input: scan.Scanner,
@@ -60,16 +56,14 @@ spec fn Parser.has_opened(self, before: Parser, read: [Term]) -> Bool {
     }
 }
 
-// Reads the declarations, the colon and the statement, to the end of the input.
 pub fn read_statement(input: scan.Scanner) -> Written fails scan.ParseError {
-  claim if succeeds {
-    result.statement.has_own_numbers() and result.statement.is_closed()
-  }
+  claim if succeeds { result.is_well_formed() }
 
-  claim if succeeds {
-    result.variable_names.size == result.statement.variable_count
-  }
+  parse(input).into_written()
+}
 
+// Reads the declarations, the colon and the statement, to the end of the input.
+pub fn parse(input: scan.Scanner) -> Parsed fails scan.ParseError {
   var parser = Parser { input }
   declarations = parser.declaration_groups() catch TooDeep { fail too_deep(input) }
   parser.input.expect_token(":")
@@ -83,9 +77,14 @@ pub fn read_statement(input: scan.Scanner) -> Written fails scan.ParseError {
     fail too_deep(input)
   }
 
-  listed_count = declarations.size
-  statement = split_premises(parser.variable_names.size, declarations, body)
-  Written { statement, variable_names: parser.variable_names, listed_count }
+  Parsed { declarations, body, variable_names: parser.variable_names }
+}
+
+pub fn Parsed.into_written(take self) -> Written {
+  claim result.is_well_formed()
+
+  statement = split_premises(@variable_names.size, @declarations, @body)
+  Written { statement, variable_names: @variable_names }
 }
 
 // The inverse of `Symbol.spelling`, which takes the fancy spellings too.

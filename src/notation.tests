@@ -139,7 +139,7 @@ test "a statement is shown so that it reads back the same" (seed: u32) {
   var rng = random.new(seed)
   for _ in 0..10 {
     fact = statements.random_fact(edit rng)
-    Written { statement, variable_names, .. } =
+    Written { statement, variable_names } =
       read_statement(scan.new(writing.written(edit rng, fact)))
     names = printing.unambiguous_names(statement, variable_names)
     own = statement.premises.filter(term => term.is_declaration()).map(term => {
@@ -152,7 +152,7 @@ test "a statement is shown so that it reads back the same" (seed: u32) {
 }
 
 fn shown(text: Str) -> Text {
-  Written { statement, variable_names, .. } = read_statement(scan.new(text))
+  Written { statement, variable_names } = read_statement(scan.new(text))
   printing.statement_text(statement, printing.unambiguous_names(statement, variable_names))
 }
 

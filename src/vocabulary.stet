@@ -1,8 +1,8 @@
 // Reads the group's naming vocabulary.
 import scan
 import ./entries { Mistake }
-import ./notation
-import ./terms { Symbol, Term }
+import ./notation { Written }
+import ./terms { Statement, Symbol, Term }
 
 // The words that stand for one symbol, as `not_mem` has two.
 pub type Phrase = List<Text>
@@ -45,8 +45,8 @@ fn Vocabulary.add_entry(edit self, take input: scan.Scanner) {
     :symbol => @add_symbol(input)
     :implied => @add_implied(input)
     :predicate => @add_predicates(input)
-    :pattern => @add_pattern(input)
-    :law => @laws.push(read_pattern(input, :law))
+    :pattern => @patterns.push(read_pattern(input))
+    :law => @laws.push(read_law(input))
   }
 }
 
@@ -87,30 +87,46 @@ fn Vocabulary.add_predicates(edit self, take input: scan.Scanner) {
   }
 }
 
-fn Vocabulary.add_pattern(edit self, input: scan.Scanner) {
-  pattern = read_pattern(input, :pattern)
+fn read_law(take input: scan.Scanner) -> Pattern {
+  template = entries.eat_name(edit input)
+  written = notation.read_statement(input)
+  refuse_types_and_binders(written.statement, input)
+  pattern_of(template, written, input)
+}
+
+// A pattern names a part of a statement, so it can't have all that a law can.
+fn read_pattern(take input: scan.Scanner) -> Pattern {
+  template = entries.eat_name(edit input)
+  parsed = notation.parse(input)
+
+  // This has to look at the text's own tree, since a leading `forall` becomes a mere declaration.
+  has_quantifier = has_type_or_binder(parsed.body)
+  written = parsed.into_written()
+  refuse_types_and_binders(written.statement, input)
+  if has_quantifier {
+    fail input.error_at(0, "{no_types_or_binders}, and only a law can begin with `forall`")
+  }
+
+  pattern = pattern_of(template, written, input)
   if not pattern.assumptions.is_empty() {
     fail input.error_at(0, "only a law can have assumptions")
   }
 
   if pattern.conclusion is :variable(_) { fail input.error_at(0, "this pattern matches anything") }
-  @patterns.push(pattern)
+  pattern
 }
 
-fn read_pattern(take input: scan.Scanner, kind: EntryKind) -> Pattern {
-  template = entries.eat_name(edit input)
-  written = notation.read_statement(input)
-  statement = written.statement
-  refusal = "a pattern or a law can't have types or inner quantifiers"
+const no_types_or_binders: Str = "a pattern or a law can't have types or inner quantifiers"
+
+fn refuse_types_and_binders(statement: Statement, input: scan.Scanner) {
   if (statement.premises + [statement.conclusion]).any(term => has_type_or_binder(term)) {
-    fail input.error_at(0, refusal)
+    fail input.error_at(0, no_types_or_binders)
   }
+}
 
-  // A pattern names a part of a statement, where a `forall` would be a symbol to match.
-  if kind is :pattern and written.has_own_forall() {
-    fail input.error_at(0, "{refusal}, and only a law can begin with `forall`")
-  }
-
+// `template` is the name as it's written, such as `{a}_pos`, and `input` has just read it.
+fn pattern_of(template: Str, written: Written, input: scan.Scanner) -> Pattern {
+  statement = written.statement
   var used = List<Size>()
   for term in statement.assumptions() + [statement.conclusion] { term.add_variables(edit used) }
   var name = List<Part>()
