@@ -11,8 +11,8 @@ pub data Mistake { location: Location, column: Int, message: Text }
 
 pub fn Mistake.text(self) -> Text { "{@location.text()}:{@column}: {@message}" }
 
-// Passes each entry to `handle`, and returns the mistakes that it finds in all of them. A line that
-// begins with one of the `keywords` can't continue an entry, and is a mistake if it would.
+// Passes each entry to `handle`, and returns the mistakes that it finds in all of them. A line
+// whose first word is one of the `keywords` begins an entry even if it's indented.
 pub fn each_entry(
   file: Str,
   text: Str,
@@ -20,19 +20,9 @@ pub fn each_entry(
   keywords: [Str] = [],
 ) -> List<Mistake> {
   var mistakes = List<Mistake>()
-  for entry in split_entries(text, keywords) {
-    if entry.indented_keyword is some(keyword) {
-      mistakes.push(Mistake {
-        location: Location { file, line: entry.line },
-        column: entry.text.size - entry.text.trim_start().size + 1,
-        message: "`{keyword}` begins an entry, so it can't be indented",
-      })
-
-      continue
-    }
-
-    handle(Location { file, line: entry.line }, scan.new(entry.text.trim_end())) catch e {
-      location = Location { file, line: entry.line + e.line - 1 }
+  for block in split_blocks(text, keywords) {
+    handle(Location { file, line: block.line }, scan.new(block.text.trim_end())) catch e {
+      location = Location { file, line: block.line + e.line - 1 }
       mistakes.push(Mistake { location, column: e.column, message: e.message })
     }
   }
@@ -40,29 +30,27 @@ pub fn each_entry(
   mistakes
 }
 
-type Entry { line: Int, text: Text, indented_keyword: Text? = none }
+// An entry's text without its comments, and the line where it begins.
+type Block { line: Int, text: Text }
 
-fn split_entries(text: Str, keywords: [Str]) -> List<Entry> {
-  var entries = List<Entry>()
+fn split_blocks(text: Str, keywords: [Str]) -> List<Block> {
+  var blocks = List<Block>()
   with_line_feeds = text.replace("\r\n", "\n").replace("\r", "\n")
   for index, line in with_line_feeds.trim_prefix("\u{feff}").lines() {
     (code, _) = line.cut('#')
-    if code.is_blank() or code[0].is_space() {
-      if edit entries.last() is some(entry) {
-        if code.words().first() is some(word) and keywords.has(word) {
-          entries.push(Entry { line: index + 1, text: code, indented_keyword: word })
-        } else {
-          entry.text.add("\n{code}")
-        }
-
-        continue
-      }
+    if is_continuation(code, keywords) and edit blocks.last() is some(block) {
+      block.text.add("\n{code}")
+    } else if not code.is_blank() {
+      blocks.push(Block { line: index + 1, text: code })
     }
-
-    if not code.is_blank() { entries.push(Entry { line: index + 1, text: code }) }
   }
 
-  entries
+  blocks
+}
+
+fn is_continuation(code: Str, keywords: [Str]) -> Bool {
+  if code.is_blank() { return true }
+  code[0].is_space() and not (code.words().first() is some(word) and keywords.has(word))
 }
 
 // Consumes and returns the next run of characters that aren't spaces, stopping early at `(` or `:`.

@@ -35,7 +35,19 @@ type EntryKind = symbol | implied | predicate | pattern | law
 pub fn read_vocabulary(file: Str, text: Str, edit vocabulary: Vocabulary) -> List<Mistake> {
   // An entry that was indented by mistake would otherwise be read as words of the one above.
   keywords = EntryKind.all.map(kind => kind.name)
-  entries.each_entry(file, text, (_, input) => vocabulary.add_entry(input), keywords)
+  var entry_count = 0
+  entries.each_entry(file, text, (_, input) => {
+    entry_count += 1
+    if entry_count > 1 { refuse_indent(input) }  // The first has no entry above it.
+    vocabulary.add_entry(input)
+  }, keywords)
+}
+
+fn refuse_indent(input: scan.Scanner) {
+  indent = input.text.size - input.text.trim_start().size
+  if indent > 0 and input.text.words().first() is some(keyword) {
+    fail input.error_at(indent, "`{keyword}` begins an entry, so it can't be indented")
+  }
 }
 
 fn Vocabulary.add_entry(edit self, take input: scan.Scanner) {
