@@ -42,8 +42,6 @@ None.
   `Prop`, or has a predicate's name, is just a variable.
 - A group's variables aren't in scope in its own type, so `a.T` is a constant in `(a b : a.T)`. A variable
   that names an assumption is in scope like any other, so `h.le` is refused after `(h : a < b)`.
-- In `(a b c : T)`, each variable after the first gets a copy of the type. A group whose copies have
-  more than 10,000 symbols, variables and declarations in all can't be read.
 
 ### The vocabulary
 - A line that's refused for its indented keyword ends the entry above, which is read without it. The
@@ -53,17 +51,13 @@ None.
 - Only an infix operator or a named constant can be `implied`.
 
 ### Verdicts
-- A statement with a symbol that isn't in the vocabulary is reported as unjudged, and gets no
-  suggestion. So is one with nothing to name, such as `p -> p`. Both can still be duplicates.
-- Numbers and types need no words. A number that has none is never mentioned in a name.
+- A number that has no word is never mentioned in a name.
 - A short name that says nothing false passes, such as `add` for `a + 0 = a`.
 - A law also names a lemma that has further assumptions.
 - If a conclusion has nothing to name, the name begins with `of`, as in `of_not_not`, or with a law's
   name. Adding a law never makes a name fail.
-- A name is a swapped variant if it would pass with any of its `left`s and `right`s changed to the
-  other, with some operands read the other way round, or with two neighboring assumptions exchanged.
-  There, an `of` in a symbol's words, as in `of_nat`, doesn't begin an assumption.
-- A name that an earlier lemma already has is reported, and gets a suggestion if it was judged.
+- When a name's assumptions are tried in another order, an `of` in a symbol's words, as in `of_nat`,
+  doesn't begin one.
 
 ### Suggestions
 - Earlier lemmas choose first. Each is offered the first of these that's free: its best name, that name

@@ -1,5 +1,5 @@
-// How a run ends when its files are empty, oddly laid out or damaged. The other tests of the whole
-// command are in command/, with a file for each subject.
+// README.md's example, and how a run ends when its files are empty, oddly laid out or damaged. The
+// other tests of the whole command are in command/, with a file for each subject.
 import server/scenarios { run_command, write_file }
 import ./helpers { mathlib_text }
 import ./command/harness { expect_run, refused, reported, with_files }
@@ -84,6 +84,17 @@ test "a byte-order mark, a first indent and mixed line endings are all read" wit
 }
 
 const example_library: Str = embed "../examples/algebra.lemmas"
+
+const readme: Str = embed "../README.md"
+
+test "README.md shows all that its example prints" with scenarios {
+  with_files(vocabulary: mathlib_text, () => {
+    write_file("examples/algebra.lemmas", example_library)
+    lines = run_command("v examples/algebra.lemmas").stdout.lines()
+    indented = lines.map(line => if line.is_empty() { "\n" } else { "    {line}\n" })
+    expect readme.contains("so it prints:\n\n{indented.join("")}\nIt exits with 1")
+  })
+}
 
 // Overwrites one byte, or cuts the file short there.
 fn damaged(text: Str, position: u16, new_byte: u8?) -> List<u8> {
